@@ -1,0 +1,89 @@
+// What one cell of the gradebook holds, what that's worth, and how it's typed.
+import decimal
+import json { Json }
+import ./numbers { Amount, Points, WholePercent, short }
+
+// Work that's `late(none)` has been handed in, and is waiting for its score.
+pub type Mark = ungraded | excused | missing | scored(Points) | late(Points?)
+pub Mark is Json
+
+// The points that a mark counts for, or none if it's left out of the grade. `penalty` is the
+// percentage of its score that late work loses, and a part of a hundredth goes to the student.
+pub fn Mark.earned(self, penalty: WholePercent) -> Points? {
+  claim (result is none) == (self is :ungraded | :excused | :late(none))
+  claim if self is :missing { result == 0 }
+  claim if self is :scored(points) { result == points }
+  claim if self is :late(some(points)) and result is some(left) {
+    0 <= left.units * 100 - points.units * (100 - penalty) < 100 and left <= points
+  }
+
+  match self {
+    :ungraded | :excused | :late(none) => none
+    :missing => 0
+    :scored(points) => points
+    :late(some(points)) => Amount.units((points.units * (100 - penalty)).ceil_div(100))
+  }
+}
+
+// The score as the teacher gave it, before any penalty.
+pub fn Mark.points(self) -> Points? {
+  match self {
+    :scored(points) | :late(some(points)) => points
+    else => none
+  }
+}
+
+// Whether the work is still to get a score. Missing work isn't, since it has its zero.
+pub fn Mark.is_remaining(self) -> Bool { self is :ungraded | :late(none) }
+
+// Gives the work a score. If it was late, it still is.
+pub fn Mark.with_points(self, points: Points) -> Mark {
+  if self is :late(_) { :late(points) } else { :scored(points) }
+}
+
+// Marks the work as late or as on time, and keeps its score.
+pub fn Mark.with_lateness(self, is_late: Bool) -> Mark {
+  claim result.points() == @points() and (result is :late(_)) == is_late
+
+  match self {
+    _ if is_late => :late(@points())
+    :late(some(points)) => :scored(points)
+    :late(none) => :ungraded
+    else => self
+  }
+}
+
+// The mark as it's typed.
+pub fn Mark.text(self) -> Text {
+  match self {
+    :ungraded => ""
+    :excused => "E"
+    :missing => "M"
+    :scored(points) => short(points)
+    :late(some(points)) => "{short(points)}L"
+    :late(none) => "L"
+  }
+}
+
+// Reads a typed or pasted cell, such as "8.5", "8.5L", "M" or "excused".
+pub fn parse(text: Str) -> Mark? {
+  entry = text.trim().lower_ascii()
+  match entry {
+    "" => :ungraded
+    "e" | "ex" | "excused" => :excused
+    "m" | "missing" => :missing
+    "l" | "late" => :late(none)
+    else => {
+      score = entry.strip_suffix("l") else return :scored(try parse_points(entry))
+      :late(some(try parse_points(score.trim())))
+    }
+  }
+}
+
+// A comma may be the decimal mark. "1,000" could then mean either of two numbers, and is refused.
+// So is "1e2", which is likelier to be a slip than an exponent.
+fn parse_points(text: Str) -> Points? {
+  if not text.bytes.all(byte => byte is '0'..='9' | '.' | ',') { return none }
+  if text.cut(',').1 is some(fraction) and fraction.size > 2 { return none }
+  Points.of(Amount.units(try decimal.read_entered(text.replace(",", "."), 2)))
+}

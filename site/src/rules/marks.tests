@@ -1,0 +1,29 @@
+test "scores and letters are read as a teacher would type them" {
+  expect parse("8") == :scored(8)
+  expect parse(" 8.25 ") == :scored(8.25)
+  expect parse(".5") == :scored(0.5)
+  expect parse("7,5") == :scored(7.5)
+  expect parse("8l") == :late(8)
+  expect parse("8 L") == :late(8)
+  expect parse("L") == :late(none)
+  expect parse("m") == :missing
+  expect parse("Excused") == :excused
+  expect parse("  ") == :ungraded
+}
+
+test "anything else is refused" {
+  expect parse(each("-1", "8.255", "1,000", "10001", "8m", "1e2", "x", ".", "8/10", "ll")) is none
+}
+
+test "a mark reads back from its text" (mark: Mark) { expect parse(mark.text()) == mark }
+
+test "a late penalty comes off the score, and only off late work" {
+  expect Mark.late(45).earned(10) == 40.5
+  expect Mark.late(0.05).earned(10) == 0.05
+  expect Mark.scored(45).earned(10) == 45
+}
+
+test "a new score leaves late work late" {
+  expect Mark.late(none).with_points(7) == :late(7)
+  expect Mark.missing.with_points(7) == :scored(7)
+}
