@@ -1,0 +1,131 @@
+// Works out a student's grade in each category, and in the course.
+import ./course { Assignment, Category, Student }
+import ./drops { Score, Total }
+import ./numbers { Percent }
+
+// A category's grade is carried in billionths, rounded up. So thirds that add up to exactly a
+// letter's cutoff still reach it.
+const billion = 1_000_000_000
+const tenth_of_a_percent = billion / 1000
+
+// `is_dropped` has a Bool for each assignment in `graded`. `weight` is the category's, in
+// hundredths, or 0 while it has nothing graded.
+pub data CategoryGrade {
+  graded: List<Assignment>,
+  is_dropped: List<Bool>,
+  total: Total,
+  billionths: Int,
+  weight: Int,
+}
+
+// `percent` is none until something is graded in a category that has weight.
+pub data Report { categories: List<CategoryGrade>, percent: Percent? }
+
+pub fn report(categories: [Category], student: Student) -> Report {
+  claim is_report(categories, student, result)
+
+  grades = categories.map(category => grade_category(category, student))
+  Report { categories: grades, percent: weighted_average(grades) }
+}
+
+pub fn grade_category(category: Category, student: Student) -> CategoryGrade {
+  claim is_category_grade(category, student, result)
+
+  graded = category.assignments.filter(work => counts(category, student, work))
+  scores = graded.map(work => score(category, student, work))
+  is_dropped = drops.choose(scores, category.drops)
+  total = drops.kept_total(scores, is_dropped)
+  weight = if graded.is_empty() { 0 } else { category.weight.units }
+  CategoryGrade { graded, is_dropped, total, billionths: billionths(total), weight }
+}
+
+pub fn CategoryGrade.dropped(self) -> List<Assignment> {
+  require @is_dropped.size == @graded.size
+  claim result.size == @is_dropped.count(it => it)
+  claim every at, work in @graded {
+    if @is_dropped[at] { result.has(work) }
+  }
+
+  var dropped = List<Assignment>()
+  for at, work in @graded {
+    if @is_dropped[at] { dropped.push(work) }
+  }
+
+  dropped
+}
+
+// Rounds a total to the nearest tenth of a percent. It's none if there are no points in it.
+pub fn percent_of(total: Total) -> Percent? {
+  if total.possible == 0 { return none }
+  Percent.units((billionths(total) + tenth_of_a_percent / 2) / tenth_of_a_percent)
+}
+
+pub fn counts(category: Category, student: Student, work: Assignment) -> Bool {
+  student.mark(work.id).earned(category.late_penalty) is not none
+}
+
+pub fn score(category: Category, student: Student, work: Assignment) -> Score {
+  require counts(category, student, work)
+
+  earned = student.mark(work.id).earned(category.late_penalty) else never
+  Score { earned, possible: work.possible }
+}
+
+fn billionths(total: Total) -> Int {
+  if total.possible == 0 { 0 } else { (total.earned * billion).ceil_div(total.possible) }
+}
+
+fn weighted_average(grades: [CategoryGrade]) -> Percent? {
+  claim is_average(grades, result)
+
+  weight = grades.sum(grade => grade.weight)
+  if weight <= 0 { return none }
+  var sum = i128(0)
+  for grade in grades { sum += i128(grade.weight) * grade.billionths }
+
+  tenth = weight * tenth_of_a_percent
+  Percent.units(Int((sum + tenth / 2) / tenth))
+}
+
+// What a right answer is, for the claims above and those in promises.stet.
+
+pub spec fn is_report(categories: [Category], student: Student, report: Report) -> Bool {
+  report.categories.size == categories.size
+    and (every at, category in categories {
+      is_category_grade(category, student, report.categories[at])
+    })
+    and is_average(report.categories, report.percent)
+}
+
+pub spec fn graded_work(category: Category, student: Student) -> [Assignment] {
+  category.assignments.filter(work => counts(category, student, work))
+}
+
+pub spec fn scores_in(category: Category, student: Student) -> [Score] {
+  graded_work(category, student).map(work => score(category, student, work))
+}
+
+pub spec fn is_category_grade(category: Category, student: Student, grade: CategoryGrade) -> Bool {
+  scores = scores_in(category, student)
+  grade.graded == graded_work(category, student)
+    and drops.is_best(scores, category.drops, grade.is_dropped)
+    and grade.total.earned == drops.kept_earned(scores, grade.is_dropped)
+    and grade.total.possible == drops.kept_possible(scores, grade.is_dropped)
+    and if scores.is_empty() {
+      grade.weight == 0 and grade.billionths == 0
+    } else {
+      grade.weight == category.weight.units
+        and grade.billionths == (grade.total.earned * billion).ceil_div(grade.total.possible)
+    }
+}
+
+// The weighted average, to the nearest tenth of a percent. A half rounds up.
+pub spec fn is_average(grades: [CategoryGrade], percent: Percent?) -> Bool {
+  tenth = grades.sum(grade => grade.weight) * tenth_of_a_percent
+  sum = grades.sum(grade => grade.weight * grade.billionths)
+  if tenth <= 0 {
+    percent is none
+  } else {
+    percent is some(it) and it.units == (sum + tenth / 2) / tenth
+  }
+}
