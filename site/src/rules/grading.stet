@@ -5,7 +5,7 @@ import ./numbers { Percent }
 
 // A category's grade is carried in billionths, rounded up. So thirds that add up to exactly a
 // letter's cutoff still reach it.
-const billion = 1_000_000_000
+pub const billion = 1_000_000_000
 const tenth_of_a_percent = billion / 1000
 
 // `is_dropped` has a Bool for each assignment in `graded`. `weight` is the category's, in

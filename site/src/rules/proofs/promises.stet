@@ -1,0 +1,149 @@
+// Why better scores never give a lower grade.
+//
+// The drops that were best for the old scores are still allowed for the new ones, where they do at
+// least as well. The best drops for the new scores can only improve on that.
+part of promises
+
+// The same assignments are graded, and each earns at least as much.
+spec fn are_no_worse(before: [Score], after: [Score]) -> Bool {
+  before.size == after.size and every i, was in before {
+    was.possible == after[i].possible and was.earned <= after[i].earned
+  }
+}
+
+spec fn is_no_worse(a: Category, before: Student, b: Category, after: Student) -> Bool {
+  a.weight == b.weight
+    and a.drops == b.drops
+    and are_no_worse(grading.scores_in(a, before), grading.scores_in(b, after))
+}
+
+proof fn raising_is_no_worse(category: Category, before: Student, after: Student) {
+  require every id: Int { is_same_or_raised(before.mark(id), after.mark(id)) }
+  claim is_no_worse(category, before, category, after)
+
+  prove every work in category.assignments {
+    grading.counts(category, before, work) == grading.counts(category, after, work)
+  }
+
+  filter_same(
+    category.assignments,
+    work => grading.counts(category, before, work),
+    work => grading.counts(category, after, work),
+  )
+  prove grading.graded_work(category, before) == grading.graded_work(category, after)
+  prove every work in grading.graded_work(category, before) {
+    grading.score(category, before, work).earned <= grading.score(category, after, work).earned
+  }
+}
+
+proof fn uncounted_work_has_no_score(
+  category: Category,
+  fewer: Category,
+  student: Student,
+  position: Size,
+) {
+  require position < category.assignments.size
+    and not grading.counts(category, student, category.assignments[position])
+  require identical(fewer, Category {
+    ..category,
+    assignments: category.assignments.without(position),
+  })
+
+  claim grading.scores_in(category, student) == grading.scores_in(fewer, student)
+
+  spec all = category.assignments
+  filter_join(all[..position], all[position..], work => grading.counts(category, student, work))
+  filter_join(all[..position], all[position + 1..], work => grading.counts(category, student, work))
+  filter_same(
+    fewer.assignments,
+    work => grading.counts(category, student, work),
+    work => grading.counts(fewer, student, work),
+  )
+  prove grading.graded_work(category, student) == grading.graded_work(fewer, student)
+}
+
+proof fn same_drops_do_no_worse(before: [Score], after: [Score], dropped: [Bool]) {
+  require are_no_worse(before, after) and dropped.size == before.size
+  claim drops.kept_earned(before, dropped) <= drops.kept_earned(after, dropped)
+  claim drops.kept_possible(before, dropped) == drops.kept_possible(after, dropped)
+
+  last = dropped.size - 1
+  if last >= 0 {
+    same_drops_do_no_worse(before[..last], after[..last], dropped[..last])
+  }
+}
+
+proof fn rounding_up_keeps_order(a: Int, b: Int, c: Int, d: Int) {
+  require b > 0 and d > 0 and a * d <= c * b
+  claim a.ceil_div(b) <= c.ceil_div(d)
+
+  spec rounded = c.ceil_div(d)
+  prove c <= rounded * d
+  prove a * d <= rounded * d * b
+  prove a <= rounded * b
+}
+
+proof fn category_is_no_lower(
+  a: Category,
+  before: Student,
+  was: CategoryGrade,
+  b: Category,
+  after: Student,
+  now: CategoryGrade,
+) {
+  require grading.is_category_grade(a, before, was) and grading.is_category_grade(b, after, now)
+  require is_no_worse(a, before, b, after)
+  claim 0 <= was.weight == now.weight and 0 <= was.billionths <= now.billionths
+
+  spec scores = grading.scores_in(b, after)
+  same_drops_do_no_worse(grading.scores_in(a, before), scores, was.is_dropped)
+  if scores.size > 0 {
+    prove drops.is_allowed(scores, b.drops, was.is_dropped)
+    prove drops.kept_earned(scores, was.is_dropped) * now.total.possible
+      <= now.total.earned * was.total.possible
+    prove was.total.earned * now.total.possible <= now.total.earned * was.total.possible
+    rounding_up_keeps_order(
+      was.total.earned * grading.billion,
+      was.total.possible,
+      now.total.earned * grading.billion,
+      now.total.possible,
+    )
+  }
+}
+
+spec fn are_no_lower(was: [CategoryGrade], now: [CategoryGrade]) -> Bool {
+  was.size == now.size and every i, grade in was {
+    0 <= grade.weight == now[i].weight and 0 <= grade.billionths <= now[i].billionths
+  }
+}
+
+proof fn sums_are_no_lower(was: [CategoryGrade], now: [CategoryGrade]) {
+  require are_no_lower(was, now)
+  claim was.sum(it => it.weight) == now.sum(it => it.weight)
+  claim 0 <= was.sum(it => it.weight * it.billionths) <= now.sum(it => it.weight * it.billionths)
+
+  last = was.size - 1
+  if last >= 0 { sums_are_no_lower(was[..last], now[..last]) }
+}
+
+proof fn no_worse_is_no_lower(
+  a: [Category],
+  before: Student,
+  was: Report,
+  b: [Category],
+  after: Student,
+  now: Report,
+) {
+  require grading.is_report(a, before, was) and grading.is_report(b, after, now)
+  require a.size == b.size and every i, category in a { is_no_worse(category, before, b[i], after) }
+  claim is_no_lower(was.percent, now.percent)
+
+  prove every i, grade in was.categories {
+    0 <= grade.weight == now.categories[i].weight
+      and 0 <= grade.billionths <= now.categories[i].billionths
+  } by {
+    category_is_no_lower(a[i], before, grade, b[i], after, now.categories[i])
+  }
+
+  sums_are_no_lower(was.categories, now.categories)
+}
