@@ -1,0 +1,72 @@
+// One class's gradebook. Its parts are found by id, and a change to one that has gone does nothing,
+// since another tab may have removed it.
+import json { Json }
+import ./course { Assignment, Category, Student }
+import ./letters { Scale }
+import ./marks { Mark }
+import ./numbers { Possible }
+
+pub data Book {
+  key id: Int,
+  name: Text,
+  categories: List<Category> = [],
+  students: List<Student> = [],
+  scale: Scale = letters.plus_and_minus,
+  next_id: Int = 1,
+}
+
+pub Book is Json
+
+// A cell of the gradebook, which stays the same however the rows and columns move.
+pub data Place { student_id: Int, assignment_id: Int }
+
+pub fn Book.assignments(self) -> List<Assignment> {
+  @categories.flat_map(category => category.assignments)
+}
+
+pub fn Book.category_of(self, assignment_id: Int) -> Category? {
+  @categories.first_where(category => category.assignments.any(work => work.id == assignment_id))
+}
+
+pub fn Book.mark(self, place: Place) -> Mark {
+  student = @students.first_where(it => it.id == place.student_id) else return :ungraded
+  student.mark(place.assignment_id)
+}
+
+pub fn Book.set_mark(edit self, place: Place, mark: Mark) {
+  if @category_of(place.assignment_id) is none { return }
+  if edit @students.first_where(it => it.id == place.student_id) is some(student) {
+    student.set_mark(place.assignment_id, mark)
+  }
+}
+
+pub fn Book.add_student(edit self, name: Str) -> ignorable Int {
+  id = @new_id()
+  @students.push(Student { id, name })
+  id
+}
+
+// The category is given a new id, in place of the one that it has.
+pub fn Book.add_category(edit self, category: Category) -> ignorable Int {
+  id = @new_id()
+  @categories.push(Category { ..category, id })
+  id
+}
+
+// Returns the assignment's id, or none if there's no such category.
+pub fn Book.add_assignment(
+  edit self,
+  category_id: Int,
+  name: Str,
+  possible: Possible,
+) -> ignorable Int? {
+  at = try @categories.find_where(category => category.id == category_id)
+  id = @new_id()
+  @categories[at].assignments.push(Assignment { id, name, possible })
+  id
+}
+
+fn Book.new_id(edit self) -> Int {
+  @next_id += 1
+  @next_id - 1
+}
