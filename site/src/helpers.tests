@@ -1,0 +1,51 @@
+// A small class for the page tests, whose grades can be worked out by hand.
+import json
+import test_tabs { BrowserTab, css, open_blank_tab }
+import ./rules/book { Book, Place }
+import ./rules/course { Category }
+import ./rules/letters
+import ./rules/marks { Mark }
+
+// Quizzes are 40% and drop one. Exams are 60%, and late ones lose a tenth.
+//
+//       Pop /5   Cells /20   Genes /50   Midterm /100   Final /100
+// Ada     2         13          45            80
+// Ben     M         E           40            70L
+// Cy
+fn small_class() -> Book {
+  var book = Book { id: 1, name: "Biology", scale: letters.plain }
+  quizzes = book.add_category(Category { id: 0, name: "Quizzes", weight: 40, drops: 1 })
+  exams = book.add_category(Category { id: 0, name: "Exams", weight: 60, late_penalty: 10 })
+  book.add_assignment(quizzes, "Pop", 5)
+  book.add_assignment(quizzes, "Cells", 20)
+  book.add_assignment(quizzes, "Genes", 50)
+  book.add_assignment(exams, "Midterm", 100)
+  book.add_assignment(exams, "Final", 100)
+  enroll(edit book, "Ada", [:scored(2), :scored(13), :scored(45), :scored(80)])
+  enroll(edit book, "Ben", [:missing, :excused, :scored(40), :late(70)])
+  enroll(edit book, "Cy", [])
+  book
+}
+
+fn enroll(edit book: Book, name: Str, marks: [Mark]) {
+  student_id = book.add_student(name)
+  for at, mark in marks {
+    book.set_mark(Place { student_id, assignment_id: book.assignments()[at].id }, mark)
+  }
+}
+
+pub fn open_small_class() -> BrowserTab {
+  tab = open_blank_tab()
+  tab.store(:local, "gradebook", json.encode(small_class()))
+  tab.visit("/")
+  tab
+}
+
+// The marks in a row, where the first row is 1.
+pub fn row(tab: BrowserTab, number: Int) -> List<Text> {
+  tab.texts(css("#sheet tbody tr:nth-child({number}) .mark"))
+}
+
+pub fn names(tab: BrowserTab) -> List<Text> { tab.texts(css("#sheet tbody .student")) }
+
+pub fn grades(tab: BrowserTab) -> List<Text> { tab.texts(css("#sheet tbody .grade")) }

@@ -1,0 +1,23 @@
+// Figures for a whole class.
+import ./course { Assignment, Category, Student }
+import ./drops { Total }
+import ./grading { Report }
+import ./numbers { Percent }
+
+// The class's average on an assignment. Missing work is in it, and so are scores that were dropped.
+pub fn assignment_average(category: Category, work: Assignment, students: [Student]) -> Percent? {
+  var total = Total { earned: 0, possible: 0 }
+  for student in students {
+    earned = student.mark(work.id).earned(category.late_penalty) else continue
+    total.earned += earned.units
+    total.possible += work.possible.units
+  }
+
+  grading.percent_of(total)
+}
+
+// The average of the course grades, among the students who have one.
+pub fn class_average(reports: [Report]) -> Percent? {
+  grades = reports.filter_map(report => report.percent)
+  if grades.is_empty() { none } else { grades.sum().div(grades.size, :half_up) }
+}

@@ -1,0 +1,83 @@
+.sheet {
+  --student-width: 10.5rem;
+  --grade-width: 7rem;
+  --work-width: 4.6rem;
+  position: relative;
+  flex: 1;
+  min-height: 0;
+  overflow: auto;
+  background: var(--paper);
+  /* A cell that's scrolled to has to clear the frozen edges. */
+  scroll-padding: 6rem 1rem 2.5rem calc(var(--student-width) + var(--grade-width) + 1rem);
+}
+
+table {
+  width: max-content;
+  border-collapse: separate;
+  border-spacing: 0;
+  outline: none;
+  font-variant-numeric: tabular-nums;
+  user-select: none;
+}
+
+th, td {
+  height: 2rem;
+  padding: 0;
+  border: solid var(--rule);
+  border-width: 0 1px 1px 0;
+  background-color: var(--row, var(--paper));
+  color: var(--foreground);
+  text-align: center;
+  vertical-align: middle;
+  white-space: nowrap;
+}
+tbody tr:nth-child(even) { --row: var(--stripe) }
+.opens-category { border-left: 1px solid var(--strong-rule) }
+
+/* The headings, the names, the grades and the averages stay in view. */
+thead, tfoot { --row: var(--margin); position: sticky; z-index: 3 }
+thead { top: 0 }
+tfoot { bottom: 0; font-size: 0.78rem }
+tfoot :is(th, td) { border-top: 1px solid var(--strong-rule); color: var(--muted-foreground) }
+.student, .grade { position: sticky; z-index: 2; padding: 0 0.6rem }
+.student {
+  left: 0;
+  min-width: var(--student-width);
+  max-width: var(--student-width);
+  padding-left: 1rem;
+  overflow: hidden;
+  font-size: inherit;
+  font-weight: 500;
+  text-align: left;
+  text-overflow: ellipsis;
+}
+.grade {
+  left: var(--student-width);
+  min-width: var(--grade-width);
+  border-right: 3px double light-dark(#dd9a8f, #7c4a43);
+  text-align: right;
+}
+thead :is(.student, .grade) { padding-bottom: 0.45rem; font-size: 0.8rem; font-weight: 600; vertical-align: bottom }
+thead :is(.student, .grade, .work) { border-bottom-color: var(--strong-rule) }
+
+/* A category's name mustn't widen its columns, and it slides along to stay in view. */
+.band { height: 1.75rem; background: var(--tint); color: var(--ink); font-size: 0.78rem; font-weight: 400 }
+.band div { display: flex; contain: inline-size }
+.band span {
+  position: sticky;
+  left: calc(var(--student-width) + var(--grade-width));
+  padding: 0 0.6rem;
+  overflow: hidden;
+  text-overflow: ellipsis;
+}
+
+.work { height: 3.5rem; min-width: var(--work-width); max-width: var(--work-width); font-size: 0.75rem; font-weight: 500; line-height: 1.2; white-space: normal }
+.work span { display: -webkit-box; overflow: hidden; overflow-wrap: anywhere; -webkit-box-orient: vertical; -webkit-line-clamp: 2 }
+.work small { color: var(--muted-foreground); font-size: inherit; font-weight: 400 }
+
+.mark { position: relative; cursor: cell }
+.points + .tag { margin-left: 0.25rem }
+.extra .points { color: var(--success); font-weight: 700; text-decoration: underline dotted }
+.dropped { background-image: repeating-linear-gradient(135deg, transparent 0 5px, var(--rule) 5px 6px) }
+.dropped .points { color: var(--muted-foreground); text-decoration: line-through color-mix(in srgb, var(--destructive) 65%, transparent) 1px }
+.dropped .missing { background: var(--destructive-soft); color: var(--destructive); text-decoration: line-through }
