@@ -49,3 +49,18 @@ pub fn row(tab: BrowserTab, number: Int) -> List<Text> {
 pub fn names(tab: BrowserTab) -> List<Text> { tab.texts(css("#sheet tbody .student")) }
 
 pub fn grades(tab: BrowserTab) -> List<Text> { tab.texts(css("#sheet tbody .grade")) }
+
+// Rows and columns count from 1 here too.
+pub fn cell_at(row_number: Int, column_number: Int) -> Text {
+  css("#cell-{row_number - 1}-{column_number - 1}")
+}
+
+pub fn current_cell(tab: BrowserTab) -> (Int, Int)? {
+  id = try tab.attribute(css(".mark.current"), "id")
+  [_, line, column] = id.split('-').list() else return none
+  ((try line.to_int()) + 1, (try column.to_int()) + 1)
+}
+
+pub fn press_each(tab: BrowserTab, keys: Str) {
+  for key in keys.words() { tab.press(key) }
+}

@@ -81,3 +81,11 @@ thead :is(.student, .grade, .work) { border-bottom-color: var(--strong-rule) }
 .dropped { background-image: repeating-linear-gradient(135deg, transparent 0 5px, var(--rule) 5px 6px) }
 .dropped .points { color: var(--muted-foreground); text-decoration: line-through color-mix(in srgb, var(--destructive) 65%, transparent) 1px }
 .dropped .missing { background: var(--destructive-soft); color: var(--destructive); text-decoration: line-through }
+
+/* The cursor, which turns gray while keys would go elsewhere. */
+tbody tr.current, .work.current { --row: light-dark(#e4f1e4, #21332a) }
+tr.current .student { box-shadow: inset 3px 0 var(--primary); font-weight: 700 }
+.work.current { box-shadow: inset 0 -3px var(--primary) }
+.mark[aria-selected="true"] { --row: light-dark(#cde6d3, #2a4a39) }
+.mark.current { --row: var(--paper); outline: 2px solid var(--input); outline-offset: -2px }
+table:focus-within .mark.current { outline-color: var(--primary-text) }

@@ -1,19 +1,35 @@
 // The grid of students and assignments.
+import extra/data_table/cells { Cell }
 import ../rules/course { Assignment, Student }
 import ../rules/grading { Report }
 import ../rules/marks { Mark }
 import ../rules/numbers { short }
 import ../rules/summary
+import ../state/cursor
 import ../state/gradebook
+import ../state/keys
 import ./figures { LetterBadge, category_class, percent_text }
+
+var is_dragging = false
 
 pub view Sheet() {
   <div class="sheet">
-    <table id="sheet" role="grid" aria-label="Scores">
+    <table
+      id="sheet"
+      role="grid"
+      aria-label="Scores"
+      aria-multiselectable="true"
+      aria-activedescendant={cursor.element_id(cursor.cell)}
+      tabindex="0"
+      autofocus
+      on.keydown={keys.press(event)}
+      on.mouseup={@is_dragging = false}
+      on.mouseleave={@is_dragging = false}
+    >
       <Headings/>
       <tbody>
         for line, student in gradebook.book.students {
-          <StudentRow student={student} report={gradebook.reports[line]}/>
+          <StudentRow line={line} student={student} report={gradebook.reports[line]}/>
         }
       </tbody>
       <Averages/>
@@ -42,7 +58,12 @@ view Headings() {
     <tr>
       for category in gradebook.book.categories {
         for position, work in category.assignments {
-          <th class="work" class.opens-category={position == 0} scope="col">
+          <th
+            class="work"
+            class.opens-category={position == 0}
+            class.current={cursor.work?.id == work.id}
+            scope="col"
+          >
             <span>{work.name}</span>
             <small>"/{short(work.possible)}"</small>
           </th>
@@ -52,31 +73,54 @@ view Headings() {
   </thead>
 }
 
-view StudentRow(student: Student, report: Report) {
+view StudentRow(line: Size, student: Student, report: Report) {
   live dropped = report.categories.flat_map(grade => grade.dropped().map(work => work.id))
 
-  <tr>
-    <th class="student" scope="row">{student.name}</th>
-    <td class="grade">
+  <tr class.current={cursor.cell.line == line}>
+    <th
+      class="student"
+      scope="row"
+      title={student.name}
+      on.click={cursor.go_to_student(student.id)}
+    >
+      {student.name}
+    </th>
+    <td class="grade" on.click={cursor.go_to_student(student.id)}>
       "{percent_text(report.percent)} "
       if report.percent is some(percent) {
         <LetterBadge name={gradebook.book.scale.name_for(percent)}/>
       }
     </td>
-    for work in gradebook.assignments {
-      <MarkCell work={work} mark={student.mark(work.id)} is_dropped={@dropped.has(work.id)}/>
+    for column, work in gradebook.assignments {
+      <MarkCell
+        cell={Cell { line, column }}
+        work={work}
+        mark={student.mark(work.id)}
+        is_dropped={@dropped.has(work.id)}
+      />
     }
   </tr>
 }
 
 live first_of_each_category = gradebook.book.categories.filter_map(it => it.assignments.first()?.id)
 
-view MarkCell(work: Assignment, mark: Mark, is_dropped: Bool) {
+view MarkCell(cell: Cell, work: Assignment, mark: Mark, is_dropped: Bool) {
+  fn point(event: PointerEvent) {
+    if event.button != 0 { return }
+    cursor.point_at(cell, event.shift)
+    @is_dragging = true
+  }
+
   <td
+    id={cursor.element_id(cell)}
+    aria-selected={cursor.block.has(cell)}
     class="mark"
+    class.current={cursor.cell == cell}
     class.opens-category={@first_of_each_category.has(work.id)}
     class.dropped={is_dropped}
     class.extra={mark.points() is some(points) and points > work.possible}
+    on.mousedown={point(event)}
+    on.mouseenter={if @is_dragging { cursor.point_at(cell, true) }}
   >
     if mark.points() is some(points) { <span class="points">{short(points)}</span> }
     match mark {

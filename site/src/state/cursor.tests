@@ -1,0 +1,40 @@
+import test_tabs { css }
+import ../helpers { cell_at, current_cell, open_small_class, press_each }
+
+with test_tabs
+
+test "the grid opens with the focus on the first ungraded cell" {
+  tab = open_small_class()
+  expect tab.is_focused(css("#sheet")) and current_cell(tab) == (3, 1)
+}
+
+test "the keys move as in a spreadsheet, and stop at the edges" {
+  tab = open_small_class()
+  press_each(tab, "down left up right tab")
+  expect current_cell(tab) == (2, 3)
+  press_each(tab, "shift+enter shift+enter end")
+  expect current_cell(tab) == (1, 5)
+  press_each(tab, "enter shift+tab")
+  expect current_cell(tab) == (2, 4)
+  tab.press("ctrl+home")
+  expect current_cell(tab) == (1, 1)
+}
+
+test "clicking a name goes to that student, in the same column" {
+  tab = open_small_class()
+  tab.click(cell_at(1, 4))
+  tab.click(css("th", text: "Ben"))
+  expect current_cell(tab) == (2, 4) and tab.is_focused(css("#sheet"))
+}
+
+test "Shift or a drag selects a block, and Escape lets it go" {
+  tab = open_small_class()
+  selected = css(".mark[aria-selected=true]")
+  press_each(tab, "shift+up shift+right shift+right")
+  expect tab.count(selected) == 6
+  tab.press("escape")
+  expect tab.count(selected) == 1
+  tab.drag(cell_at(1, 1), cell_at(2, 2))
+  tab.hover(cell_at(3, 5))
+  expect tab.texts(selected) == ["2", "13 dropped", "M dropped", "E"]
+}
