@@ -89,3 +89,20 @@ tr.current .student { box-shadow: inset 3px 0 var(--primary); font-weight: 700 }
 .mark[aria-selected="true"] { --row: light-dark(#cde6d3, #2a4a39) }
 .mark.current { --row: var(--paper); outline: 2px solid var(--input); outline-offset: -2px }
 table:focus-within .mark.current { outline-color: var(--primary-text) }
+
+input {
+  position: absolute;
+  inset: 0;
+  width: 100%;
+  height: 100%;
+  min-height: 0;
+  padding: 0;
+  border: 2px solid var(--primary-text);
+  border-radius: 0;
+  outline: none;
+  background: var(--paper);
+  font-weight: 700;
+  text-align: center;
+}
+input[aria-invalid="true"] { border-color: var(--destructive); background: var(--destructive-soft) }
+.mark.current:has(input) { outline: none }

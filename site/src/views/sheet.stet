@@ -6,11 +6,15 @@ import ../rules/marks { Mark }
 import ../rules/numbers { short }
 import ../rules/summary
 import ../state/cursor
+import ../state/entry
 import ../state/gradebook
 import ../state/keys
 import ./figures { LetterBadge, category_class, percent_text }
 
 var is_dragging = false
+
+// Whether the latest press was on the current cell. A second click or tap opens a cell for editing.
+var was_current = false
 
 pub view Sheet() {
   <div class="sheet">
@@ -105,8 +109,12 @@ view StudentRow(line: Size, student: Student, report: Report) {
 live first_of_each_category = gradebook.book.categories.filter_map(it => it.assignments.first()?.id)
 
 view MarkCell(cell: Cell, work: Assignment, mark: Mark, is_dropped: Bool) {
+  live draft = if cursor.cell == cell { entry.draft } else { none }
+
   fn point(event: PointerEvent) {
-    if event.button != 0 { return }
+    if event.button != 0 or @draft is not none { return }
+    entry.keep_or_discard()
+    @was_current = cursor.cell == cell and not event.shift
     cursor.point_at(cell, event.shift)
     @is_dragging = true
   }
@@ -121,16 +129,39 @@ view MarkCell(cell: Cell, work: Assignment, mark: Mark, is_dropped: Bool) {
     class.extra={mark.points() is some(points) and points > work.possible}
     on.mousedown={point(event)}
     on.mouseenter={if @is_dragging { cursor.point_at(cell, true) }}
+    on.click={if @was_current { entry.edit_in_place() }}
   >
-    if mark.points() is some(points) { <span class="points">{short(points)}</span> }
-    match mark {
-      :missing => <abbr class="tag missing" title="Missing">"M"</abbr>
-      :excused => <abbr class="tag excused" title="Excused">"E"</abbr>
-      :late(_) => <abbr class="tag late" title="Late">"L"</abbr>
-      else => {}
+    if @draft is some(draft) {
+      <Editor draft={draft} work={work}/>
+    } else {
+      <MarkText mark={mark}/>
     }
     if is_dropped { <span class="sr-only">" dropped"</span> }
   </td>
+}
+
+view Editor(draft: entry.Draft, work: Assignment) {
+  <input
+    id="entry"
+    aria-label="Score out of {short(work.possible)}"
+    aria-invalid={draft.is_refused}
+    aria-describedby="cell-note"
+    inputmode="decimal"
+    autocomplete="off"
+    value={draft.text}
+    on.input={entry.set_text(value)}
+    on.blur={entry.keep_or_discard()}
+  />
+}
+
+view MarkText(mark: Mark) {
+  if mark.points() is some(points) { <span class="points">{short(points)}</span> }
+  match mark {
+    :missing => <abbr class="tag missing" title="Missing">"M"</abbr>
+    :excused => <abbr class="tag excused" title="Excused">"E"</abbr>
+    :late(_) => <abbr class="tag late" title="Late">"L"</abbr>
+    else => {}
+  }
 }
 
 view Averages() {

@@ -1,0 +1,97 @@
+// Typing into a cell, and marking the selected ones.
+import extra/data_table/cells { Cell }
+import widgets/toasts
+import ../rules/book { Place }
+import ../rules/marks { Mark }
+import ./cursor
+import ./gradebook
+
+pub const how_to_type = "Type a score such as 8.5 or 8.5L, or else M or E."
+
+// Typing a score over late work leaves it late. Editing the cell's own text doesn't, since its L is
+// there to keep or delete.
+pub data Draft { place: Place, text: Text, is_typed_over: Bool, is_refused: Bool = false }
+
+pub var draft: Draft? = none
+
+pub fn type_over(text: Str) {
+  place = cursor.place else return
+  begin(Draft { place, text, is_typed_over: true })
+}
+
+pub fn edit_in_place() {
+  place = cursor.place else return
+  if @draft is none {
+    begin(Draft { place, text: gradebook.book.mark(place).text(), is_typed_over: false })
+  }
+}
+
+fn begin(new_draft: Draft) {
+  cursor.go_to(cursor.cell)
+  @draft = new_draft
+  Window.focus("entry")
+  Window.place_caret("entry", new_draft.text)
+}
+
+pub fn set_text(text: Str) {
+  if @draft is some(draft) { @draft = Draft { ..draft, text, is_refused: false } }
+}
+
+// Saves what has been typed, if anything. Returns false, and leaves it open, if it can't be read.
+pub fn keep() -> Bool {
+  typed = @draft else return true
+  mark = marks.parse(typed.text) else {
+    @draft = Draft { ..typed, is_refused: true }
+    return false
+  }
+
+  @draft = none
+  gradebook.change(book => {
+    book.set_mark(typed.place, match mark {
+      :scored(points) if typed.is_typed_over => book.mark(typed.place).with_points(points)
+      else => mark
+    })
+  })
+
+  true
+}
+
+// For when the teacher has gone elsewhere, so there's no chance to correct a slip.
+pub fn keep_or_discard() {
+  if keep() { return }
+  if @draft is some(draft) {
+    toasts.show("“{draft.text}” wasn't entered. {how_to_type}", kind: :warning)
+  }
+
+  cancel()
+}
+
+pub fn cancel() { @draft = none }
+
+pub fn mark_selected(mark: Mark) {
+  places = selected_places()
+  gradebook.change(book => for place in places { book.set_mark(place, mark) })
+}
+
+// Makes the selected work late, or on time if it's all late already.
+pub fn toggle_late() {
+  places = selected_places()
+  is_late = not places.all(place => gradebook.book.mark(place) is :late(_))
+  gradebook.change(book => {
+    for place in places {
+      book.set_mark(place, book.mark(place).with_lateness(is_late))
+    }
+  })
+}
+
+fn selected_places() -> List<Place> {
+  block = cursor.block
+  var places = List<Place>()
+  for line in block.top..=block.bottom {
+    for column in block.left..=block.right {
+      places.push(cursor.place_at(Cell { line, column }) else continue)
+    }
+  }
+
+  places
+}

@@ -1,0 +1,105 @@
+import test_tabs { BrowserTab, css, open_tab }
+import ../helpers { cell_at, current_cell, grades, open_small_class, press_each, row }
+
+with test_tabs
+
+fn note(tab: BrowserTab) -> Text { tab.texts(css("#cell-note span"))[0] }
+
+test "scores are typed down a column, regraded and saved" {
+  tab = open_small_class()
+  tab.click(cell_at(1, 5))
+  press_each(tab, "9 0 enter m enter 7 2 . 5 enter")
+
+  // Ada's exams are now 170/200, Ben's are 63/200, and Cy has nothing else.
+  expect grades(tab) == ["85.2% B", "50.9% F", "72.5% C"]
+  tab.reload()
+  expect [row(tab, 1)[4], row(tab, 2)[4], row(tab, 3)[4]] == ["90", "M", "72.5"]
+}
+
+test "a new score can move the drop to another" {
+  tab = open_small_class()
+  tab.click(cell_at(1, 2))
+  press_each(tab, "1 9 right")
+  expect row(tab, 1) == ["2 dropped", "19", "45", "80", ""] and current_cell(tab) == (1, 3)
+}
+
+test "missing work costs a student, and excused or cleared work doesn't" {
+  tab = open_small_class()
+  tab.click(cell_at(1, 5))
+  tab.press("m")
+  expect grades(tab)[0] == "58.2% F" and note(tab) == "Missing, which is 0 out of 100."
+  tab.press(each("e", "delete"))
+  expect grades(tab)[0] == "82.2% B"
+}
+
+test "L makes work late, and then on time again" {
+  tab = open_small_class()
+  tab.click(cell_at(1, 4))
+  tab.press("l")
+  expect note(tab) == "80 out of 100, less 10% for being late, is 72."
+  expect grades(tab)[0] == "77.4% C"
+  tab.click("Late")
+  expect row(tab, 1)[3] == "80" and tab.is_focused(css("#sheet"))
+}
+
+test "L may come before or after a score" {
+  tab = open_small_class()
+  press_each(tab, each("l 4 enter", "4 l enter"))
+  expect row(tab, 3)[0] == "4L"
+}
+
+test "deleting the L from a cell's text makes it on time" {
+  tab = open_small_class()
+  tab.double_click(cell_at(2, 4))
+  expect tab.value("Score out of 100") == "70L"
+  press_each(tab, "backspace enter")
+  expect row(tab, 2)[3] == "70"
+}
+
+test "a letter marks the whole block" {
+  tab = open_small_class()
+  tab.click(cell_at(1, 1))
+  press_each(tab, "shift+down shift+right e")
+  expect row(tab, 1) == ["E", "E", "45", "80", ""] and row(tab, 2) == ["E", "E", "40", "70L", ""]
+  expect row(tab, 3) == ["", "", "", "", ""]
+}
+
+test "a slip is refused where it was typed, and Escape brings back the score" {
+  tab = open_small_class()
+  tab.click(cell_at(1, 3))
+  press_each(tab, "- 4 enter")
+  expect note(tab).starts_with("“-4” isn't a score.") and current_cell(tab) == (1, 3)
+  tab.press("escape")
+  expect row(tab, 1)[2] == "45" and tab.is_focused(css("#sheet"))
+}
+
+test "clicking elsewhere keeps a half-typed score in its own cell" {
+  tab = open_small_class()
+  tab.press("4")
+  tab.click(each(cell_at(1, 5), css("th", text: "Ada"), css("#cell-note")))
+  expect row(tab, 3)[0] == "4" and row(tab, 1) == ["2", "13 dropped", "45", "80", ""]
+}
+
+test "clicking away from a slip says that it wasn't entered" {
+  tab = open_small_class()
+  press_each(tab, "4 x")
+  tab.click(cell_at(1, 5))
+  expect row(tab, 3)[0] == "" and tab.has_text(css(".toast"), "“4x” wasn't entered.")
+}
+
+test "a score above the points possible is pointed out" {
+  tab = open_small_class()
+  press_each(tab, "4 5 enter")
+  expect note(tab) == "45 out of 5. That's 40 over, which counts as extra credit."
+  expect tab.texts(css(".extra")) == ["45"]
+}
+
+test "two tabs can enter scores at the same time" {
+  first = open_small_class()
+  second = open_tab("/")
+  first.press("4")
+  second.click(cell_at(3, 4))
+  press_each(second, "6 0 enter")
+  first.press("enter")
+  expect row(first, 3) == ["4", "", "", "60", ""] and row(second, 3) == row(first, 3)
+}

@@ -1,0 +1,62 @@
+// The bar under the grid. It says how the current cell counts, and has a button for each letter.
+import ../rules/course { Assignment, Category, Student }
+import ../rules/grading
+import ../rules/marks { Mark }
+import ../rules/numbers { short }
+import ../state/cursor
+import ../state/entry
+import ../state/gradebook
+
+pub view CellBar() {
+  student = cursor.student else return
+  work = cursor.work else return
+  category = gradebook.book.category_of(work.id) else return
+
+  <footer>
+    <p id="cell-note" role="status">
+      <b>"{student.name} · {work.name} "</b>
+      if entry.draft is some(draft) and draft.is_refused {
+        <span class="danger">"“{draft.text}” isn't a score. {entry.how_to_type}"</span>
+      } else {
+        <span>{describe(category, work, student)}</span>
+      }
+    </p>
+    <div role="group" aria-label="Mark the selected work" on.click={Window.focus("sheet")}>
+      <button class="ghost small" on.click={entry.mark_selected(:missing)}>
+        <span class="tag missing" aria-hidden="true">"M"</span>"Missing"
+      </button>
+      <button class="ghost small" on.click={entry.toggle_late()}>
+        <span class="tag late" aria-hidden="true">"L"</span>"Late"
+      </button>
+      <button class="ghost small" on.click={entry.mark_selected(:excused)}>
+        <span class="tag excused" aria-hidden="true">"E"</span>"Excused"
+      </button>
+      <button class="ghost small" on.click={entry.mark_selected(:ungraded)}>"Clear"</button>
+    </div>
+  </footer>
+}
+
+fn describe(category: Category, work: Assignment, student: Student) -> Text {
+  mark = student.mark(work.id)
+  var text = describe_mark(category, work, mark)
+  if mark.points() is some(points) and points > work.possible {
+    text += " That's {short(points - work.possible)} over, which counts as extra credit."
+  }
+
+  if grading.grade_category(category, student).dropped().has(work) { text += " It's dropped." }
+  text
+}
+
+fn describe_mark(category: Category, work: Assignment, mark: Mark) -> Text {
+  out_of = "out of {short(work.possible)}"
+  match mark {
+    :ungraded => "Not graded yet. Type a score {out_of}, then Enter."
+    :excused => "Excused, so it doesn't count."
+    :missing => "Missing, which is 0 {out_of}."
+    :scored(points) => "{short(points)} {out_of}."
+    :late(none) => "Handed in late. It won't count until it has a score."
+    :late(some(points)) if mark.earned(category.late_penalty) is some(left) and left < points =>
+      "{short(points)} {out_of}, less {category.late_penalty}% for being late, is {short(left)}."
+    :late(some(points)) => "{short(points)} {out_of}, and late, with nothing taken off."
+  }
+}
