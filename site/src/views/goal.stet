@@ -1,0 +1,59 @@
+// The score that a student needs on the remaining work, to reach the next letter.
+import ../rules/letters { Letter, Scale }
+import ../rules/numbers { Percent, WholePercent, short }
+import ../rules/outlook { Outlook }
+import ./figures { LetterBadge }
+
+pub view Goal(grade: Percent, scale: Scale, ahead: Outlook?) {
+  <section id="goal">
+    match (ahead, scale.next(grade), scale.reached(grade)) {
+      (none, _, _) => <p>"No work remains that could change this grade."</p>
+      (some(it), some(next), current) => {
+        <Target verb="reach" letter={next} ahead={it}/>
+        if current is some(letter) { <p class="aside">{keeping(letter, it)}</p> }
+      }
+      (some(it), none, some(top)) => {
+        <Target verb="keep" letter={top} ahead={it}/>
+        <p class="aside">"There's no higher letter."</p>
+      }
+      else => {}
+    }
+  </section>
+}
+
+view Target(verb: Str, letter: Letter, ahead: Outlook) {
+  <h3>"To {verb} " <LetterBadge name={letter.name}/> <small>" at {letter.cutoff}%"</small></h3>
+  if ahead.needed(letter.cutoff) is some(score) {
+    <Needed score={score} ahead={ahead}/>
+  } else {
+    <p class="answer"><strong class="words">"Out of reach"</strong></p>
+    <p>"Full marks on the remaining work would make {ahead.grades[100]}%."</p>
+  }
+}
+
+view Needed(score: WholePercent, ahead: Outlook) {
+  count = ahead.remaining.size
+
+  <p class="answer">
+    <strong>"{score}% "</strong>
+    if count == 1 { "on the last assignment" } else { "on each of the {count} assignments left" }
+  </p>
+  <ul>
+    for work in ahead.remaining {
+      <li>
+        <span>"{work.name} "</span>
+        <b>
+          {short(outlook.points_for(score, work.possible))}<small>"/{short(work.possible)}"</small>
+        </b>
+      </li>
+    }
+  </ul>
+}
+
+fn keeping(letter: Letter, ahead: Outlook) -> Text {
+  match ahead.needed(letter.cutoff) {
+    some(0) => "The {letter.name} is safe, whatever happens."
+    some(score) => "Keeping the {letter.name} takes {score}%."
+    none => "Even that wouldn't keep the {letter.name}."
+  }
+}

@@ -1,0 +1,67 @@
+import test_tabs { BrowserTab, css }
+import ../helpers { cell_at, grades, open_small_class, press_each }
+
+with test_tabs
+
+fn goal(tab: BrowserTab) -> List<Text> { tab.texts(css("#goal h3, #goal p, #goal li")) }
+
+test "selecting a student shows the score that they need" {
+  tab = open_small_class()
+  tab.click(css("th", text: "Ben"))
+  expect tab.texts(css(".seal, aside h2, #standing"))
+    == ["D", "Ben", "69.8% in the course · 1 missing"]
+
+  // Ben has 32 from quizzes and 18.9 from the midterm, and the final is worth 30.
+  expect goal(tab) == [
+    "To reach C at 70.0%",
+    "64% on the last assignment",
+    "Final 64/100",
+    "Keeping the D takes 31%.",
+  ]
+}
+
+test "the score that's shown earns the letter, and a point less doesn't" {
+  tab = open_small_class()
+  tab.click(cell_at(2, 5))
+  press_each(tab, "6 4 tab")
+  expect grades(tab)[1] == "70.1% C"
+  press_each(tab, "6 3 tab")
+  expect grades(tab)[1] == "69.8% D"
+  expect goal(tab) == ["No work remains that could change this grade."]
+}
+
+test "a letter that full marks wouldn't earn is out of reach" {
+  tab = open_small_class()
+  tab.click(css("th", text: "Ada"))
+  expect goal(tab) == [
+    "To reach A at 90.0%",
+    "Out of reach",
+    "Full marks on the remaining work would make 88.2%.",
+    "Keeping the B takes 73%.",
+  ]
+}
+
+test "a student with the top letter is shown how to keep it" {
+  tab = open_small_class()
+  expect tab.is_visible("No grade yet") and goal(tab) == []
+  tab.click(cell_at(3, 4))
+  press_each(tab, "1 0 0 enter")
+
+  // The midterm gives Cy 30, and 86% of the other 70 is just over 60.
+  expect goal(tab) == [
+    "To keep A at 90.0%",
+    "86% on each of the 4 assignments left",
+    "Pop 4.3/5",
+    "Cells 17.2/20",
+    "Genes 43/50",
+    "Final 86/100",
+    "There's no higher letter.",
+  ]
+}
+
+test "a failing student is shown how to pass" {
+  tab = open_small_class()
+  tab.click(cell_at(3, 4))
+  tab.press("m")
+  expect goal(tab)[..2] == ["To reach D at 60.0%", "86% on each of the 4 assignments left"]
+}

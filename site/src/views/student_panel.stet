@@ -1,0 +1,38 @@
+// The selected student's grade, where it comes from, and where it could go.
+import ../rules/outlook
+import ../state/cursor
+import ../state/gradebook
+import ./goal { Goal }
+
+pub view StudentPanel() {
+  live ahead = if cursor.student is some(it) {
+    outlook.outlook(gradebook.book.categories, it)
+  } else {
+    none
+  }
+
+  student = cursor.student else return
+  report = gradebook.reports[cursor.cell.line]
+  scale = gradebook.book.scale
+  missing = gradebook.assignments.count(work => student.mark(work.id) is :missing)
+
+  <aside aria-label="Selected student">
+    <header>
+      if report.percent is some(percent) {
+        <span class="seal" data-letter={scale.name_for(percent)}>{scale.name_for(percent)}</span>
+      }
+      <hgroup>
+        <h2>{student.name}</h2>
+        <p id="standing">
+          if report.percent is some(percent) {
+            <b>"{percent}%"</b>" in the course"
+          } else {
+            "No grade yet"
+          }
+          if missing > 0 { " · " <span class="danger">"{missing} missing"</span> }
+        </p>
+      </hgroup>
+    </header>
+    if report.percent is some(percent) { <Goal grade={percent} scale={scale} ahead={@ahead}/> }
+  </aside>
+}
