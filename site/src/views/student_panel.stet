@@ -1,8 +1,11 @@
 // The selected student's grade, where it comes from, and where it could go.
-import ../rules/outlook
+import ../rules/letters { Scale }
+import ../rules/numbers { Percent, WholePercent }
+import ../rules/outlook { Outlook }
 import ../state/cursor
 import ../state/gradebook
 import ./goal { Goal }
+import ./what_if { WhatIf }
 
 pub view StudentPanel() {
   live ahead = if cursor.student is some(it) {
@@ -34,5 +37,18 @@ pub view StudentPanel() {
       </hgroup>
     </header>
     if report.percent is some(percent) { <Goal grade={percent} scale={scale} ahead={@ahead}/> }
+    if @ahead is some(ahead) {
+      <WhatIf
+        key={student.id}
+        ahead={ahead}
+        scale={scale}
+        suggested={goal_score(report.percent, scale, ahead) else 100}
+      />
+    }
   </aside>
+}
+
+fn goal_score(percent: Percent?, scale: Scale, ahead: Outlook) -> WholePercent? {
+  grade = try percent
+  ahead.needed((try (scale.next(grade) else scale.reached(grade))).cutoff)
 }

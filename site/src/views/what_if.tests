@@ -1,0 +1,33 @@
+import test_tabs { css }
+import ../helpers { open_small_class, row }
+
+with test_tabs
+
+test "the slider tries a score without entering it" {
+  tab = open_small_class()
+  tab.click(css("th", text: "Ben"))
+  expect tab.texts(css("#what-if")) == ["With 64% on what's left: 70.1% C"]
+  tab.type("Score on the remaining work", "100")
+  expect tab.texts(css("#what-if")) == ["With 100% on what's left: 80.9% B"]
+  expect row(tab, 2)[4] == ""
+}
+
+test "the slider starts over for another student" {
+  tab = open_small_class()
+  tab.type("Score on the remaining work", "5")
+  tab.click(css("th", text: "Ben"))
+  expect tab.value("Score on the remaining work") == "64"
+}
+
+test "the chart draws that student's grades over the letters" {
+  tab = open_small_class()
+  tab.click(css("th", text: "Ben"))
+  tab.type("Score on the remaining work", "50")
+
+  // Ben could end on 50.9 to 80.9, so the plot's 120 units run from 82.9 down to 48.9.
+  points = (tab.attribute(css("aside polyline"), "points") else "").words().list()
+  expect [points[0], points[50], points[100]] == ["0,112.9", "130,60.0", "260,7.1"]
+  expect tab.count(css("aside circle[cx='130'][cy='60']")) == 1
+  expect tab.texts(css("aside svg text")) == ["B", "80.0", "C", "70.0", "D", "60.0", "F"]
+  expect tab.attribute(css("[data-letter=D] rect"), "y")?.first_bytes(4) == "45.5"
+}
