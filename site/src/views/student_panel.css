@@ -13,7 +13,7 @@ aside {
 }
 header { display: flex; align-items: center; gap: 0.8rem }
 hgroup { flex: 1; min-width: 0 }
-h2 { font-size: 1.4rem; line-height: 1.15 }
+h2 { font: 700 1.5rem / 1.15 var(--font-heading) }
 b { color: var(--foreground) }
 .seal {
   display: grid;

@@ -4,6 +4,7 @@ import ../rules/numbers { Percent, WholePercent }
 import ../rules/outlook { Outlook }
 import ../state/cursor
 import ../state/gradebook
+import ./breakdown { Breakdown }
 import ./goal { Goal }
 import ./what_if { WhatIf }
 
@@ -45,6 +46,7 @@ pub view StudentPanel() {
         suggested={goal_score(report.percent, scale, ahead) else 100}
       />
     }
+    <Breakdown categories={gradebook.book.categories} student={student} report={report}/>
   </aside>
 }
 
