@@ -1,16 +1,25 @@
+import widgets/shortcuts
 import widgets/toasts
-import ./state/gradebook
+import widgets/tooltips
+import ./state/commands
 import ./views/cell_bar { CellBar }
 import ./views/sheet { Sheet }
 import ./views/student_panel { StudentPanel }
+import ./views/toolbar { Toolbar }
 
 view Page() {
-  <div class="app">
-    <header><h1>{gradebook.book.name}</h1></header>
+  var listener = shortcuts.Listener()
+
+  <div
+    class="app"
+    on.keydown={if @listener.press(event, commands.all) is some(chosen) { commands.run(chosen) }}
+  >
+    <Toolbar/>
     <main>
       <section class="scores"><Sheet/><CellBar/></section>
       <StudentPanel/>
     </main>
     <toasts.ToastList/>
+    <tooltips.Tooltips/>
   </div>
 }

@@ -40,6 +40,18 @@ pub fn Book.set_mark(edit self, place: Place, mark: Mark) {
   }
 }
 
+// The first of this gradebook's cells that has a different mark in the other.
+pub fn Book.first_difference(self, other: Book) -> Place? {
+  for work in @assignments() {
+    for student in @students {
+      place = Place { student_id: student.id, assignment_id: work.id }
+      if student.mark(work.id) != other.mark(place) { return place }
+    }
+  }
+
+  none
+}
+
 pub fn Book.add_student(edit self, name: Str) -> ignorable Int {
   id = @new_id()
   @students.push(Student { id, name })

@@ -43,6 +43,14 @@ pub fn go_to_student(id: Int) {
   go_to(Cell { ..@cell, line })
 }
 
+pub fn go_to_place(target: Place) {
+  go_to(cell_now(Spot {
+    cell: @cell,
+    student_id: target.student_id,
+    assignment_id: target.assignment_id,
+  }))
+}
+
 // Returns false if the cursor is already at that edge.
 pub fn move(direction: Move, extend: Bool = false) -> ignorable Bool {
   last = Cell {

@@ -1,0 +1,27 @@
+// What the toolbar and the shortcuts do.
+import widgets/shortcuts { Command }
+import ./cursor
+import ./gradebook
+
+pub type Action = undo | redo
+
+pub const all: List<Command<Action>> = [
+  Command { id: :undo, label: "Undo", keys: "mod+z" },
+  Command { id: :redo, label: "Redo", keys: "mod+shift+z" },
+]
+
+pub fn run(chosen: Action) {
+  match chosen {
+    :undo => show_change(() => gradebook.take_back())
+    :redo => show_change(() => gradebook.redo())
+  }
+
+  Window.focus("sheet")
+}
+
+// Takes the cursor to the mark that a step changes, which may be out of view.
+fn show_change(step: fn()) {
+  before = copy gradebook.book
+  step()
+  if gradebook.book.first_difference(before) is some(place) { cursor.go_to_place(place) }
+}

@@ -1,0 +1,28 @@
+import test_tabs { css, open_tab }
+import ../helpers { cell_at, current_cell, open_small_class, press_each, row }
+
+with test_tabs
+
+test "Undo brings back a score and goes to it, and Redo enters it again" {
+  tab = open_small_class()
+  tab.click(cell_at(1, 3))
+  press_each(tab, "9 enter right ctrl+z")
+  expect row(tab, 1)[2] == "45" and current_cell(tab) == (1, 3) and tab.is_disabled("Undo")
+  tab.click("Redo")
+  expect row(tab, 1)[2] == "9 dropped" and tab.is_focused(css("#sheet"))
+}
+
+test "a key that changes nothing isn't a step" {
+  tab = open_small_class()
+  press_each(tab, "m m ctrl+z")
+  expect row(tab, 3)[0] == "" and tab.is_disabled("Undo")
+}
+
+test "Undo can't erase another tab's work" {
+  first = open_small_class()
+  first.press("m")
+  second = open_tab("/")
+  second.press("e")
+  first.press("ctrl+z")
+  expect row(first, 3) == ["M", "E", "", "", ""]
+}
