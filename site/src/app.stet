@@ -1,6 +1,7 @@
 import widgets/shortcuts
 import widgets/toasts
 import widgets/tooltips
+import ./state/clipboard
 import ./state/commands
 import ./views/cell_bar { CellBar }
 import ./views/sheet { Sheet }
@@ -12,6 +13,7 @@ view Page() {
 
   <div
     class="app"
+    on.paste={if not event.in_text_field { clipboard.paste(event.text) }}
     on.keydown={if @listener.press(event, commands.all) is some(chosen) { commands.run(chosen) }}
   >
     <Toolbar/>

@@ -1,5 +1,6 @@
 // What each key does in the grid.
 import extra/data_table/cells
+import ./clipboard
 import ./cursor
 import ./entry
 
@@ -35,8 +36,9 @@ fn press_on_cell(event: KeyEvent) -> Bool {
     return true
   }
 
-  if is_command { return false }
   match event.key {
+    "c" | "C" if is_command and not event.shift => clipboard.copy_selected()
+    _ if is_command => return false
     "Enter" => cursor.move(if event.shift { :up } else { :down })
     // At either end of a row, Tab leaves the grid.
     "Tab" => return cursor.move(if event.shift { :back } else { :forward })

@@ -1,0 +1,35 @@
+import test_tabs { css }
+import ../helpers { cell_at, open_small_class, press_each, row }
+
+with test_tabs
+
+test "a block from a spreadsheet is pasted at the cursor, as one step" {
+  tab = open_small_class()
+  tab.click(cell_at(2, 4))
+  tab.paste(css("#sheet"), "71\tm\r\n88.5L\texcused\r\n")
+  expect row(tab, 2)[3..] == ["71", "M"] and row(tab, 3)[3..] == ["88.5L", "E"]
+  expect tab.is_visible("Pasted 4 cells.")
+  tab.press("ctrl+z")
+  expect row(tab, 2)[3..] == ["70L", ""] and row(tab, 3)[3..] == ["", ""]
+}
+
+test "one value fills the selection" {
+  tab = open_small_class()
+  press_each(tab, "end shift+up")
+  tab.paste(css("#sheet"), "90")
+  expect [row(tab, 1)[4], row(tab, 2)[4], row(tab, 3)[4]] == ["", "90", "90"]
+}
+
+test "a paste that's too long, or has a bad cell, changes nothing" {
+  tab = open_small_class()
+  tab.click(cell_at(2, 5))
+  tab.paste(css("#sheet"), each("1\n2\n3", "1\nabsent"))
+  expect tab.has_text(css(".toast"), "Nothing was pasted") and tab.is_disabled("Undo")
+}
+
+test "the selection is copied as it would be typed" {
+  tab = open_small_class()
+  tab.click(cell_at(1, 2))
+  press_each(tab, "shift+down shift+right shift+right ctrl+c")
+  expect tab.copied() == "13\t45\t80\r\nE\t40\t70L\r\n"
+}
