@@ -1,8 +1,10 @@
 import widgets/shortcuts
 import widgets/toasts
 import widgets/tooltips
+import ./forms/open_dialog { OpenDialog }
 import ./state/clipboard
 import ./state/commands
+import ./state/dialogs
 import ./views/cell_bar { CellBar }
 import ./views/sheet { Sheet }
 import ./views/student_panel { StudentPanel }
@@ -13,7 +15,9 @@ view Page() {
 
   <div
     class="app"
-    on.paste={if not event.in_text_field { clipboard.paste(event.text) }}
+    on.paste={
+      if not event.in_text_field and dialogs.current is none { clipboard.paste(event.text) }
+    }
     on.keydown={if @listener.press(event, commands.all) is some(chosen) { commands.run(chosen) }}
   >
     <Toolbar/>
@@ -21,6 +25,7 @@ view Page() {
       <section class="scores"><Sheet/><CellBar/></section>
       <StudentPanel/>
     </main>
+    <OpenDialog/>
     <toasts.ToastList/>
     <tooltips.Tooltips/>
   </div>

@@ -58,6 +58,10 @@ pub fn Book.add_student(edit self, name: Str) -> ignorable Int {
   id
 }
 
+pub fn Book.rename_student(edit self, id: Int, name: Str) {
+  if edit @students.first_where(it => it.id == id) is some(student) { student.name = name }
+}
+
 // The category is given a new id, in place of the one that it has.
 pub fn Book.add_category(edit self, category: Category) -> ignorable Int {
   id = @new_id()

@@ -1,9 +1,11 @@
 // What the toolbar and the shortcuts do.
 import widgets/shortcuts { Command }
 import ./cursor
+import ./dialogs { Dialog }
 import ./gradebook
+import ./sorting { Order }
 
-pub type Action = undo | redo
+pub type Action = undo | redo | sort(Order) | open(Dialog)
 
 pub const all: List<Command<Action>> = [
   Command { id: :undo, label: "Undo", keys: "mod+z" },
@@ -14,6 +16,8 @@ pub fn run(chosen: Action) {
   match chosen {
     :undo => show_change(() => gradebook.take_back())
     :redo => show_change(() => gradebook.redo())
+    :sort(order) => sorting.sort_students(order)
+    :open(dialog) => return dialogs.open(dialog)
   }
 
   Window.focus("sheet")

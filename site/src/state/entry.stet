@@ -14,6 +14,13 @@ pub data Draft { place: Place, text: Text, is_typed_over: Bool, is_refused: Bool
 
 pub var draft: Draft? = none
 
+// Another tab can remove the cell that's being typed in.
+task drop_stranded_draft {
+  run while @draft is some(it) and it.place != cursor.place
+
+  cancel()
+}
+
 pub fn type_over(text: Str) {
   place = cursor.place else return
   begin(Draft { place, text, is_typed_over: true })

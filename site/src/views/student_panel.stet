@@ -1,8 +1,10 @@
 // The selected student's grade, where it comes from, and where it could go.
+import icons { Icon }
 import ../rules/letters { Scale }
 import ../rules/numbers { Percent, WholePercent }
 import ../rules/outlook { Outlook }
 import ../state/cursor
+import ../state/dialogs
 import ../state/gradebook
 import ./breakdown { Breakdown }
 import ./goal { Goal }
@@ -36,6 +38,14 @@ pub view StudentPanel() {
           if missing > 0 { " · " <span class="danger">"{missing} missing"</span> }
         </p>
       </hgroup>
+      <button
+        class="ghost icon"
+        aria-label="Edit {student.name}"
+        data-tip="Rename or remove"
+        on.click={dialogs.open(:edit_student(student))}
+      >
+        <Icon name={icons.pencil}/>
+      </button>
     </header>
     if report.percent is some(percent) { <Goal grade={percent} scale={scale} ahead={@ahead}/> }
     if @ahead is some(ahead) {

@@ -7,3 +7,8 @@ header {
 }
 h1 { overflow: hidden; font-size: 1.35rem; text-overflow: ellipsis; white-space: nowrap }
 .tools { display: flex; flex: none; gap: 0.15rem; margin-left: auto }
+
+@media (width < 68rem) {
+  .worded { padding-inline: 0.5rem }
+  .worded span { display: none }
+}

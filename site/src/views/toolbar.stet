@@ -1,31 +1,47 @@
 // The bar across the top of the page.
 import icons { Icon }
-import ../state/commands { run }
+import widgets/menus
+import ../state/commands { Action, run }
 import ../state/gradebook
+import ../state/sorting { Order }
 
 pub view Toolbar() {
   <header>
     <img src="/icon.svg" alt="Gradebook With Fair Drops" width="30" height="30"/>
     <h1>{gradebook.book.name}</h1>
     <div class="tools">
-      <button
-        class="ghost icon"
-        aria-label="Undo"
-        data-tip="Undo"
-        disabled={not gradebook.can_undo}
-        on.click={run(:undo)}
-      >
+      <IconButton label="Undo" does={:undo} disabled={not gradebook.can_undo}>
         <Icon name={icons.undo_2}/>
-      </button>
-      <button
-        class="ghost icon"
-        aria-label="Redo"
-        data-tip="Redo"
-        disabled={not gradebook.can_redo}
-        on.click={run(:redo)}
-      >
+      </IconButton>
+      <IconButton label="Redo" does={:redo} disabled={not gradebook.can_redo}>
         <Icon name={icons.redo_2}/>
-      </button>
+      </IconButton>
+      <WordButton label="Add students" does={:open(:add_students)}>
+        <Icon name={icons.user_plus}/>
+      </WordButton>
+      <MoreMenu/>
     </div>
   </header>
+}
+
+view IconButton(label: Str, does: Action, children: view(), ...button) {
+  <button class="ghost icon" aria-label={label} data-tip={label} on.click={run(does)} ...>
+    children()
+  </button>
+}
+
+// A narrow window has room only for its icon.
+view WordButton(label: Str, does: Action, children: view()) {
+  <button class="ghost worded" aria-label={label} on.click={run(does)}>
+    children() <span>{label}</span>
+  </button>
+}
+
+view MoreMenu() {
+  <menus.Menu class="ghost icon" aria-label="More">
+    view label() { <Icon name={icons.ellipsis}/> }
+    for order in Order.all {
+      <menus.MenuItem on.click={run(:sort(order))}>{order.label}</menus.MenuItem>
+    }
+  </menus.Menu>
 }

@@ -1,0 +1,35 @@
+import widgets/dialog
+import ../state/dialogs
+
+// A form in a dialog. A stray click outside doesn't close it, since that would lose what was typed.
+// `extra` is for a button at the other end of the footer, such as Delete.
+pub view FormDialog(
+  title: Str,
+  accept: Str,
+  can_accept: Bool,
+  on.accept,
+  children: view(),
+  extra: view() = view() {},
+  is_wide: Bool = false,
+) {
+  <dialog.AlertDialog
+    aria-label={title}
+    class={if is_wide { "roomy" } else { "snug" }}
+    on.close={dialogs.close()}
+  >
+    <form
+      on.submit={
+        on.accept()
+        dialogs.close()
+      }
+    >
+      <h2>{title}</h2>
+      children()
+      <footer>
+        <div>extra()</div>
+        <button type="button" on.click={dialogs.close()}>"Cancel"</button>
+        <button class="primary" disabled={not can_accept}>{accept}</button>
+      </footer>
+    </form>
+  </dialog.AlertDialog>
+}

@@ -1,0 +1,69 @@
+import test_tabs { css, open_tab }
+import ../helpers { current_cell, names, open_small_class, press_each, row }
+
+with test_tabs
+
+test "a pasted roster is added, and is ready for scores" {
+  tab = open_small_class()
+  tab.click("Add students")
+  expect tab.is_disabled("Add 0 students")
+  tab.type(css("textarea"), "Di\tAbara\n\nEd Young\n")
+  tab.click("Add 2 students")
+  press_each(tab, "3 enter")
+  expect names(tab) == ["Ada", "Ben", "Cy", "Di Abara", "Ed Young"] and row(tab, 4)[0] == "3"
+}
+
+test "a student is renamed, unless the form is canceled" {
+  tab = open_small_class()
+  tab.click("Edit Cy")
+  tab.type("Name", "Wrong")
+  tab.press("escape")
+  tab.click("Edit Cy")
+  expect tab.value("Name") == "Cy"
+  tab.type("Name", " Cyrus ")
+  tab.press("enter")
+  expect names(tab) == ["Ada", "Ben", "Cyrus"]
+}
+
+test "Undo brings back a removed student, with their marks" {
+  tab = open_small_class()
+  tab.press("up")
+  tab.click("Edit Ben")
+  tab.click("Remove")
+  expect names(tab) == ["Ada", "Cy"]
+  tab.press("ctrl+z")
+  expect row(tab, 2) == ["M dropped", "E", "40", "70L", ""]
+}
+
+test "a half-typed score goes to nobody else if another tab removes its student" {
+  first = open_small_class()
+  first.press("4")
+  second = open_tab("/")
+  second.click("Edit Cy")
+  second.click("Remove")
+  first.press("enter")
+  expect names(first) == ["Ada", "Ben"] and row(first, 2)[0] == "M dropped"
+}
+
+test "the cursor follows its student through a sort, and rows then stay put" {
+  tab = open_small_class()
+  tab.press("up")
+  tab.click("More")
+  tab.click("Sort by grade, lowest first")
+  expect names(tab) == ["Ben", "Ada", "Cy"] and current_cell(tab) == (1, 1)
+  press_each(tab, "9 9 enter")
+  expect names(tab) == ["Ben", "Ada", "Cy"] and row(tab, 1)[0] == "99"
+}
+
+test "names sort by their last word, or as they're written" {
+  tab = open_small_class()
+  tab.click("Add students")
+  tab.type(css("textarea"), "Di Abara")
+  tab.click("Add 1 student")
+  tab.click("More")
+  tab.click("Sort by last name")
+  expect names(tab) == ["Di Abara", "Ada", "Ben", "Cy"]
+  tab.click("More")
+  tab.click("Sort by name, as written")
+  expect names(tab) == ["Ada", "Ben", "Cy", "Di Abara"]
+}

@@ -1,0 +1,14 @@
+// Which dialog is open. One that edits something has that as it was when the dialog opened.
+import ../rules/course { Student }
+
+pub type Dialog = add_students | edit_student(Student)
+
+pub var current: Dialog? = none
+
+pub fn open(dialog: Dialog) { @current = dialog }
+
+// The keys go back to the grid, so the teacher can carry on typing.
+pub fn close() {
+  @current = none
+  Window.focus("sheet")
+}
