@@ -1,4 +1,5 @@
 import ../state/dialogs
+import ./assignment { AssignmentForm }
 import ./students { AddStudents, EditStudent }
 
 pub view OpenDialog() {
@@ -7,5 +8,7 @@ pub view OpenDialog() {
   match dialog {
     :add_students => <AddStudents/>
     :edit_student(student) => <EditStudent key={student.id} student={student}/>
+    :add_assignment => <AssignmentForm key="new" existing={none}/>
+    :edit_assignment(work) => <AssignmentForm key={work.id} existing={work}/>
   }
 }

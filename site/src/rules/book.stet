@@ -82,6 +82,26 @@ pub fn Book.add_assignment(
   id
 }
 
+// Replaces the assignment that has this one's id. If it's in another category, it moves.
+pub fn Book.update_assignment(edit self, category_id: Int, work: Assignment) {
+  to = @categories.find_where(category => category.id == category_id) else return
+  if @categories[to].assignments.find_where(it => it.id == work.id) is some(at) {
+    @categories[to].assignments[at] = work
+  } else if @category_of(work.id) is not none {
+    @unlist(work.id)
+    @categories[to].assignments.push(work)
+  }
+}
+
+pub fn Book.remove_assignment(edit self, id: Int) {
+  @unlist(id)
+  for edit student in @students { student.set_mark(id, :ungraded) }
+}
+
+fn Book.unlist(edit self, assignment_id: Int) {
+  for edit category in @categories { category.assignments.retain(it => it.id != assignment_id) }
+}
+
 fn Book.new_id(edit self) -> Int {
   @next_id += 1
   @next_id - 1

@@ -43,6 +43,11 @@ pub fn go_to_student(id: Int) {
   go_to(Cell { ..@cell, line })
 }
 
+pub fn go_to_assignment(id: Int, from_top: Bool = false) {
+  column = gradebook.assignments.find_where(it => it.id == id) else return
+  go_to(Cell { line: if from_top { 0 } else { @cell.line }, column })
+}
+
 pub fn go_to_place(target: Place) {
   go_to(cell_now(Spot {
     cell: @cell,

@@ -1,7 +1,11 @@
 // Which dialog is open. One that edits something has that as it was when the dialog opened.
-import ../rules/course { Student }
+import ../rules/course { Assignment, Student }
 
-pub type Dialog = add_students | edit_student(Student)
+pub type Dialog =
+  | add_students
+  | edit_student(Student)
+  | add_assignment
+  | edit_assignment(Assignment)
 
 pub var current: Dialog? = none
 

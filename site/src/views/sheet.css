@@ -72,6 +72,8 @@ thead :is(.student, .grade, .work) { border-bottom-color: var(--strong-rule) }
 }
 
 .work { height: 3.5rem; min-width: var(--work-width); max-width: var(--work-width); font-size: 0.75rem; font-weight: 500; line-height: 1.2; white-space: normal }
+.work button { display: grid; align-content: center; gap: 0; width: 100%; height: 3.4rem; padding: 0 0.2rem; border-radius: 0; text-align: center; cursor: pointer }
+.work:hover { --row: var(--accent) }
 .work span { display: -webkit-box; overflow: hidden; overflow-wrap: anywhere; -webkit-box-orient: vertical; -webkit-line-clamp: 2 }
 .work small { color: var(--muted-foreground); font-size: inherit; font-weight: 400 }
 

@@ -6,6 +6,7 @@ import ../rules/marks { Mark }
 import ../rules/numbers { short }
 import ../rules/summary
 import ../state/cursor
+import ../state/dialogs
 import ../state/entry
 import ../state/gradebook
 import ../state/keys
@@ -64,12 +65,21 @@ view Headings() {
         for position, work in category.assignments {
           <th
             class="work"
+            aria-label="{work.name}, out of {short(work.possible)}"
             class.opens-category={position == 0}
             class.current={cursor.work?.id == work.id}
             scope="col"
           >
-            <span>{work.name}</span>
-            <small>"/{short(work.possible)}"</small>
+            <button
+              class="plain"
+              tabindex="-1"
+              aria-label="Edit {work.name}"
+              data-tip="Edit {work.name}"
+              on.click={dialogs.open(:edit_assignment(work))}
+            >
+              <span>{work.name}</span>
+              <small>"/{short(work.possible)}"</small>
+            </button>
           </th>
         }
       }

@@ -16,6 +16,9 @@ pub view Toolbar() {
       <IconButton label="Redo" does={:redo} disabled={not gradebook.can_redo}>
         <Icon name={icons.redo_2}/>
       </IconButton>
+      <WordButton label="Add assignment" does={:open(:add_assignment)}>
+        <Icon name={icons.file_plus}/>
+      </WordButton>
       <WordButton label="Add students" does={:open(:add_students)}>
         <Icon name={icons.user_plus}/>
       </WordButton>

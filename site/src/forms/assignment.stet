@@ -1,0 +1,70 @@
+// Adding, changing and deleting an assignment.
+import widgets/toasts
+import ../rules/course { Assignment }
+import ../rules/numbers { Possible }
+import ../state/cursor
+import ../state/dialogs
+import ../state/gradebook
+import ./form_dialog { FormDialog }
+
+// With no `existing` assignment, it adds one. That starts out like the one at the cursor.
+pub view AssignmentForm(existing: Assignment?) {
+  var name = existing?.name else ""
+  var possible: Possible? = (existing else cursor.work)?.possible else 10
+  var category_id: Int? = category_like(existing else cursor.work)
+
+  fn save() {
+    (some(points), some(category)) = (@possible, @category_id) else return
+    var id = existing?.id
+    gradebook.change(book => {
+      if id is some(known) {
+        book.update_assignment(category, Assignment {
+          id: known,
+          name: @name.trim(),
+          possible: points,
+        })
+      } else {
+        id = book.add_assignment(category, @name.trim(), points)
+      }
+    })
+
+    if id is some(saved) { cursor.go_to_assignment(saved, from_top: existing is none) }
+  }
+
+  fn delete(work: Assignment) {
+    gradebook.change(book => book.remove_assignment(work.id))
+    toasts.show("Deleted {work.name}. Undo brings it back.")
+    dialogs.close()
+  }
+
+  <FormDialog
+    title={if existing is none { "Add an assignment" } else { "Edit assignment" }}
+    accept={if existing is none { "Add" } else { "Save" }}
+    can_accept={not @name.is_blank() and @category_id is not none}
+    on.accept={save()}
+  >
+    view extra() {
+      if existing is some(work) {
+        <button type="button" class="ghost danger" on.click={delete(work)}>"Delete"</button>
+      }
+    }
+    <label>"Name" <input autofocus autocomplete="off" value={edit @name}/></label>
+    <label>"Points possible" <input required inputmode="decimal" value={edit @possible}/></label>
+    <label>
+      "Category"
+      <select value={edit @category_id}>
+        for category in gradebook.book.categories {
+          <option value={category.id}>{category.name}</option>
+        }
+      </select>
+    </label>
+  </FormDialog>
+}
+
+fn category_like(work: Assignment?) -> Int? {
+  if work is some(it) {
+    gradebook.book.category_of(it.id)?.id
+  } else {
+    gradebook.book.categories.first()?.id
+  }
+}

@@ -1,0 +1,55 @@
+import test_tabs { BrowserTab, css }
+import ../helpers { grades, open_small_class, press_each, row }
+
+with test_tabs
+
+fn headings(tab: BrowserTab) -> List<Text> { tab.texts(css(".work span")) }
+
+test "a new assignment joins its category, and the cursor goes to the top of it" {
+  tab = open_small_class()
+  tab.click("Add assignment")
+  expect tab.is_disabled("Add")
+  tab.type("Name", "Plants")
+  tab.type("Points possible", "25")
+  press_each(tab, "enter 2 5 enter")
+  expect headings(tab) == ["Pop", "Cells", "Genes", "Plants", "Midterm", "Final"]
+
+  // Ada's quizzes are now 72/80.
+  expect row(tab, 1)[3] == "25" and grades(tab)[0] == "84.0% B"
+}
+
+test "an assignment has to be worth some points" {
+  tab = open_small_class()
+  tab.click("Edit Pop")
+  tab.type("Points possible", each("0", "", "ten", "-5"))
+  tab.click("Save")
+  expect tab.is_visible("Edit assignment") and grades(tab)[0] == "82.2% B"
+}
+
+test "an assignment keeps its place and its marks when its points change" {
+  tab = open_small_class()
+  tab.click("Edit Midterm")
+  tab.type("Name", "Test 1")
+  tab.type("Points possible", "80")
+  tab.click("Save")
+  expect headings(tab)[3..] == ["Test 1", "Final"] and grades(tab)[0] == "94.2% A"
+}
+
+test "an assignment takes its marks to another category" {
+  tab = open_small_class()
+  tab.click("Edit Genes")
+  tab.type("Category", "Exams")
+  tab.click("Save")
+
+  // Ben's only graded quiz is now the missing one, which has to be kept.
+  expect row(tab, 2) == ["M", "E", "70L", "", "40"]
+}
+
+test "Undo brings back a deleted assignment, with its marks" {
+  tab = open_small_class()
+  tab.click("Edit Cells")
+  tab.click("Delete")
+  expect row(tab, 1) == ["2 dropped", "45", "80", ""]
+  tab.press("ctrl+z")
+  expect row(tab, 1) == ["2", "13 dropped", "45", "80", ""]
+}
