@@ -1,5 +1,6 @@
 import ../state/dialogs
 import ./assignment { AssignmentForm }
+import ./categories { CategoriesForm }
 import ./students { AddStudents, EditStudent }
 
 pub view OpenDialog() {
@@ -10,5 +11,6 @@ pub view OpenDialog() {
     :edit_student(student) => <EditStudent key={student.id} student={student}/>
     :add_assignment => <AssignmentForm key="new" existing={none}/>
     :edit_assignment(work) => <AssignmentForm key={work.id} existing={work}/>
+    :categories => <CategoriesForm/>
   }
 }

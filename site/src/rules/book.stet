@@ -69,6 +69,19 @@ pub fn Book.add_category(edit self, category: Category) -> ignorable Int {
   id
 }
 
+// Gives these settings to the category with this id, which keeps its assignments, or else adds it.
+pub fn Book.put_category(edit self, settings: Category) {
+  if edit @categories.first_where(it => it.id == settings.id) is some(category) {
+    category = Category { ..settings, assignments: category.assignments }
+  } else {
+    @add_category(settings)
+  }
+}
+
+pub fn Book.remove_empty_category(edit self, id: Int) {
+  @categories.retain(category => category.id != id or not category.assignments.is_empty())
+}
+
 // Returns the assignment's id, or none if there's no such category.
 pub fn Book.add_assignment(
   edit self,

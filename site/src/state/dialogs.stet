@@ -6,6 +6,7 @@ pub type Dialog =
   | edit_student(Student)
   | add_assignment
   | edit_assignment(Assignment)
+  | categories
 
 pub var current: Dialog? = none
 

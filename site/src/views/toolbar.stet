@@ -22,6 +22,9 @@ pub view Toolbar() {
       <WordButton label="Add students" does={:open(:add_students)}>
         <Icon name={icons.user_plus}/>
       </WordButton>
+      <WordButton label="Weights and drops" does={:open(:categories)}>
+        <Icon name={icons.scale}/>
+      </WordButton>
       <MoreMenu/>
     </div>
   </header>

@@ -1,0 +1,58 @@
+import test_tabs { css, open_tab }
+import ../helpers { grades, open_small_class, row }
+
+with test_tabs
+
+test "weights that don't add up to 100 are scaled" {
+  tab = open_small_class()
+  tab.click("Weights and drops")
+  tab.type("Weight of category 2", "40")
+  expect tab.is_visible("The weights add up to 80%, so they'll be scaled to make 100%.")
+  tab.type("Late penalty in category 2", "0")
+  tab.click("Save")
+  expect grades(tab) == ["82.7% B", "75.0% C", "–"]
+}
+
+test "a category that may drop everything still keeps a score" {
+  tab = open_small_class()
+  tab.click("Weights and drops")
+  tab.type("Scores to drop in category 1", "9")
+  tab.click("Save")
+  expect row(tab, 1) == ["2 dropped", "13 dropped", "45", "80", ""]
+}
+
+test "a half-filled form isn't saved" {
+  tab = open_small_class()
+  tab.click("Weights and drops")
+  tab.type("Scores to drop in category 1", "0")
+  tab.type("Weight of category 2", each("", "101"))
+  tab.click("Save")
+  tab.click("Cancel")
+  expect grades(tab)[0] == "82.2% B" and tab.is_disabled("Undo")
+}
+
+test "a category can be added, and deleted while it has no assignments" {
+  tab = open_small_class()
+  tab.click("Weights and drops")
+  tab.click("Add category")
+  tab.type("Name of category 3", "Labs")
+  tab.type("Weight of category 3", "12.5")
+  tab.click("Save")
+  expect tab.texts(css("#breakdown h3"))[2] == "Labs 12.5% –" and grades(tab)[0] == "82.2% B"
+  tab.click("Weights and drops")
+  expect tab.is_disabled("Delete category 1")
+  tab.click("Delete category 3")
+  tab.click("Save")
+  expect tab.count(css("#breakdown h3")) == 2
+}
+
+test "saving keeps an assignment that another tab added meanwhile" {
+  first = open_small_class()
+  first.click("Weights and drops")
+  second = open_tab("/")
+  second.click("Add assignment")
+  second.type("Name", "Plants")
+  second.click("Add")
+  first.click("Save")
+  expect first.is_visible("Edit Plants")
+}
