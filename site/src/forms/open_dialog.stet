@@ -1,6 +1,7 @@
 import ../state/dialogs
 import ./assignment { AssignmentForm }
 import ./categories { CategoriesForm }
+import ./scale { ScaleForm }
 import ./students { AddStudents, EditStudent }
 
 pub view OpenDialog() {
@@ -12,5 +13,6 @@ pub view OpenDialog() {
     :add_assignment => <AssignmentForm key="new" existing={none}/>
     :edit_assignment(work) => <AssignmentForm key={work.id} existing={work}/>
     :categories => <CategoriesForm/>
+    :scale => <ScaleForm/>
   }
 }

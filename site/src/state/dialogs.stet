@@ -7,6 +7,7 @@ pub type Dialog =
   | add_assignment
   | edit_assignment(Assignment)
   | categories
+  | scale
 
 pub var current: Dialog? = none
 

@@ -46,6 +46,8 @@ view WordButton(label: Str, does: Action, children: view()) {
 view MoreMenu() {
   <menus.Menu class="ghost icon" aria-label="More">
     view label() { <Icon name={icons.ellipsis}/> }
+    <menus.MenuItem on.click={run(:open(:scale))}>"Letter scale…"</menus.MenuItem>
+    <hr/>
     for order in Order.all {
       <menus.MenuItem on.click={run(:sort(order))}>{order.label}</menus.MenuItem>
     }
