@@ -1,3 +1,4 @@
+import widgets/dialog
 import widgets/shortcuts
 import widgets/toasts
 import widgets/tooltips
@@ -5,7 +6,9 @@ import ./forms/open_dialog { OpenDialog }
 import ./state/clipboard
 import ./state/commands
 import ./state/dialogs
+import ./state/gradebook
 import ./views/cell_bar { CellBar }
+import ./views/setup { Setup }
 import ./views/sheet { Sheet }
 import ./views/student_panel { StudentPanel }
 import ./views/toolbar { Toolbar }
@@ -21,11 +24,21 @@ view Page() {
     on.keydown={if @listener.press(event, commands.all) is some(chosen) { commands.run(chosen) }}
   >
     <Toolbar/>
+    if gradebook.is_unreadable {
+      <p class="alert warning" role="alert">
+        "The classes that were saved in this browser couldn't be read, so this is the sample."
+      </p>
+    }
     <main>
-      <section class="scores"><Sheet/><CellBar/></section>
-      <StudentPanel/>
+      if gradebook.book.students.is_empty() or gradebook.assignments.is_empty() {
+        <Setup/>
+      } else {
+        <section class="scores"><Sheet/><CellBar/></section>
+        <StudentPanel/>
+      }
     </main>
     <OpenDialog/>
+    <dialog.ConfirmDialog/>
     <toasts.ToastList/>
     <tooltips.Tooltips/>
   </div>

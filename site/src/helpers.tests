@@ -5,6 +5,7 @@ import ./rules/book { Book, Place }
 import ./rules/course { Category }
 import ./rules/letters
 import ./rules/marks { Mark }
+import ./rules/shelf { Shelf }
 
 // Quizzes are 40% and drop one. Exams are 60%, and late ones lose a tenth.
 //
@@ -36,7 +37,7 @@ fn enroll(edit book: Book, name: Str, marks: [Mark]) {
 
 pub fn open_small_class() -> BrowserTab {
   tab = open_blank_tab()
-  tab.store(:local, "gradebook", json.encode(small_class()))
+  tab.store(:local, "gradebook", json.encode(Shelf(small_class())))
   tab.visit("/")
   tab
 }

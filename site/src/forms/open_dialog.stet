@@ -1,6 +1,7 @@
 import ../state/dialogs
 import ./assignment { AssignmentForm }
 import ./categories { CategoriesForm }
+import ./class { EditClass, NewClass }
 import ./scale { ScaleForm }
 import ./students { AddStudents, EditStudent }
 
@@ -14,5 +15,7 @@ pub view OpenDialog() {
     :edit_assignment(work) => <AssignmentForm key={work.id} existing={work}/>
     :categories => <CategoriesForm/>
     :scale => <ScaleForm/>
+    :new_class => <NewClass/>
+    :edit_class => <EditClass/>
   }
 }

@@ -5,7 +5,7 @@ import ./dialogs { Dialog }
 import ./gradebook
 import ./sorting { Order }
 
-pub type Action = undo | redo | sort(Order) | open(Dialog)
+pub type Action = undo | redo | sort(Order) | open(Dialog) | open_class(Int)
 
 pub const all: List<Command<Action>> = [
   Command { id: :undo, label: "Undo", keys: "mod+z" },
@@ -17,6 +17,7 @@ pub fn run(chosen: Action) {
     :undo => show_change(() => gradebook.take_back())
     :redo => show_change(() => gradebook.redo())
     :sort(order) => sorting.sort_students(order)
+    :open_class(id) => gradebook.open_class(id)
     :open(dialog) => return dialogs.open(dialog)
   }
 

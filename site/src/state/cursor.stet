@@ -20,6 +20,12 @@ pub live student: Student? = gradebook.book.students.get(@cell.line)
 pub live work: Assignment? = gradebook.assignments.get(@cell.column)
 pub live place: Place? = place_at(@cell)
 
+task start_over_in_each_class {
+  restart on gradebook.book.id
+
+  go_to(first_ungraded())
+}
+
 pub fn element_id(target: Cell) -> HtmlName { "cell-{target.line}-{target.column}" }
 
 pub fn place_at(target: Cell) -> Place? {

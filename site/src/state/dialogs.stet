@@ -1,5 +1,6 @@
 // Which dialog is open. One that edits something has that as it was when the dialog opened.
 import ../rules/course { Assignment, Student }
+import ./gradebook
 
 pub type Dialog =
   | add_students
@@ -8,8 +9,17 @@ pub type Dialog =
   | edit_assignment(Assignment)
   | categories
   | scale
+  | new_class
+  | edit_class
 
 pub var current: Dialog? = none
+
+// If another tab deletes this class, a form mustn't be saved to the one that takes its place.
+task close_when_the_class_changes {
+  restart on gradebook.book.id
+
+  @current = none
+}
 
 pub fn open(dialog: Dialog) { @current = dialog }
 

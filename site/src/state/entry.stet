@@ -14,9 +14,12 @@ pub data Draft { place: Place, text: Text, is_typed_over: Bool, is_refused: Bool
 
 pub var draft: Draft? = none
 
-// Another tab can remove the cell that's being typed in.
+// The class in which the draft was begun.
+var class_id = 0
+
+// Another tab can remove the cell that's being typed in, or its whole class.
 task drop_stranded_draft {
-  run while @draft is some(it) and it.place != cursor.place
+  run while @draft is some(it) and (it.place != cursor.place or @class_id != gradebook.book.id)
 
   cancel()
 }
@@ -36,6 +39,7 @@ pub fn edit_in_place() {
 fn begin(new_draft: Draft) {
   cursor.go_to(cursor.cell)
   @draft = new_draft
+  @class_id = gradebook.book.id
   Window.focus("entry")
   Window.place_caret("entry", new_draft.text)
 }

@@ -1,16 +1,23 @@
-// The gradebook that's open, which is saved in the browser, and its history.
+// The classes that are saved in the browser, the one that's open, and its history.
 import storage
 import extra/undo { History }
 import ../rules/book { Book }
 import ../rules/grading
 import ../rules/sample
+import ../rules/shelf { Shelf }
 
 // Undo brings back a whole gradebook, so it mustn't reach past another tab's change.
-live store = storage.slot("gradebook", sample.biology(1), on.outside_change: @history.clear())
+live store =
+  storage.slot("gradebook", Shelf(sample.biology(1)), on.outside_change: @history.clear())
 
 var history = History<Book>.new(max_steps: 200)
 
-pub live book = @store.value
+// Each tab has its own open class, and starts with the one that was last chosen in any of them.
+var open_id = Storage.get(:local, "open-class")?.to_int() else 0
+
+pub live is_unreadable = @store.is_unreadable
+pub live classes = @store.value.books
+pub live book = @store.value.book_or_first(@open_id)
 pub live assignments = @book.assignments()
 
 // These are in the same order as the students.
@@ -39,4 +46,19 @@ pub fn redo() {
   if @history.redo(edit later) { save(later) }
 }
 
-fn save(version: Book) { @store.set(version) }
+fn save(version: Book) {
+  if version != @book { @store.change(saved => saved.replace(version)) }
+}
+
+pub fn open_class(id: Int) {
+  if id != @book.id { @history.clear() }
+  @open_id = id
+  _ = Storage.set(:local, "open-class", "{id}")
+}
+
+pub fn add_class(added: Book) { open_class(@store.change(saved => saved.add(added))) }
+
+pub fn remove_class(id: Int) {
+  @store.change(saved => saved.remove(id))
+  @history.clear()
+}

@@ -5,7 +5,10 @@ header {
   padding: 0.5rem 0.75rem 0.5rem 1rem;
   border-bottom: 1px solid var(--strong-rule);
 }
-h1 { overflow: hidden; font-size: 1.35rem; text-overflow: ellipsis; white-space: nowrap }
+/* The menu of classes is inside the heading, and mustn't inherit its type. */
+h1 { min-width: 0; font: inherit; letter-spacing: inherit }
+.class-name { max-width: 100%; padding-inline: 0.4rem; color: var(--foreground) }
+.class-name span { overflow: hidden; font: 700 1.35rem var(--font-heading); text-overflow: ellipsis; white-space: nowrap }
 .tools { display: flex; flex: none; gap: 0.15rem; margin-left: auto }
 
 @media (width < 68rem) {

@@ -8,7 +8,8 @@ import ../state/sorting { Order }
 pub view Toolbar() {
   <header>
     <img src="/icon.svg" alt="Gradebook With Fair Drops" width="30" height="30"/>
-    <h1>{gradebook.book.name}</h1>
+    <h1><ClassMenu/></h1>
+    <WordButton label="New class" does={:open(:new_class)}><Icon name={icons.plus}/></WordButton>
     <div class="tools">
       <IconButton label="Undo" does={:undo} disabled={not gradebook.can_undo}>
         <Icon name={icons.undo_2}/>
@@ -41,6 +42,23 @@ view WordButton(label: Str, does: Action, children: view()) {
   <button class="ghost worded" aria-label={label} on.click={run(does)}>
     children() <span>{label}</span>
   </button>
+}
+
+view ClassMenu() {
+  <menus.Menu class="ghost class-name" popup_label="Classes">
+    view label() {
+      <span>{gradebook.book.name}</span> <Icon name={icons.chevron_down}/>
+    }
+    for it in gradebook.classes {
+      <menus.RadioItem checked={it.id == gradebook.book.id} on.click={run(:open_class(it.id))}>
+        {it.name}
+      </menus.RadioItem>
+    }
+    <hr/>
+    <menus.MenuItem on.click={run(:open(:edit_class))}>
+      "Rename or delete this class…"
+    </menus.MenuItem>
+  </menus.Menu>
 }
 
 view MoreMenu() {
