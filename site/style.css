@@ -12,6 +12,8 @@
   --strong-rule: light-dark(#bfc6b2, #4a5046);
 }
 
+dialog h2 { font: 700 1.4rem var(--font-heading) }
+
 /* Whatever belongs to a category takes --tint and --ink from its place in the course. */
 .category-0 { --hue: 245 }
 .category-1 { --hue: 160 }

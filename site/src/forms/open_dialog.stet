@@ -2,6 +2,7 @@ import ../state/dialogs
 import ./assignment { AssignmentForm }
 import ./categories { CategoriesForm }
 import ./class { EditClass, NewClass }
+import ./files { FilesDialog }
 import ./scale { ScaleForm }
 import ./students { AddStudents, EditStudent }
 
@@ -17,5 +18,6 @@ pub view OpenDialog() {
     :scale => <ScaleForm/>
     :new_class => <NewClass/>
     :edit_class => <EditClass/>
+    :files => <FilesDialog/>
   }
 }

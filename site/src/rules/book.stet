@@ -15,7 +15,8 @@ pub data Book {
   next_id: Int = 1,
 }
 
-pub Book is Json
+// A backup file holds one of these.
+pub Book is Json { is_saved = true }
 
 // A cell of the gradebook, which stays the same however the rows and columns move.
 pub data Place { student_id: Int, assignment_id: Int }

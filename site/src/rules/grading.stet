@@ -54,6 +54,8 @@ pub fn CategoryGrade.dropped(self) -> List<Assignment> {
   dropped
 }
 
+pub fn Report.dropped(self) -> List<Assignment> { @categories.flat_map(grade => grade.dropped()) }
+
 // Rounds a total to the nearest tenth of a percent. It's none if there are no points in it.
 pub fn percent_of(total: Total) -> Percent? {
   if total.possible == 0 { return none }

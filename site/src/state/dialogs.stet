@@ -11,6 +11,7 @@ pub type Dialog =
   | scale
   | new_class
   | edit_class
+  | files
 
 pub var current: Dialog? = none
 

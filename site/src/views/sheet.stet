@@ -88,7 +88,7 @@ view Headings() {
 }
 
 view StudentRow(line: Size, student: Student, report: Report) {
-  live dropped = report.categories.flat_map(grade => grade.dropped().map(work => work.id))
+  live dropped = report.dropped().map(work => work.id)
 
   <tr class.current={cursor.cell.line == line}>
     <th

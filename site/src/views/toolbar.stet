@@ -65,6 +65,7 @@ view MoreMenu() {
   <menus.Menu class="ghost icon" aria-label="More">
     view label() { <Icon name={icons.ellipsis}/> }
     <menus.MenuItem on.click={run(:open(:scale))}>"Letter scale…"</menus.MenuItem>
+    <menus.MenuItem on.click={run(:open(:files))}>"Export and back up…"</menus.MenuItem>
     <hr/>
     for order in Order.all {
       <menus.MenuItem on.click={run(:sort(order))}>{order.label}</menus.MenuItem>

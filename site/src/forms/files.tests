@@ -1,0 +1,51 @@
+import test_tabs { BrowserTab, css }
+import ../helpers { open_small_class, row }
+
+with test_tabs
+
+fn open_files(tab: BrowserTab) {
+  tab.click("More")
+  tab.click("Export and back up…")
+}
+
+fn choose_file(tab: BrowserTab, contents: [u8]) {
+  tab.add_file("backup.json", "application/json", contents)
+  tab.type(css("input[type=file]"), "backup.json")
+}
+
+test "the spreadsheet has every grade, mark and drop" {
+  tab = open_small_class()
+  open_files(tab)
+  tab.click("Download a spreadsheet")
+  expect tab.downloads()[0].name == "Biology.csv"
+  expect tab.downloads()[0].body.starts_with("\u{feff}Student")
+  expect tab.downloads()[0].text().lines() == [
+    "Student,Grade,Letter,Quizzes (40%),Exams (60%),"
+      + "Pop /5,Cells /20,Genes /50,Midterm /100,Final /100,Dropped",
+    "Ada,82.2,B,85.5,80.0,2,13,45,80,,Cells",
+    "Ben,69.8,D,80.0,63.0,M,E,40,70L,,Pop",
+    "Cy,,,,,,,,,,",
+  ]
+}
+
+test "a backup is restored beside the newer work" {
+  tab = open_small_class()
+  open_files(tab)
+  tab.click("Download a backup")
+  tab.click("Close")
+  tab.press("m")
+  open_files(tab)
+  choose_file(tab, tab.downloads()[0].body)
+  expect row(tab, 2) == ["M dropped", "E", "40", "70L", ""] and row(tab, 3)[0] == ""
+  tab.click("Biology (restored)")
+  tab.click("Biology")
+  expect row(tab, 3)[0] == "M"
+}
+
+test "a backup that breaks a rule is refused" {
+  tab = open_small_class()
+  open_files(tab)
+  tab.click("Download a backup")
+  choose_file(tab, tab.downloads()[0].text().replace(`"possible":5.00`, `"possible":0`))
+  expect tab.is_visible("That file isn't a backup from this gradebook.")
+}
