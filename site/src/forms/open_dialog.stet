@@ -1,4 +1,7 @@
+import widgets/shortcuts
+import ../state/commands
 import ../state/dialogs
+import ../views/help { Help }
 import ./assignment { AssignmentForm }
 import ./categories { CategoriesForm }
 import ./class { EditClass, NewClass }
@@ -19,5 +22,11 @@ pub view OpenDialog() {
     :new_class => <NewClass/>
     :edit_class => <EditClass/>
     :files => <FilesDialog/>
+    :find => <shortcuts.Palette
+      commands={commands.destinations}
+      on.run={commands.run(value)}
+      on.close={dialogs.close()}
+    />
+    :help => <Help/>
   }
 }

@@ -5,12 +5,26 @@ import ./dialogs { Dialog }
 import ./gradebook
 import ./sorting { Order }
 
-pub type Action = undo | redo | sort(Order) | open(Dialog) | open_class(Int)
+pub type Action =
+  | undo
+  | redo
+  | sort(Order)
+  | open(Dialog)
+  | open_class(Int)
+  | go_to_student(Int)
+  | go_to_assignment(Int)
 
 pub const all: List<Command<Action>> = [
   Command { id: :undo, label: "Undo", keys: "mod+z" },
   Command { id: :redo, label: "Redo", keys: "mod+shift+z" },
+  Command { id: :open(:find), label: "Find a student or assignment", keys: "/" },
+  Command { id: :open(:help), label: "Help", keys: "?" },
 ]
+
+pub live destinations: List<Command<Action>> = gradebook.book.students.map(it => Command {
+  id: Action.go_to_student(it.id),
+  label: it.name,
+}) + gradebook.assignments.map(it => Command { id: Action.go_to_assignment(it.id), label: it.name })
 
 pub fn run(chosen: Action) {
   match chosen {
@@ -18,6 +32,8 @@ pub fn run(chosen: Action) {
     :redo => show_change(() => gradebook.redo())
     :sort(order) => sorting.sort_students(order)
     :open_class(id) => gradebook.open_class(id)
+    :go_to_student(id) => cursor.go_to_student(id)
+    :go_to_assignment(id) => cursor.go_to_assignment(id)
     :open(dialog) => return dialogs.open(dialog)
   }
 

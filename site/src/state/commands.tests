@@ -26,3 +26,23 @@ test "Undo can't erase another tab's work" {
   first.press("ctrl+z")
   expect row(first, 3) == ["M", "E", "", "", ""]
 }
+
+test "a pile of papers in any order is entered by finding each name" {
+  tab = open_small_class()
+  press_each(tab, "end / b e n enter 7 0 enter / a d a enter 9 0 enter")
+  expect [row(tab, 1)[4], row(tab, 2)[4], row(tab, 3)[4]] == ["90", "70", ""]
+}
+
+test "an assignment can be found too" {
+  tab = open_small_class()
+  press_each(tab, "/ m i d enter")
+  expect current_cell(tab) == (3, 4) and tab.is_disabled("Undo")
+}
+
+test "keys don't reach the grid while the help is open" {
+  tab = open_small_class()
+  press_each(tab, "? m")
+  expect tab.is_visible("How grades work") and row(tab, 3)[0] == ""
+  press_each(tab, "escape e")
+  expect row(tab, 3)[0] == "E"
+}

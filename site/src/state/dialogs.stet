@@ -12,6 +12,8 @@ pub type Dialog =
   | new_class
   | edit_class
   | files
+  | find
+  | help
 
 pub var current: Dialog? = none
 

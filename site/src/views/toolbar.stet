@@ -26,6 +26,12 @@ pub view Toolbar() {
       <WordButton label="Weights and drops" does={:open(:categories)}>
         <Icon name={icons.scale}/>
       </WordButton>
+      <IconButton label="Find a student or assignment" does={:open(:find)} data-tip-keys="/">
+        <Icon name={icons.search}/>
+      </IconButton>
+      <IconButton label="Help" does={:open(:help)} data-tip-keys="?">
+        <Icon name={icons.keyboard}/>
+      </IconButton>
       <MoreMenu/>
     </div>
   </header>
