@@ -1,11 +1,10 @@
-import widgets/shortcuts
-import ../state/commands
 import ../state/dialogs
 import ../views/help { Help }
 import ./assignment { AssignmentForm }
 import ./categories { CategoriesForm }
 import ./class { EditClass, NewClass }
 import ./files { FilesDialog }
+import ./find { Find }
 import ./scale { ScaleForm }
 import ./students { AddStudents, EditStudent }
 
@@ -22,11 +21,7 @@ pub view OpenDialog() {
     :new_class => <NewClass/>
     :edit_class => <EditClass/>
     :files => <FilesDialog/>
-    :find => <shortcuts.Palette
-      commands={commands.destinations}
-      on.run={commands.run(value)}
-      on.close={dialogs.close()}
-    />
+    :find => <Find/>
     :help => <Help/>
   }
 }

@@ -21,10 +21,29 @@ pub const all: List<Command<Action>> = [
   Command { id: :open(:help), label: "Help", keys: "?" },
 ]
 
-pub live destinations: List<Command<Action>> = gradebook.book.students.map(it => Command {
+pub live findable: List<Command<Action>> = gradebook.book.students.map(it => Command {
   id: Action.go_to_student(it.id),
   label: it.name,
-}) + gradebook.assignments.map(it => Command { id: Action.go_to_assignment(it.id), label: it.name })
+})
+  + gradebook.assignments.map(it => Command { id: Action.go_to_assignment(it.id), label: it.name })
+  + editors()
+
+fn editors() -> List<Command<Action>> {
+  var found: List<Command<Action>> = [
+    Command { id: :open(:add_assignment), label: "Add assignment…" },
+    Command { id: :open(:add_students), label: "Add students…" },
+    Command { id: :open(:categories), label: "Weights and drops…" },
+  ]
+  if cursor.work is some(work) {
+    found.push(Command { id: :open(:edit_assignment(work)), label: "Edit this assignment…" })
+  }
+
+  if cursor.student is some(student) {
+    found.push(Command { id: :open(:edit_student(student)), label: "Edit this student…" })
+  }
+
+  found
+}
 
 pub fn run(chosen: Action) {
   match chosen {

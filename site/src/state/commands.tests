@@ -46,3 +46,11 @@ test "keys don't reach the grid while the help is open" {
   press_each(tab, "escape e")
   expect row(tab, 3)[0] == "E"
 }
+
+test "the current assignment can be edited without the pointer" {
+  tab = open_small_class()
+  tab.press("/")
+  tab.type("What to find", "edit this a")
+  tab.press("enter")
+  expect tab.value("Name") == "Pop" and tab.is_focused("Name")
+}
