@@ -12,7 +12,12 @@
   --strong-rule: light-dark(#bfc6b2, #4a5046);
 }
 
+/* Every layout here spaces its parts with gaps. */
+h1, h2, h3, p { margin: 0 }
 dialog h2 { font: 700 1.4rem var(--font-heading) }
+
+/* Toasts stay clear of the buttons under the grid. */
+.toasts { --toasts-inset: auto 1rem 4rem auto }
 
 /* Whatever belongs to a category takes --tint and --ink from its place in the course. */
 .category-0 { --hue: 245 }

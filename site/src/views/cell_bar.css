@@ -1,5 +1,6 @@
 footer {
   display: flex;
+  flex: none;
   align-items: center;
   gap: 0 1rem;
   min-height: 3rem;

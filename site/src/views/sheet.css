@@ -54,11 +54,16 @@ tfoot :is(th, td) { border-top: 1px solid var(--strong-rule); color: var(--muted
 .grade {
   left: var(--student-width);
   min-width: var(--grade-width);
-  border-right: 3px double light-dark(#dd9a8f, #7c4a43);
   text-align: right;
 }
 thead :is(.student, .grade) { padding-bottom: 0.45rem; font-size: 0.8rem; font-weight: 600; vertical-align: bottom }
 thead :is(.student, .grade, .work) { border-bottom-color: var(--strong-rule) }
+
+.percent { margin-right: 0.2rem }
+
+.legend { position: sticky; left: 0; z-index: 2; height: 1.75rem; padding-left: 1rem; color: var(--muted-foreground); font-size: 0.75rem; text-align: left }
+.legend .dropped { padding: 0.15rem 0.4rem; border: 1px solid var(--rule); background-color: var(--paper) }
+.legend, .grade { border-right: 3px double light-dark(#dd9a8f, #7c4a43) }
 
 /* A category's name mustn't widen its columns, and it slides along to stay in view. */
 .band { height: 1.75rem; background: var(--tint); color: var(--ink); font-size: 0.78rem; font-weight: 400 }
@@ -108,3 +113,12 @@ input {
 }
 input[aria-invalid="true"] { border-color: var(--destructive); background: var(--destructive-soft) }
 .mark.current:has(input) { outline: none }
+
+/* A phone has room for the letter alone. The percentage is in the student's panel. */
+@media (width < 36rem) {
+  .sheet { --student-width: 7.25rem; --grade-width: 3rem; --work-width: 4.25rem }
+  .student, .legend { padding-inline: 0.5rem 0.2rem; font-size: 0.8rem }
+  .grade { padding-inline: 0; text-align: center }
+  .percent { display: none }
+  .mark { height: 2.5rem }
+}

@@ -45,8 +45,9 @@ pub view Sheet() {
 view Headings() {
   <thead>
     <tr>
-      <th class="student" rowspan="2" scope="col">"Student"</th>
-      <th class="grade" rowspan="2" scope="col">"Grade"</th>
+      <td class="legend" colspan="2">
+        <span class="dropped"><span class="points">"13"</span></span> " is a dropped score"
+      </td>
       for at, category in gradebook.book.categories {
         if category.assignments.is_empty() { continue }
         <th class="band {category_class(at)}" colspan={category.assignments.size} scope="colgroup">
@@ -61,6 +62,8 @@ view Headings() {
       }
     </tr>
     <tr>
+      <th class="student" scope="col">"Student"</th>
+      <th class="grade" scope="col">"Grade"</th>
       for category in gradebook.book.categories {
         for position, work in category.assignments {
           <th
@@ -100,7 +103,7 @@ view StudentRow(line: Size, student: Student, report: Report) {
       {student.name}
     </th>
     <td class="grade" on.click={cursor.go_to_student(student.id)}>
-      "{percent_text(report.percent)} "
+      <span class="percent">"{percent_text(report.percent)} "</span>
       if report.percent is some(percent) {
         <LetterBadge name={gradebook.book.scale.name_for(percent)}/>
       }

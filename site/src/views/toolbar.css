@@ -15,3 +15,8 @@ h1 { min-width: 0; font: inherit; letter-spacing: inherit }
   .worded { padding-inline: 0.5rem }
   .worded span { display: none }
 }
+
+@media (width < 36rem) {
+  header { display: grid; grid-template-columns: auto minmax(0, 1fr) auto; padding-bottom: 0.2rem }
+  .tools { grid-column: 1 / -1; justify-content: space-between; margin: 0 }
+}
