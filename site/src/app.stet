@@ -5,8 +5,10 @@ import widgets/tooltips
 import ./forms/open_dialog { OpenDialog }
 import ./state/clipboard
 import ./state/commands
+import ./state/cursor
 import ./state/dialogs
 import ./state/gradebook
+import ./state/keys
 import ./views/cell_bar { CellBar }
 import ./views/setup { Setup }
 import ./views/sheet { Sheet }
@@ -16,12 +18,22 @@ import ./views/toolbar { Toolbar }
 view Page() {
   var listener = shortcuts.Listener()
 
+  fn press(event: KeyEvent) {
+    if @listener.press(event, commands.all) is some(chosen) { return commands.run(chosen) }
+
+    // After a click on some text, nothing has the focus, and typing should still enter scores.
+    if event.target_is_self and event.key != "Tab" and not (event.ctrl or event.meta) {
+      cursor.focus_grid()
+      keys.press(event)
+    }
+  }
+
   <div
     class="app"
     on.paste={
       if not event.in_text_field and dialogs.current is none { clipboard.paste(event.text) }
     }
-    on.keydown={if @listener.press(event, commands.all) is some(chosen) { commands.run(chosen) }}
+    on.keydown={press(event)}
   >
     <Toolbar/>
     if gradebook.is_unreadable {

@@ -56,7 +56,7 @@ pub fn run(chosen: Action) {
     :open(dialog) => return dialogs.open(dialog)
   }
 
-  Window.focus("sheet")
+  cursor.focus_grid()
 }
 
 // Takes the cursor to the mark that a step changes, which may be out of view.

@@ -28,6 +28,11 @@ task start_over_in_each_class {
 
 pub fn element_id(target: Cell) -> HtmlName { "cell-{target.line}-{target.column}" }
 
+// A class has no grid until it has a student and an assignment.
+pub fn focus_grid() {
+  if @place is not none { Window.focus("sheet") }
+}
+
 pub fn place_at(target: Cell) -> Place? {
   spot = spot_at(target)
   Place { student_id: try spot.student_id, assignment_id: try spot.assignment_id }

@@ -1,5 +1,6 @@
 // Which dialog is open. One that edits something has that as it was when the dialog opened.
 import ../rules/course { Assignment, Student }
+import ./cursor
 import ./gradebook
 
 pub type Dialog =
@@ -29,5 +30,5 @@ pub fn open(dialog: Dialog) { @current = dialog }
 // The keys go back to the grid, so the teacher can carry on typing.
 pub fn close() {
   @current = none
-  Window.focus("sheet")
+  cursor.focus_grid()
 }

@@ -103,3 +103,12 @@ test "two tabs can enter scores at the same time" {
   first.press("enter")
   expect row(first, 3) == ["4", "", "", "60", ""] and row(second, 3) == row(first, 3)
 }
+
+test "typing replaces a score, however the teacher came back to its cell" {
+  tab = open_small_class()
+  tab.click(cell_at(1, 1))
+  tab.click(css("#standing"))
+  if each(false, true) { tab.click(cell_at(1, 1)) }
+  press_each(tab, "4 . 5 enter")
+  expect row(tab, 1)[0] == "4.5"
+}

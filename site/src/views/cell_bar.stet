@@ -21,19 +21,31 @@ pub view CellBar() {
         <span>{describe(category, work, student)}</span>
       }
     </p>
-    <div role="group" aria-label="Mark the selected work" on.click={Window.focus("sheet")}>
-      <button class="ghost small" on.click={entry.mark_selected(:missing)}>
+    <div role="group" aria-label="Mark the selected work">
+      <MarkButton on.press={entry.mark_selected(:missing)}>
         <span class="tag missing" aria-hidden="true">"M"</span>"Missing"
-      </button>
-      <button class="ghost small" on.click={entry.toggle_late()}>
+      </MarkButton>
+      <MarkButton on.press={entry.toggle_late()}>
         <span class="tag late" aria-hidden="true">"L"</span>"Late"
-      </button>
-      <button class="ghost small" on.click={entry.mark_selected(:excused)}>
+      </MarkButton>
+      <MarkButton on.press={entry.mark_selected(:excused)}>
         <span class="tag excused" aria-hidden="true">"E"</span>"Excused"
-      </button>
-      <button class="ghost small" on.click={entry.mark_selected(:ungraded)}>"Clear"</button>
+      </MarkButton>
+      <MarkButton on.press={entry.mark_selected(:ungraded)}>"Clear"</MarkButton>
     </div>
   </footer>
+}
+
+view MarkButton(on.press, children: view()) {
+  <button
+    class="ghost small"
+    on.click={
+      on.press()
+      cursor.focus_grid()
+    }
+  >
+    children()
+  </button>
 }
 
 fn describe(category: Category, work: Assignment, student: Student) -> Text {

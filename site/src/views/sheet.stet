@@ -14,7 +14,7 @@ import ./figures { LetterBadge, category_class, percent_text }
 
 var is_dragging = false
 
-// Whether the latest press was on the current cell. A second click or tap opens a cell for editing.
+// Whether the latest press was on the current cell. A second tap opens a cell for editing.
 var was_current = false
 
 pub view Sheet() {
@@ -28,6 +28,8 @@ pub view Sheet() {
       tabindex="0"
       autofocus
       on.keydown={keys.press(event)}
+      on.click={if event.touch and @was_current { entry.edit_in_place() }}
+      on.pointerdown={@was_current = false}
       on.mouseup={@is_dragging = false}
       on.mouseleave={@is_dragging = false}
     >
@@ -93,16 +95,14 @@ view Headings() {
 view StudentRow(line: Size, student: Student, report: Report) {
   live dropped = report.dropped().map(work => work.id)
 
+  fn select() {
+    entry.keep_or_discard()
+    cursor.go_to_student(student.id)
+  }
+
   <tr class.current={cursor.cell.line == line}>
-    <th
-      class="student"
-      scope="row"
-      title={student.name}
-      on.click={cursor.go_to_student(student.id)}
-    >
-      {student.name}
-    </th>
-    <td class="grade" on.click={cursor.go_to_student(student.id)}>
+    <th class="student" scope="row" title={student.name} on.mousedown={select()}>{student.name}</th>
+    <td class="grade" on.mousedown={select()}>
       <span class="percent">"{percent_text(report.percent)} "</span>
       if report.percent is some(percent) {
         <LetterBadge name={gradebook.book.scale.name_for(percent)}/>
@@ -142,7 +142,7 @@ view MarkCell(cell: Cell, work: Assignment, mark: Mark, is_dropped: Bool) {
     class.extra={mark.points() is some(points) and points > work.possible}
     on.mousedown={point(event)}
     on.mouseenter={if @is_dragging { cursor.point_at(cell, true) }}
-    on.click={if @was_current { entry.edit_in_place() }}
+    on.dblclick={entry.edit_in_place()}
   >
     if @draft is some(draft) {
       <Editor draft={draft} work={work}/>
