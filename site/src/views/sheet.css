@@ -82,20 +82,19 @@ thead :is(.student, .grade, .work) { border-bottom-color: var(--strong-rule) }
 .work span { display: -webkit-box; overflow: hidden; overflow-wrap: anywhere; -webkit-box-orient: vertical; -webkit-line-clamp: 2 }
 .work small { color: var(--muted-foreground); font-size: inherit; font-weight: 400 }
 
-.mark { position: relative; cursor: cell }
+.mark { cursor: cell }
 .points + .tag { margin-left: 0.25rem }
 .extra .points { color: var(--success); font-weight: 700; text-decoration: underline dotted }
 .dropped { background-image: repeating-linear-gradient(135deg, transparent 0 5px, var(--rule) 5px 6px) }
 .dropped .points { color: var(--muted-foreground); text-decoration: line-through color-mix(in srgb, var(--destructive) 65%, transparent) 1px }
 .dropped .missing { background: var(--destructive-soft); color: var(--destructive); text-decoration: line-through }
 
-/* The cursor, which turns gray while keys would go elsewhere. */
+/* The cursor, and its row and column. */
 tbody tr.current, .work.current { --row: light-dark(#e4f1e4, #21332a) }
 tr.current .student { box-shadow: inset 3px 0 var(--primary); font-weight: 700 }
 .work.current { box-shadow: inset 0 -3px var(--primary) }
 .mark[aria-selected="true"] { --row: light-dark(#cde6d3, #2a4a39) }
-.mark.current { --row: var(--paper); outline: 2px solid var(--input); outline-offset: -2px }
-table:focus-within .mark.current { outline-color: var(--primary-text) }
+.mark.current { --row: var(--paper); position: relative; box-shadow: inset 0 0 0 2px var(--primary-text) }
 
 input {
   position: absolute;
@@ -112,7 +111,6 @@ input {
   text-align: center;
 }
 input[aria-invalid="true"] { border-color: var(--destructive); background: var(--destructive-soft) }
-.mark.current:has(input) { outline: none }
 
 /* A phone has room for the letter alone. The percentage is in the student's panel. */
 @media (width < 36rem) {

@@ -94,13 +94,21 @@ view Headings() {
 
 view StudentRow(line: Size, student: Student, report: Report) {
   live dropped = report.dropped().map(work => work.id)
+  live is_current = cursor.cell.line == line
+
+  // Only the rows that the cursor leaves or enters have to look at their cells again.
+  live selected = if cursor.block.top <= line <= cursor.block.bottom {
+    some(cursor.block)
+  } else {
+    none
+  }
 
   fn select() {
     entry.keep_or_discard()
     cursor.go_to_student(student.id)
   }
 
-  <tr class.current={cursor.cell.line == line}>
+  <tr class.current={@is_current}>
     <th class="student" scope="row" title={student.name} on.mousedown={select()}>{student.name}</th>
     <td class="grade" on.mousedown={select()}>
       <span class="percent">"{percent_text(report.percent)} "</span>
@@ -114,6 +122,8 @@ view StudentRow(line: Size, student: Student, report: Report) {
         work={work}
         mark={student.mark(work.id)}
         is_dropped={@dropped.has(work.id)}
+        is_current={@is_current and cursor.cell.column == column}
+        is_selected={@selected is some(block) and block.left <= column <= block.right}
       />
     }
   </tr>
@@ -121,8 +131,15 @@ view StudentRow(line: Size, student: Student, report: Report) {
 
 live first_of_each_category = gradebook.book.categories.filter_map(it => it.assignments.first()?.id)
 
-view MarkCell(cell: Cell, work: Assignment, mark: Mark, is_dropped: Bool) {
-  live draft = if cursor.cell == cell { entry.draft } else { none }
+view MarkCell(
+  cell: Cell,
+  work: Assignment,
+  mark: Mark,
+  is_dropped: Bool,
+  is_current: Bool,
+  is_selected: Bool,
+) {
+  live draft = if is_current { entry.draft } else { none }
 
   fn point(event: PointerEvent) {
     if event.button != 0 or @draft is not none { return }
@@ -134,9 +151,9 @@ view MarkCell(cell: Cell, work: Assignment, mark: Mark, is_dropped: Bool) {
 
   <td
     id={cursor.element_id(cell)}
-    aria-selected={cursor.block.has(cell)}
+    aria-selected={is_selected}
     class="mark"
-    class.current={cursor.cell == cell}
+    class.current={is_current}
     class.opens-category={@first_of_each_category.has(work.id)}
     class.dropped={is_dropped}
     class.extra={mark.points() is some(points) and points > work.possible}
