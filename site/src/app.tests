@@ -1,5 +1,5 @@
 import test_tabs { css, open_blank_tab }
-import ./helpers { cell_at, row }
+import ./helpers { cell_at, open_small_class, press_each, row }
 
 with test_tabs
 
@@ -14,4 +14,16 @@ test "on a phone, the page fits and a second tap opens a cell" {
   tab.type("Score out of 25", "19")
   tab.tap("Late")
   expect row(tab, 8)[4] == "19L dropped"
+}
+
+test "the teacher is told if a score can't be saved" {
+  tab = open_small_class()
+  tab.set_storage_full(true)
+  press_each(tab, "4 tab")
+  expect tab.is_visible("Your changes couldn't be saved on this device.") and row(tab, 3)[0] == "4"
+}
+
+test "random clicks and keys don't break the page" {
+  set_time_limit(120s)
+  open_small_class().run_random_steps(150)
 }

@@ -17,7 +17,7 @@ pub view FilesDialog() {
     skip if running
 
     text = await Files.read_text(file)
-    backup = json.try_decode<Book>(text else "") else {
+    backup = read_backup(text else "") else {
       @is_refused = true
       return
     }
@@ -51,6 +51,11 @@ pub view FilesDialog() {
       <button class="ghost" on.click={dialogs.close()}>"Close"</button>
     </div>
   </dialog.Dialog>
+}
+
+fn read_backup(text: Str) -> Book? {
+  backup = try json.try_decode<Book>(text)
+  if backup.has_sound_ids() and not backup.categories.is_empty() { backup } else { none }
 }
 
 fn download(text: Str, extension: Str) {

@@ -46,6 +46,8 @@ test "a backup that breaks a rule is refused" {
   tab = open_small_class()
   open_files(tab)
   tab.click("Download a backup")
-  choose_file(tab, tab.downloads()[0].text().replace(`"possible":5.00`, `"possible":0`))
+  (sound, broken) =
+    each((`"possible":5.00`, `"possible":0`), (`"id":9`, `"id":8`), ("categories", "other"))
+  choose_file(tab, tab.downloads()[0].text().replace(sound, broken))
   expect tab.is_visible("That file isn't a backup from this gradebook.")
 }

@@ -116,6 +116,12 @@ fn Book.unlist(edit self, assignment_id: Int) {
   for edit category in @categories { category.assignments.retain(it => it.id != assignment_id) }
 }
 
+// The functions here keep this true, but a file that was edited by hand may not.
+pub fn Book.has_sound_ids(self) -> Bool {
+  ids = @students.map(it => it.id) + @categories.map(it => it.id) + @assignments().map(it => it.id)
+  Set.of(ids).size == ids.size and ids.all(id => 0 < id < @next_id)
+}
+
 fn Book.new_id(edit self) -> Int {
   @next_id += 1
   @next_id - 1

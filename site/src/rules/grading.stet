@@ -68,6 +68,8 @@ pub fn counts(category: Category, student: Student, work: Assignment) -> Bool {
 
 pub fn score(category: Category, student: Student, work: Assignment) -> Score {
   require counts(category, student, work)
+  claim result.earned == student.mark(work.id).earned(category.late_penalty)
+  claim result.possible == work.possible
 
   earned = student.mark(work.id).earned(category.late_penalty) else never
   Score { earned, possible: work.possible }

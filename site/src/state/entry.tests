@@ -12,6 +12,7 @@ test "scores are typed down a column, regraded and saved" {
 
   // Ada's exams are now 170/200, Ben's are 63/200, and Cy has nothing else.
   expect grades(tab) == ["85.2% B", "50.9% F", "72.5% C"]
+  expect tab.is_visible("That's the last student.")
   tab.reload()
   expect [row(tab, 1)[4], row(tab, 2)[4], row(tab, 3)[4]] == ["90", "M", "72.5"]
 }

@@ -1,5 +1,6 @@
 // What each key does in the grid.
 import extra/data_table/cells
+import widgets/toasts
 import ./clipboard
 import ./cursor
 import ./entry
@@ -39,7 +40,8 @@ fn press_on_cell(event: KeyEvent) -> Bool {
   match event.key {
     "c" | "C" if is_command and not event.shift => clipboard.copy_selected()
     _ if is_command => return false
-    "Enter" => cursor.move(if event.shift { :up } else { :down })
+    "Enter" if event.shift => cursor.move(:up)
+    "Enter" => if not cursor.move(:down) { toasts.show("That's the last student.", duration: 2s) }
     // At either end of a row, Tab leaves the grid.
     "Tab" => return cursor.move(if event.shift { :back } else { :forward })
     "Escape" => cursor.go_to(cursor.cell)
