@@ -27,7 +27,7 @@ pub view FilesDialog() {
   }
 
   <dialog.Dialog aria-label="Export and back up" on.close={dialogs.close()}>
-    <div class="stack">
+    <div class="choices">
       <h2>"Export and back up"</h2>
       <p class="muted">
         "This class is saved only in this browser, so download a backup now and then. Opening one adds it as another class."

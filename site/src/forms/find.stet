@@ -7,7 +7,13 @@ import ../state/dialogs
 
 pub view Find() {
   var typed = ""
-  live matches = commands.findable.filter(it => text_search.contains(it.label, @typed.trim()))
+
+  // Names in which a word begins with the text come first, so "al" finds Alma before Caleb.
+  live matches = commands.findable
+    .filter(it => text_search.contains(it.label, @typed.trim()))
+    .sorted_by(
+      it => not " {text_search.fold(it.label)}".contains(" {text_search.fold(@typed.trim())}")
+    )
 
   <dialog.Dialog class="palette" aria-label="Find" on.close={dialogs.close()}>
     <combobox.Combobox

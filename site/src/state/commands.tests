@@ -33,6 +33,12 @@ test "a pile of papers in any order is entered by finding each name" {
   expect [row(tab, 1)[4], row(tab, 2)[4], row(tab, 3)[4]] == ["90", "70", ""]
 }
 
+test "the start of a name is found before the middle of one" {
+  tab = open_tab("/")
+  press_each(tab, "/ t a enter")
+  expect tab.texts(css("aside h2")) == ["Tala Yazzie"]
+}
+
 test "an assignment can be found too" {
   tab = open_small_class()
   press_each(tab, "/ m i d enter")

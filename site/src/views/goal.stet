@@ -7,7 +7,12 @@ import ./figures { LetterBadge }
 pub view Goal(grade: Percent, scale: Scale, ahead: Outlook?) {
   <section id="goal">
     match (ahead, scale.next(grade), scale.reached(grade)) {
-      (none, _, _) => <p>"No work remains that could change this grade."</p>
+      (none, _, _) => {
+        <p>"No work remains that could change this grade."</p>
+        <small>
+          "Add the assignments that are still to come, and this shows the score needed."
+        </small>
+      }
       (some(it), some(next), current) => {
         <Target verb="reach" letter={next} ahead={it}/>
         if current is some(letter) { <p class="aside">{keeping(letter, it)}</p> }

@@ -65,9 +65,9 @@ thead :is(.student, .grade, .work) { border-bottom-color: var(--strong-rule) }
 .legend .dropped { padding: 0.15rem 0.4rem; border: 1px solid var(--rule); background-color: var(--paper) }
 .legend, .grade { border-right: 3px double light-dark(#dd9a8f, #7c4a43) }
 
-/* A category's name mustn't widen its columns, and it slides along to stay in view. */
+/* A long category name mustn't widen its columns. It slides along to stay in view. */
 .band { height: 1.75rem; background: var(--tint); color: var(--ink); font-size: 0.78rem; font-weight: 400 }
-.band div { display: flex; contain: inline-size }
+.band div { display: flex; min-width: 9rem; contain: inline-size }
 .band span {
   position: sticky;
   left: calc(var(--student-width) + var(--grade-width));
