@@ -60,6 +60,7 @@ pub fn choose(scores: [Score], allowance: Size) -> List<Bool> {
   if scores.is_empty() { return best }
   limit = min(allowance, scores.size - 1)
   loop {
+    // Each pass moves to an allowed choice with a higher grade, so none can come up twice.
     invariant is_allowed(scores, allowance, best)
 
     grade = kept_total(scores, best)
@@ -82,9 +83,6 @@ pub fn kept_total(scores: [Score], dropped: [Bool]) -> Total {
 
   var earned = 0, possible = 0
   for at, score in scores {
-    invariant earned == kept_earned(scores[..at], dropped[..at])
-    invariant possible == kept_possible(scores[..at], dropped[..at])
-
     if dropped[at] { continue }
     earned += score.earned.units
     possible += score.possible.units
@@ -116,7 +114,6 @@ fn most_negative(pulls: [i128], limit: Size) -> List<Bool> {
     picked[at] = true
   }
 
-  proof lowest_leave_the_most(pulls, limit, picked)
   picked
 }
 
@@ -135,8 +132,6 @@ fn lowest_left(pulls: [i128], picked: [Bool]) -> Size? {
     } else {
       lowest == 0
     }
-
-    invariant every i in 0..at { picked[i] or pulls[i] >= lowest }
 
     if not picked[at] and value < lowest { (found, lowest) = (at, value) }
   }

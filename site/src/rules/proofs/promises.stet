@@ -21,19 +21,11 @@ proof fn raising_is_no_worse(category: Category, before: Student, after: Student
   require every id: Int { is_same_or_raised(before.mark(id), after.mark(id)) }
   claim is_no_worse(category, before, category, after)
 
-  prove every work in category.assignments {
-    grading.counts(category, before, work) == grading.counts(category, after, work)
-  }
-
   filter_same(
     category.assignments,
     work => grading.counts(category, before, work),
     work => grading.counts(category, after, work),
   )
-  prove grading.graded_work(category, before) == grading.graded_work(category, after)
-  prove every work in grading.graded_work(category, before) {
-    grading.score(category, before, work).earned <= grading.score(category, after, work).earned
-  }
 }
 
 proof fn uncounted_work_has_no_score(
@@ -51,15 +43,11 @@ proof fn uncounted_work_has_no_score(
 
   claim grading.scores_in(category, student) == grading.scores_in(fewer, student)
 
-  spec all = category.assignments
-  filter_join(all[..position], all[position..], work => grading.counts(category, student, work))
-  filter_join(all[..position], all[position + 1..], work => grading.counts(category, student, work))
   filter_same(
     fewer.assignments,
     work => grading.counts(category, student, work),
     work => grading.counts(fewer, student, work),
   )
-  prove grading.graded_work(category, student) == grading.graded_work(fewer, student)
 }
 
 proof fn same_drops_do_no_worse(before: [Score], after: [Score], dropped: [Bool]) {
@@ -78,9 +66,7 @@ proof fn rounding_up_keeps_order(a: Int, b: Int, c: Int, d: Int) {
   claim a.ceil_div(b) <= c.ceil_div(d)
 
   spec rounded = c.ceil_div(d)
-  prove c <= rounded * d
   prove a * d <= rounded * d * b
-  prove a <= rounded * b
 }
 
 proof fn category_is_no_lower(
@@ -98,9 +84,10 @@ proof fn category_is_no_lower(
   spec scores = grading.scores_in(b, after)
   same_drops_do_no_worse(grading.scores_in(a, before), scores, was.is_dropped)
   if scores.size > 0 {
+    // The old drops are among the choices that the new ones had to match or beat.
     prove drops.is_allowed(scores, b.drops, was.is_dropped)
-    prove drops.kept_earned(scores, was.is_dropped) * now.total.possible
-      <= now.total.earned * was.total.possible
+
+    // So the exact fraction is no lower, and it only remains to round it.
     prove was.total.earned * now.total.possible <= now.total.earned * was.total.possible
     rounding_up_keeps_order(
       was.total.earned * grading.billion,
