@@ -31,3 +31,5 @@ test "missing, excused and weightless work doesn't remain" {
   course = [category(100, [10, 10]), category(0, [10], first_id: 2)]
   expect outlook(course, student([:missing, :excused])) is none
 }
+
+test "the points that are needed round up to a hundredth" { expect points_for(33, 2.5) == 0.83 }

@@ -113,3 +113,19 @@ test "typing replaces a score, however the teacher came back to its cell" {
   press_each(tab, "4 . 5 enter")
   expect row(tab, 1)[0] == "4.5"
 }
+
+test "L makes all of a block late if only some of it was" {
+  tab = open_small_class()
+  tab.click(cell_at(1, 4))
+  press_each(tab, "shift+down l")
+  expect [row(tab, 1)[3], row(tab, 2)[3]] == ["80L", "70L"]
+}
+
+test "a half-typed score doesn't go to another class that has the same ids" {
+  tab = open_small_class()
+  tab.press("4")
+  saved = tab.stored(:local, "gradebook") else panic("the class was stored")
+  tab.store(:local, "gradebook", saved.replace(`"id":1,"name":"Biology"`, `"id":7,"name":"Twin"`))
+  tab.press("enter")
+  expect tab.is_visible("Twin") and row(tab, 3)[0] == ""
+}

@@ -65,3 +65,12 @@ test "a failing student is shown how to pass" {
   tab.press("m")
   expect goal(tab)[..2] == ["To reach D at 60.0%", "86% on each of the 4 assignments left"]
 }
+
+test "a letter that a zero wouldn't lose is safe" {
+  tab = open_small_class()
+  tab.click(cell_at(1, 5))
+  press_each(tab, "8 0 tab home delete")
+
+  // A zero on Pop would be dropped, which leaves Ada at 81.1%.
+  expect goal(tab).last() == "The B is safe, whatever happens."
+}

@@ -1,5 +1,5 @@
 import test_tabs { css, open_tab }
-import ../helpers { grades, names, open_small_class, row }
+import ../helpers { grades, names, open_small_class, press_each, row }
 
 with test_tabs
 
@@ -31,4 +31,16 @@ test "names and headings stay in view when the grid is scrolled" {
   tab.scroll_by(css(".sheet"), 2000, 2000)
   expect tab.bounding_box(name).x == left and tab.bounding_box(name).y < 500
   expect tab.bounding_box(heading).y == top and tab.bounding_box(heading).x < 1000
+}
+
+test "the cursor is scrolled clear of the frozen edges" {
+  tab = open_tab("/")
+  tab.resize(1000, 500)
+  tab.press("ctrl+end")
+  last = tab.bounding_box(css(".mark.current"))
+  expect last.y + last.height <= tab.bounding_box(css("tfoot")).y + 1.0
+  expect last.x + last.width <= tab.bounding_box(css("aside")).x + 1.0
+  for _ in 0..12 { press_each(tab, "up left") }
+  (cell, corner) = (tab.bounding_box(css(".mark.current")), tab.bounding_box(css("thead .grade")))
+  expect cell.x >= corner.x + corner.width and cell.y >= corner.y + corner.height
 }
