@@ -55,13 +55,16 @@ pub spec fn is_best(scores: [Score], allowance: Int, dropped: [Bool]) -> Bool {
 // Returns, for each score, whether to drop it.
 pub fn choose(scores: [Score], allowance: Size) -> List<Bool> {
   claim is_best(scores, allowance, result)
+  claim terminates
 
   var best = List.filled(scores.size, false)
   if scores.is_empty() { return best }
   limit = min(allowance, scores.size - 1)
+  proof dropping_nothing_keeps_the_most(scores, allowance, best)
   loop {
-    // Each pass moves to an allowed choice with a higher grade, so none can come up twice.
-    invariant is_allowed(scores, allowance, best)
+    // Each pass moves to an allowed choice with a higher grade, which keeps fewer points possible.
+    invariant is_allowed(scores, allowance, best) and better_ones_keep_less(scores, allowance, best)
+    decreases kept_possible(scores, best)
 
     grade = kept_total(scores, best)
     pulls = scores.map(score => pull(score.earned.units, score.possible.units, grade))
@@ -72,6 +75,7 @@ pub fn choose(scores: [Score], allowance: Size) -> List<Bool> {
       return best
     }
 
+    proof next_pass_keeps_less(scores, allowance, best, pulls, next)
     best = next
   }
 }

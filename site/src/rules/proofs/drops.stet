@@ -1,4 +1,4 @@
-// Why the choice in drops.stet is the best one.
+// Why the choice in drops.stet is the best one, and why the search for it ends.
 //
 // A choice beats a grade just when the pulls of the scores that it keeps add up to more than zero.
 // Dropping the most negative pulls leaves the highest sum, so if that doesn't beat the grade, no
@@ -112,5 +112,102 @@ proof fn nothing_is_better(
     }
   } by {
     pulls_add_up(scores, other, pulls, earned, possible)
+  }
+}
+
+// The search ends because each pass keeps fewer points possible than the last. A choice's pull is
+// its lead over the grade times the points that it keeps, and a pass takes the one with the most
+// pull. So any choice with a greater lead than that one has to keep fewer points.
+
+spec fn beats(scores: [Score], one: [Bool], other: [Bool]) -> Bool {
+  require one.size == scores.size and other.size == scores.size
+
+  kept_earned(scores, one) * kept_possible(scores, other)
+    > kept_earned(scores, other) * kept_possible(scores, one)
+}
+
+spec fn better_ones_keep_less(scores: [Score], allowance: Int, dropped: [Bool]) -> Bool {
+  dropped.size == scores.size and every other: List<Bool> {
+    if is_allowed(scores, allowance, other) and beats(scores, other, dropped) {
+      kept_possible(scores, other) < kept_possible(scores, dropped)
+    }
+  }
+}
+
+proof fn keeps_less_or_the_same(scores: [Score], nothing: [Bool], other: [Bool]) {
+  require nothing.size == scores.size and other.size == scores.size
+  require every is_dropped in nothing { not is_dropped }
+  claim kept_possible(scores, other) <= kept_possible(scores, nothing)
+  claim kept_earned(scores, other) <= kept_earned(scores, nothing)
+
+  last = scores.size - 1
+  if last >= 0 {
+    keeps_less_or_the_same(scores[..last], nothing[..last], other[..last])
+  }
+}
+
+proof fn dropping_nothing_keeps_the_most(scores: [Score], allowance: Int, nothing: [Bool]) {
+  require nothing.size == scores.size and every is_dropped in nothing { not is_dropped }
+  claim better_ones_keep_less(scores, allowance, nothing)
+
+  prove every other: List<Bool> {
+    if is_allowed(scores, allowance, other) and beats(scores, other, nothing) {
+      kept_possible(scores, other) < kept_possible(scores, nothing)
+    }
+  } by {
+    keeps_less_or_the_same(scores, nothing, other)
+  }
+}
+
+// The grades are e0/p0 < e1/p1 < e2/p2, and the last has no more pull on the first than the second
+// has.
+proof fn greater_lead_keeps_less(e0: Int, p0: Int, e1: Int, p1: Int, e2: Int, p2: Int) {
+  require p0 > 0 and p1 > 0 and p2 > 0
+  require e1 * p0 > e0 * p1 and e2 * p1 > e1 * p2
+  require e2 * p0 - p2 * e0 <= e1 * p0 - p1 * e0
+  claim p2 < p1
+
+  spec most = e1 * p0 - p1 * e0
+  prove (e2 * p1) * p0 > (e1 * p2) * p0
+  prove (e2 * p0 - p2 * e0) * p1 <= most * p1
+  prove most * p2 < most * p1
+}
+
+proof fn next_pass_keeps_less(
+  scores: [Score],
+  allowance: Int,
+  best: [Bool],
+  pulls: [i128],
+  next: [Bool],
+) {
+  require scores.size > 0 and is_allowed(scores, allowance, best) and pulls.size == scores.size
+
+  spec earned = kept_earned(scores, best)
+  spec possible = kept_possible(scores, best)
+
+  require every i, score in scores {
+    pulls[i] == score.earned.units * possible - score.possible.units * earned
+  }
+
+  require leaves_the_most(pulls, min(allowance, scores.size - 1), next)
+    and beats(scores, next, best)
+
+  claim better_ones_keep_less(scores, allowance, next)
+
+  pulls_add_up(scores, next, pulls, earned, possible)
+  prove every other: List<Bool> {
+    if is_allowed(scores, allowance, other) and beats(scores, other, next) {
+      kept_possible(scores, other) < kept_possible(scores, next)
+    }
+  } by {
+    pulls_add_up(scores, other, pulls, earned, possible)
+    greater_lead_keeps_less(
+      earned,
+      possible,
+      kept_earned(scores, next),
+      kept_possible(scores, next),
+      kept_earned(scores, other),
+      kept_possible(scores, other),
+    )
   }
 }
