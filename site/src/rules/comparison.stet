@@ -17,12 +17,7 @@ pub fn usual_rule_if_worse(category: Category, student: Student) -> UsualRule? {
 
   count = min(category.drops, ranked.size - 1)
   kept = ranked[count..].map(((_, score)) => score)
-  total = Total {
-    earned: kept.sum(it => it.earned.units),
-    possible: kept.sum(it => it.possible.units),
-  }
-
-  percent = try grading.percent_of(total)
+  percent = try grading.percent_of(Total(kept))
   if percent >= fair_percent { return none }
   UsualRule { dropped: ranked[..count].map(((work, _)) => work), percent }
 }

@@ -5,14 +5,19 @@
 // the most points lost, and the best two needn't include the best one. So this uses the method in
 // Kane and Kane's "Dropping Lowest Grades": measure each score against the grade so far, drop those
 // that pull it down the hardest, and repeat until the grade stops rising.
-import ./numbers { Points, Possible }
+import ./numbers { Points, Possible, most_hundredths }
 
 part proofs/drops
 
 pub data Score { earned: Points, possible: Possible }
 
 // The points in some scores, counted in hundredths.
-pub data Total { earned: Int, possible: Int }
+pub type Total { pub readonly earned: Int, pub readonly possible: Int }
+  claim 0 <= @earned <= @possible * most_hundredths
+
+pub fn Total.new(scores: [Score]) -> Total {
+  Total { earned: scores.sum(it => it.earned.units), possible: scores.sum(it => it.possible.units) }
+}
 
 // A choice has a Bool for each score, which is true if that's dropped. It may drop no more than the
 // allowance, and has to keep a score if there are any.
@@ -24,7 +29,7 @@ pub spec fn is_allowed(scores: [Score], allowance: Int, dropped: [Bool]) -> Bool
 
 pub spec fn kept_earned(scores: [Score], dropped: [Bool]) -> Int {
   require dropped.size == scores.size
-  claim result >= 0
+  claim 0 <= result <= (scores.size - dropped.count(it => it)) * most_hundredths
 
   last = scores.size - 1
   if last < 0 { return 0 }

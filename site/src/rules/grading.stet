@@ -1,12 +1,19 @@
 // Works out a student's grade in each category, and in the course.
 import ./course { Assignment, Category, Student }
 import ./drops { Score, Total }
-import ./numbers { Percent }
+import ./numbers { Percent, most_hundredths }
 
 // A category's grade is carried in billionths, rounded up. So thirds that add up to exactly a
 // letter's cutoff still reach it.
 pub const billion = 1_000_000_000
 const tenth_of_a_percent = billion / 1000
+
+// The highest grade, of 100,000,000%, is for the most points on work that's worth the least.
+const most_billionths = most_hundredths * billion
+
+pub type Billionths = Int where 0 <= it <= most_billionths
+pub type WeightInHundredths = Int where 0 <= it <= 10_000
+pub type CourseGrade = Percent where 0 <= it <= 100_000_000
 
 // `is_dropped` has a Bool for each assignment in `graded`. `weight` is the category's, in
 // hundredths, or 0 while it has nothing graded.
@@ -14,12 +21,12 @@ pub data CategoryGrade {
   graded: List<Assignment>,
   is_dropped: List<Bool>,
   total: Total,
-  billionths: Int,
-  weight: Int,
-}
+  billionths: Billionths,
+  weight: WeightInHundredths,
+} where is_dropped.size == graded.size
 
 // `percent` is none until something is graded in a category that has weight.
-pub data Report { categories: List<CategoryGrade>, percent: Percent? }
+pub data Report { categories: List<CategoryGrade>, percent: CourseGrade? }
 
 pub fn report(categories: [Category], student: Student) -> Report {
   claim is_report(categories, student, result)
@@ -40,7 +47,6 @@ pub fn grade_category(category: Category, student: Student) -> CategoryGrade {
 }
 
 pub fn CategoryGrade.dropped(self) -> List<Assignment> {
-  require @is_dropped.size == @graded.size
   claim result.size == @is_dropped.count(it => it)
   claim every at, work in @graded {
     if @is_dropped[at] { result.has(work) }
@@ -58,6 +64,8 @@ pub fn Report.dropped(self) -> List<Assignment> { @categories.flat_map(grade => 
 
 // Rounds a total to the nearest tenth of a percent. It's none if there are no points in it.
 pub fn percent_of(total: Total) -> Percent? {
+  claim never panics
+
   if total.possible == 0 { return none }
   Percent.units((billionths(total) + tenth_of_a_percent / 2) / tenth_of_a_percent)
 }
@@ -75,17 +83,27 @@ pub fn score(category: Category, student: Student, work: Assignment) -> Score {
   Score { earned, possible: work.possible }
 }
 
-fn billionths(total: Total) -> Int {
-  if total.possible == 0 { 0 } else { (total.earned * billion).ceil_div(total.possible) }
+fn billionths(total: Total) -> Billionths {
+  claim result
+    == if total.possible == 0 { 0 } else { (total.earned * billion).ceil_div(total.possible) }
+  claim never panics
+
+  if total.possible == 0 { return 0 }
+  Int((i128(total.earned) * billion + total.possible - 1) / total.possible)
 }
 
-fn weighted_average(grades: [CategoryGrade]) -> Percent? {
+fn weighted_average(grades: [CategoryGrade]) -> CourseGrade? {
   claim is_average(grades, result)
 
   weight = grades.sum(grade => grade.weight)
   if weight <= 0 { return none }
   var sum = i128(0)
-  for grade in grades { sum += i128(grade.weight) * grade.billionths }
+  for at, grade in grades {
+    invariant 0 <= sum <= grades[..at].sum(it => it.weight) * most_billionths
+    invariant grades[..at].sum(it => it.weight) <= at * 10_000
+
+    sum += i128(grade.weight) * grade.billionths
+  }
 
   tenth = weight * tenth_of_a_percent
   Percent.units(Int((sum + tenth / 2) / tenth))

@@ -53,3 +53,9 @@ test "the most extreme scores don't overflow" {
   ]
   expect report(course, student(List.filled(1000, :scored(10_000)))).percent == 50_000_050
 }
+
+// Counted in billionths, this many points don't fit in an Int.
+test "a category of ten thousand top scores doesn't overflow" {
+  course = [category(100, List.filled(10_000, 10_000))]
+  expect report(course, student(List.filled(10_000, :scored(10_000)))).percent == 100
+}

@@ -9,6 +9,9 @@ pub type Possible = Amount where 0 < it <= 10_000, "Enter more than 0 points, an
 pub type Weight = Amount where 0 <= it <= 100, "Enter a weight from 0 to 100."
 pub type WholePercent = Int where 0 <= it <= 100, "Enter a whole percentage from 0 to 100."
 
+// The most that a Points or a Possible can be, in hundredths.
+pub const most_hundredths = 1_000_000
+
 // A grade as it's shown. Extra credit can take it past 100.
 pub type Percent = Decimal(1)
 

@@ -1,19 +1,18 @@
 // Figures for a whole class.
 import ./course { Assignment, Category, Student }
-import ./drops { Total }
+import ./drops { Score, Total }
 import ./grading { Report }
 import ./numbers { Percent }
 
 // The class's average on an assignment. Missing work is in it, and so are scores that were dropped.
 pub fn assignment_average(category: Category, work: Assignment, students: [Student]) -> Percent? {
-  var total = Total { earned: 0, possible: 0 }
+  var scores = List<Score>()
   for student in students {
     earned = student.mark(work.id).earned(category.late_penalty) else continue
-    total.earned += earned.units
-    total.possible += work.possible.units
+    scores.push(Score { earned, possible: work.possible })
   }
 
-  grading.percent_of(total)
+  grading.percent_of(Total(scores))
 }
 
 // The average of the course grades, among the students who have one.
