@@ -30,6 +30,9 @@ pub data Report { categories: List<CategoryGrade>, percent: CourseGrade? }
 
 pub fn report(categories: [Category], student: Student) -> Report {
   claim is_report(categories, student, result)
+  claim (result.percent is not none) == has_weighted_score(categories, student) by {
+    a_weighted_score_gives_a_grade(categories, student, result)
+  }
 
   grades = categories.map(category => grade_category(category, student))
   Report { categories: grades, percent: weighted_average(grades) }
@@ -150,4 +153,28 @@ pub spec fn is_average(grades: [CategoryGrade], percent: Percent?) -> Bool {
   } else {
     percent is some(it) and it.units == (sum + tenth / 2) / tenth
   }
+}
+
+pub spec fn has_weighted_score(categories: [Category], student: Student) -> Bool {
+  any category in categories {
+    category.weight > 0 and any work in category.assignments {
+      student.mark(work.id) is :missing | :scored(_) | :late(some(_))
+    }
+  }
+}
+
+// A student has a grade just when some work counts in a category that has weight.
+proof fn a_weighted_score_gives_a_grade(categories: [Category], student: Student, report: Report) {
+  require is_report(categories, student, report)
+  claim (report.percent is not none) == has_weighted_score(categories, student)
+
+  prove every at, category in categories {
+    (report.categories[at].weight > 0)
+      == (category.weight > 0 and any work in category.assignments {
+        student.mark(work.id) is :missing | :scored(_) | :late(some(_))
+      })
+  }
+
+  prove (report.categories.sum(grade => grade.weight) > 0)
+    == any grade in report.categories { grade.weight > 0 }
 }

@@ -5,7 +5,8 @@
 import ./comparison { UsualRule }
 import ./course { Assignment, Category, Student }
 import ./grading { Report }
-import ./numbers { Percent }
+import ./numbers { Percent, WholePercent }
+import ./outlook
 import ./summary
 
 // A browser's storage has room for far fewer students, categories or assignments than this.
@@ -22,6 +23,18 @@ pub fn grading_finishes(categories: [Category], student: Student) -> (Percent?, 
 
   report = grading.report(categories, student)
   (report.percent, report.dropped())
+}
+
+pub fn outlook_finishes(
+  categories: [Category],
+  student: Student,
+  cutoff: Percent,
+) -> WholePercent? {
+  proved require is_within_limits(categories)
+  claim terminates
+  claim never panics
+
+  (try outlook.outlook(categories, student)).needed(cutoff)
 }
 
 pub fn comparison_finishes(category: Category, student: Student) -> UsualRule? {

@@ -11,6 +11,11 @@ pub data Outlook { remaining: List<Assignment>, grades: List<Percent> } where gr
 
 // Returns none if no work remains that could change the grade.
 pub fn outlook(categories: [Category], student: Student) -> Outlook? {
+  claim every work: Assignment {
+    (result is some(it) and it.remaining.has(work)) == remains(categories, student, work)
+  }
+
+  claim if result is some(it) { not it.remaining.is_empty() }
   claim if result is some(it) {
     every score in 0..=100 {
       grading.report(categories, finished(student, it.remaining, score)).percent == it.grades[score]
@@ -21,6 +26,8 @@ pub fn outlook(categories: [Category], student: Student) -> Outlook? {
   if remaining.is_empty() { return none }
   var grades = List<Percent>()
   for score in 0..101 {
+    invariant remains(categories, student, remaining[0])
+
     report = grading.report(categories, finished(copy student, remaining, score))
     grades.push(report.percent else panic("the remaining work has weight, and is now graded"))
   }
@@ -40,20 +47,59 @@ pub fn Outlook.needed(self, target: Percent) -> WholePercent? {
 
 // A percentage of an assignment's points, rounded up to a score that could be entered.
 pub fn points_for(score: WholePercent, possible: Possible) -> Points {
+  claim 0 <= result.units * 100 - possible.units * score < 100
+
   Amount.units((possible.units * score).ceil_div(100))
 }
 
 fn remaining_work(categories: [Category], student: Student) -> List<Assignment> {
+  claim every work in result { remains(categories, student, work) }
+  claim every work: Assignment {
+    if remains(categories, student, work) { result.has(work) }
+  }
+
   categories
     .filter(category => category.weight > 0)
     .flat_map(category => category.assignments)
     .filter(work => student.mark(work.id).is_remaining())
 }
 
+// The student, with that score on all of the remaining work.
 fn finished(take student: Student, remaining: [Assignment], score: WholePercent) -> Student {
-  for work in remaining {
+  claim is_filled_in(old student, remaining, score, result)
+  claim every work in remaining { result.mark(work.id) is :scored(_) | :late(some(_)) }
+
+  for at, work in remaining {
+    invariant is_filled_in(old student, remaining[..at], score, student)
+
     student.set_mark(work.id, student.mark(work.id).with_points(points_for(score, work.possible)))
   }
 
   student
+}
+
+// What a right answer is, for the claims above.
+
+// The work has no score yet, and is in a category that has weight.
+pub spec fn remains(categories: [Category], student: Student, work: Assignment) -> Bool {
+  student.mark(work.id) is :ungraded | :late(none)
+    and any category in categories { category.weight > 0 and category.assignments.has(work) }
+}
+
+// Each piece of the remaining work has the score, and is late if it was. No other mark has changed.
+spec fn is_filled_in(
+  before: Student,
+  remaining: [Assignment],
+  score: WholePercent,
+  after: Student,
+) -> Bool {
+  every id: Int {
+    if every work in remaining { work.id != id } {
+      after.mark(id) == before.mark(id)
+    } else {
+      (after.mark(id) is :late(_)) == (before.mark(id) is :late(_)) and any work in remaining {
+        work.id == id and after.mark(id).points() == points_for(score, work.possible)
+      }
+    }
+  }
 }
