@@ -3,7 +3,7 @@
 // There's no formula for the score that's needed, since each new score can change which ones are
 // dropped. So this grades the finished course once for every whole percentage.
 import ./course { Assignment, Category, Student }
-import ./grading
+import ./grading { Report }
 import ./numbers { Amount, Percent, Points, Possible, WholePercent }
 
 // `grades[n]` is the course grade after scoring n% on everything in `remaining`.
@@ -18,7 +18,7 @@ pub fn outlook(categories: [Category], student: Student) -> Outlook? {
   claim if result is some(it) { not it.remaining.is_empty() }
   claim if result is some(it) {
     every score in 0..=100 {
-      grading.report(categories, finished(student, it.remaining, score)).percent == it.grades[score]
+      is_projected(categories, student, it.remaining, score, it.grades[score])
     }
   }
 
@@ -27,6 +27,9 @@ pub fn outlook(categories: [Category], student: Student) -> Outlook? {
   var grades = List<Percent>()
   for score in 0..101 {
     invariant remains(categories, student, remaining[0])
+    invariant grades.size == score and every lower in 0..score {
+      is_projected(categories, student, remaining, lower, grades[lower])
+    }
 
     report = grading.report(categories, finished(copy student, remaining, score))
     grades.push(report.percent else panic("the remaining work has weight, and is now graded"))
@@ -87,7 +90,7 @@ pub spec fn remains(categories: [Category], student: Student, work: Assignment) 
 }
 
 // Each piece of the remaining work has the score, and is late if it was. No other mark has changed.
-spec fn is_filled_in(
+pub spec fn is_filled_in(
   before: Student,
   remaining: [Assignment],
   score: WholePercent,
@@ -100,6 +103,21 @@ spec fn is_filled_in(
       (after.mark(id) is :late(_)) == (before.mark(id) is :late(_)) and any work in remaining {
         work.id == id and after.mark(id).points() == points_for(score, work.possible)
       }
+    }
+  }
+}
+
+// It's the grade that the student would have, with that score filled in.
+pub spec fn is_projected(
+  categories: [Category],
+  student: Student,
+  remaining: [Assignment],
+  score: WholePercent,
+  grade: Percent,
+) -> Bool {
+  any done: Student {
+    is_filled_in(student, remaining, score, done) and any report: Report {
+      grading.is_report(categories, done, report) and report.percent == grade
     }
   }
 }

@@ -33,3 +33,43 @@ test "missing, excused and weightless work doesn't remain" {
 }
 
 test "the points that are needed round up to a hundredth" { expect points_for(33, 2.5) == 0.83 }
+
+fn grade(categories: [Category], marks: [Mark]) -> Percent {
+  grading.report(categories, student(marks)).percent else panic("some work is graded")
+}
+
+test "uneven scores above what's needed reach the letter, though they move the drop" {
+  course = [category(100, [10, 10, 40], drops: 1)]
+  expect needed(course, [:scored(10)], 90) == 80
+
+  // The first keeps 10/10 and 8/10, and the second 10/10 and 39/40.
+  expect grade(course, [:scored(10), :scored(8), :scored(33)]) == 90
+  expect grade(course, [:scored(10), :scored(8), :scored(39)]) == 98
+}
+
+test "the score needed may not be enough if some of the work turns out late or excused" {
+  course = [category(100, [10, 10, 10], late_penalty: 10)]
+  expect needed(course, [:scored(6)], 80) == 90
+  expect grade(course, [:scored(6), :scored(9), :late(9)]) == 77
+  expect grade(course, [:scored(6), :scored(9), :excused]) == 75
+}
+
+test "a safe letter survives every kind of mark on the remaining work" {
+  course = [
+    category(90, [50, 10, 10], drops: 1, late_penalty: 100),
+    category(10, [10], first_id: 3),
+  ]
+  outcomes: List<Mark> = [
+    :ungraded, :excused, :missing, :late(none), :late(10), :scored(0), :scored(10),
+  ]
+
+  // With zeros, that's 90% of 50/60.
+  expect needed(course, [:scored(50)], 75) == 0 and needed(course, [:scored(50)], 75.1) == 1
+  for first in outcomes {
+    for second in outcomes {
+      for third in outcomes {
+        expect grade(course, [:scored(50), first, second, third]) >= 75
+      }
+    }
+  }
+}

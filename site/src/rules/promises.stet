@@ -1,11 +1,13 @@
 // The rules in SPEC.md, each proved of `report`, which gives every grade that the page shows.
-import ./course { Category, Student }
+import ./course { Assignment, Category, Student }
 import ./drops { Score }
 import ./grading { CategoryGrade, Report, report }
 import ./marks { Mark }
-import ./numbers { Percent }
+import ./numbers { Percent, WholePercent }
+import ./outlook { Outlook }
 
 part proofs/promises
+part proofs/score_needed
 
 // A score is raised by giving it more points, by forgiving its lateness, or by giving missing work
 // any score at all.
@@ -86,4 +88,117 @@ pub proof fn drops_are_limited_and_leave_a_score(
   spec dropped = report(categories, student).categories[at].dropped().size
   claim dropped <= categories[at].drops
   claim if graded > 0 { dropped < graded }
+}
+
+// The rest are about the score needed. Each compares what a student is told now with the grade that
+// they get later, and none relies on how outlook.stet finds the remaining work or fills it in.
+
+spec fn awaits_a_score(mark: Mark) -> Bool { mark is :ungraded | :late(none) }
+
+// The work gets at least that percentage of its points, and isn't late unless it already was.
+spec fn gets_at_least(score: Int, work: Assignment, now: Mark, later: Mark) -> Bool {
+  match later {
+    :scored(points) => points.units * 100 >= score * work.possible.units
+    :late(some(points)) => now is :late(_) and points.units * 100 >= score * work.possible.units
+    else => false
+  }
+}
+
+// Scoring what's shown or more, by any amount on each assignment, reaches the cutoff.
+pub proof fn the_score_needed_is_enough(
+  categories: [Category],
+  now: Student,
+  ahead: Outlook,
+  later: Student,
+  cutoff: Percent,
+  score: WholePercent,
+) {
+  require outlook.outlook(categories, now) == ahead and ahead.needed(cutoff) == score
+  require every category in categories {
+    category.weight == 0 or every work in category.assignments {
+      if awaits_a_score(now.mark(work.id)) {
+        gets_at_least(score, work, now.mark(work.id), later.mark(work.id))
+      } else {
+        is_same_or_raised(now.mark(work.id), later.mark(work.id))
+      }
+    }
+  }
+
+  spec final = report(categories, later)
+  claim final.percent is some(grade) and grade >= cutoff
+
+  prove outlook.remains(categories, now, ahead.remaining[0])
+  prove grading.has_weighted_score(categories, later)
+  projection_is_a_floor(categories, now, ahead.remaining, score, ahead.grades[score], later, final)
+}
+
+// A letter that's "safe, whatever happens" is kept, whether the remaining work is scored, late,
+// missing, excused or never graded.
+pub proof fn a_safe_letter_is_safe(
+  categories: [Category],
+  now: Student,
+  ahead: Outlook,
+  later: Student,
+  cutoff: Percent,
+) {
+  require report(categories, now).percent is not none
+  require outlook.outlook(categories, now) == ahead and ahead.needed(cutoff) == 0
+  require every category in categories {
+    category.weight == 0 or every work in category.assignments {
+      awaits_a_score(now.mark(work.id)) or is_same_or_raised(now.mark(work.id), later.mark(work.id))
+    }
+  }
+
+  spec final = report(categories, later)
+  claim final.percent is some(grade) and grade >= cutoff
+
+  prove grading.has_weighted_score(categories, later)
+  projection_is_a_floor(categories, now, ahead.remaining, 0, ahead.grades[0], later, final)
+}
+
+// The work gets at most that percentage of its points, and is still late if it was.
+spec fn gets_at_most(score: Int, work: Assignment, now: Mark, later: Mark) -> Bool {
+  match later {
+    :scored(points) => now is not :late(_) and points.units * 100 <= score * work.possible.units
+    :late(some(points)) => points.units * 100 <= score * work.possible.units
+    else => later is :missing
+  }
+}
+
+// Scoring less than what's shown on every assignment falls short, and so do full marks if the
+// cutoff is "out of reach".
+pub proof fn less_than_the_score_needed_falls_short(
+  categories: [Category],
+  now: Student,
+  ahead: Outlook,
+  later: Student,
+  cutoff: Percent,
+  score: WholePercent,
+) {
+  require outlook.outlook(categories, now) == ahead
+  require if ahead.needed(cutoff) is some(needed) { score < needed }
+  require every category in categories {
+    category.weight == 0 or every work in category.assignments {
+      if awaits_a_score(now.mark(work.id)) {
+        gets_at_most(score, work, now.mark(work.id), later.mark(work.id))
+      } else {
+        later.mark(work.id) == now.mark(work.id)
+      }
+    }
+  }
+
+  spec final = report(categories, later)
+  claim final.percent is some(grade) and grade < cutoff
+
+  prove outlook.remains(categories, now, ahead.remaining[0])
+  prove grading.has_weighted_score(categories, later)
+  projection_is_a_ceiling(
+    categories,
+    now,
+    ahead.remaining,
+    score,
+    ahead.grades[score],
+    later,
+    final,
+  )
 }

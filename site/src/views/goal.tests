@@ -74,3 +74,28 @@ test "a letter that a zero wouldn't lose is safe" {
   // A zero on Pop would be dropped, which leaves Ada at 81.1%.
   expect goal(tab).last() == "The B is safe, whatever happens."
 }
+
+test "a letter that a zero would only just lose isn't called safe" {
+  tab = open_small_class()
+  tab.click("Edit Final")
+  tab.type("Points possible", "10")
+  tab.click("Save")
+  tab.click(cell_at(1, 4))
+  press_each(tab, "8 3 . 9 tab")
+
+  // With a zero, Ada would have 40% of 47/55 and 60% of 83.9/110, which is 79.9%.
+  expect goal(tab).last() == "Keeping the B takes 1%."
+}
+
+test "a letter that a late penalty is sure to cost can't be kept" {
+  tab = open_small_class()
+  tab.click("Weights and drops")
+  tab.type("Late penalty in category 2", "50")
+  tab.click("Save")
+  tab.click(cell_at(1, 5))
+  tab.press("l")
+
+  // Ada's exams can now make at most 130/200.
+  expect goal(tab)[2..]
+    == ["Full marks on the remaining work would make 73.2%.", "Even that wouldn't keep the B."]
+}
