@@ -17,12 +17,13 @@ pub view FilesDialog() {
     skip if running
 
     text = await Files.read_text(file)
-    backup = read_backup(text else "") else {
+    var backup = read_backup(text else "") else {
       @is_refused = true
       return
     }
 
-    gradebook.add_class(Book { ..backup, name: "{backup.name} (restored)" })
+    backup.name += " (restored)"
+    gradebook.add_class(backup)
     dialogs.close()
   }
 
@@ -55,7 +56,7 @@ pub view FilesDialog() {
 
 fn read_backup(text: Str) -> Book? {
   backup = try json.try_decode<Book>(text)
-  if backup.has_sound_ids() and not backup.categories.is_empty() { backup } else { none }
+  if backup.categories.is_empty() { none } else { backup }
 }
 
 fn download(text: Str, extension: Str) {

@@ -46,8 +46,15 @@ test "a backup that breaks a rule is refused" {
   tab = open_small_class()
   open_files(tab)
   tab.click("Download a backup")
-  (sound, broken) =
-    each((`"possible":5.00`, `"possible":0`), (`"id":9`, `"id":8`), ("categories", "other"))
+  (sound, broken) = each(
+    (`"possible":5.00`, `"possible":0`),
+    ("categories", "other"),
+    (`"id":9`, `"id":8`),  // Two students
+    (`"id":2`, `"id":1`),  // Two categories
+    (`"id":6`, `"id":3`),  // A quiz and an exam
+    (`"id":8`, `"id":3`),  // A student and a quiz
+    (`"next_id":11`, `"next_id":10`),
+  )
   choose_file(tab, tab.downloads()[0].text().replace(sound, broken))
   expect tab.is_visible("That file isn't a backup from this gradebook.")
 }

@@ -35,7 +35,7 @@ pub view EditStudent(student: Student) {
   var name = student.name
 
   fn remove() {
-    gradebook.change(book => book.students.retain(it => it.id != student.id))
+    gradebook.change(book => book.remove_student(student.id))
     toasts.show("Removed {student.name}. Undo brings them back.")
     dialogs.close()
   }

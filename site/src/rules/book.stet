@@ -1,25 +1,36 @@
 // One class's gradebook. Its parts are found by id, and a change to one that has gone does nothing,
 // since another tab may have removed it.
 import json { Json }
+import locale
 import ./course { Assignment, Category, Student }
+import ./grading
 import ./letters { Scale }
 import ./marks { Mark }
 import ./numbers { Possible }
 
-pub data Book {
-  key id: Int,
-  name: Text,
-  categories: List<Category> = [],
-  students: List<Student> = [],
-  scale: Scale = letters.plus_and_minus,
+pub type Book {
+  pub key id: Int,
+  pub name: Text,
+  pub readonly categories: List<Category> = [],
+  pub readonly students: List<Student> = [],
+  pub scale: Scale = letters.plus_and_minus,
   next_id: Int = 1,
 }
+  // No two parts share an id, and the next id is free. Saved data is tested for this as it's read.
+  claim @next_id > 0 and are_given_out(@categories, @students, @next_id)
+  // allow(slow-guard): a class has a few hundred parts, and reading its marks takes far longer.
+  claim students_differ(@students)
+    and categories_differ(@categories)
+    and assignments_differ(@categories)
+    and kinds_differ(@categories, @students)
 
 // A backup file holds one of these.
 pub Book is Json { is_saved = true }
 
 // A cell of the gradebook, which stays the same however the rows and columns move.
 pub data Place { student_id: Int, assignment_id: Int }
+
+pub fn Book.new(id: Int, name: Str) -> Book { Book { id, name } }
 
 pub fn Book.assignments(self) -> List<Assignment> {
   @categories.flat_map(category => category.assignments)
@@ -63,10 +74,21 @@ pub fn Book.rename_student(edit self, id: Int, name: Str) {
   if edit @students.first_where(it => it.id == id) is some(student) { student.name = name }
 }
 
-// The category is given a new id, in place of the one that it has.
-pub fn Book.add_category(edit self, category: Category) -> ignorable Int {
+pub fn Book.remove_student(edit self, id: Int) { @students.retain(it => it.id != id) }
+
+pub fn Book.sort_by_name(edit self, spelling: fn(Str) -> Text) {
+  locale.sort_by(edit @students, it => spelling(it.name))
+}
+
+// The lowest comes first, and those with no grade come last.
+pub fn Book.sort_by_grade(edit self) {
+  @students.sort_by(it => grading.report(@categories, it).percent?.units else Int.max_value())
+}
+
+// Adds a category with these settings, a new id and no assignments.
+pub fn Book.add_category(edit self, settings: Category) -> ignorable Int {
   id = @new_id()
-  @categories.push(Category { ..category, id })
+  @categories.push(Category { ..settings, id, assignments: [] })
   id
 }
 
@@ -113,16 +135,55 @@ pub fn Book.remove_assignment(edit self, id: Int) {
 }
 
 fn Book.unlist(edit self, assignment_id: Int) {
-  for edit category in @categories { category.assignments.retain(it => it.id != assignment_id) }
-}
+  claim @categories.size == old @categories.size
+  claim every category in @categories {
+    every work in category.assignments { work.id != assignment_id }
+  }
 
-// The functions here keep this true, but a file that was edited by hand may not.
-pub fn Book.has_sound_ids(self) -> Bool {
-  ids = @students.map(it => it.id) + @categories.map(it => it.id) + @assignments().map(it => it.id)
-  Set.of(ids).size == ids.size and ids.all(id => 0 < id < @next_id)
+  for edit category in @categories { category.assignments.retain(it => it.id != assignment_id) }
 }
 
 fn Book.new_id(edit self) -> Int {
   @next_id += 1
   @next_id - 1
+}
+
+// What it means for the ids to be sound.
+
+spec fn are_given_out(categories: [Category], students: [Student], next_id: Int) -> Bool {
+  (every student in students { 0 < student.id < next_id }) and every category in categories {
+    0 < category.id < next_id and every work in category.assignments { 0 < work.id < next_id }
+  }
+}
+
+spec fn students_differ(students: [Student]) -> Bool {
+  every i, one in students {
+    every j, other in students { i == j or one.id != other.id }
+  }
+}
+
+spec fn categories_differ(categories: [Category]) -> Bool {
+  every i, one in categories {
+    every j, other in categories { i == j or one.id != other.id }
+  }
+}
+
+spec fn assignments_differ(categories: [Category]) -> Bool {
+  every a, first in categories {
+    every b, second in categories {
+      every i, one in first.assignments {
+        every j, other in second.assignments { (a == b and i == j) or one.id != other.id }
+      }
+    }
+  }
+}
+
+spec fn kinds_differ(categories: [Category], students: [Student]) -> Bool {
+  every category in categories {
+    (every student in students { student.id != category.id })
+      and every work in category.assignments {
+        (every student in students { student.id != work.id })
+          and every other in categories { other.id != work.id }
+      }
+  }
 }

@@ -29,7 +29,7 @@ const roster = """
   """
 
 pub fn biology(id: Int) -> Book {
-  var book = Book { id, name: "Biology (sample)" }
+  var book = Book(id, "Biology (sample)")
   add(edit book, Category { id: 0, name: "Quizzes", weight: 20, drops: 1 }, [
     ("Lab safety", 5), ("Cells", 20), ("Genetics", 50), ("Enzymes", 10), ("Evolution", 25),
   ])

@@ -18,9 +18,10 @@ pub fn Shelf.replace(edit self, version: Book) {
 }
 
 // The class is given a new id, which is returned.
-pub fn Shelf.add(edit self, added: Book) -> ignorable Int {
+pub fn Shelf.add(edit self, take added: Book) -> ignorable Int {
   id = @next_id
-  @books.push(Book { ..added, id })
+  added.id = id
+  @books.push(added)
   @next_id += 1
   id
 }
@@ -32,7 +33,7 @@ pub fn Shelf.remove(edit self, id: Int) {
 
 // It begins with some usual categories, so that an assignment has somewhere to go.
 pub fn empty_class(name: Str) -> Book {
-  var made = Book { id: 0, name }
+  var made = Book(0, name)
   made.add_category(Category { id: 0, name: "Homework", weight: 30, drops: 1 })
   made.add_category(Category { id: 0, name: "Quizzes", weight: 30, drops: 1 })
   made.add_category(Category { id: 0, name: "Tests", weight: 40 })

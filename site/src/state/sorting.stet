@@ -1,6 +1,4 @@
 // Sorting reorders the roster once, so that rows never move while scores are being typed.
-import locale
-import ../rules/grading
 import ../rules/roster
 import ./cursor
 import ./gradebook
@@ -13,11 +11,9 @@ pub table Order | label: Str {
 
 pub fn sort_students(order: Order) {
   gradebook.change(book => match order {
-    :last_name => locale.sort_by(edit book.students, it => "{roster.last_name(it.name)} {it.name}")
-    :whole_name => locale.sort_by(edit book.students, it => it.name)
-    :grade => book.students.sort_by(
-      it => grading.report(book.categories, it).percent?.units else Int.max_value()
-    )
+    :last_name => book.sort_by_name(name => "{roster.last_name(name)} {name}")
+    :whole_name => book.sort_by_name(name => name)
+    :grade => book.sort_by_grade()
   })
 
   // A selected block would now span other students.
