@@ -15,7 +15,7 @@ import ./rules/shelf { Shelf }
 // Cy
 fn small_class() -> Book {
   var book = Book(1, "Biology")
-  book.scale = letters.plain
+  book.set_scale(letters.plain)
   quizzes = book.add_category(Category { id: 0, name: "Quizzes", weight: 40, drops: 1 })
   exams = book.add_category(Category { id: 0, name: "Exams", weight: 60, late_penalty: 10 })
   book.add_assignment(quizzes, "Pop", 5)

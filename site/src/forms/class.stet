@@ -44,7 +44,7 @@ pub view EditClass() {
     title="Edit class"
     accept="Save"
     can_accept={not @name.is_blank()}
-    on.accept={gradebook.change(book => book.name = @name.trim())}
+    on.accept={gradebook.change(book => book.rename(@name.trim()))}
   >
     view extra() {
       <button type="button" class="ghost danger" on.click={delete()}>"Delete"</button>

@@ -22,7 +22,7 @@ pub view FilesDialog() {
       return
     }
 
-    backup.name += " (restored)"
+    backup.rename("{backup.name} (restored)")
     gradebook.add_class(backup)
     dialogs.close()
   }

@@ -58,3 +58,16 @@ test "a backup that breaks a rule is refused" {
   choose_file(tab, tab.downloads()[0].text().replace(sound, broken))
   expect tab.is_visible("That file isn't a backup from this gradebook.")
 }
+
+test "a stray mark in a backup doesn't land on the next assignment that's added" {
+  tab = open_small_class()
+  open_files(tab)
+  tab.click("Download a backup")
+  tampered = tab.downloads()[0].text().replace(`[3,"missing"]`, `[11,"missing"]`)
+  expect tampered.contains(`[11,"missing"]`) and tampered.contains(`"next_id":11`)
+  choose_file(tab, tampered)
+  tab.click("Add assignment")
+  tab.type("Name", "Plants")
+  tab.click("Add")
+  expect row(tab, 2) == ["", "E", "40", "", "70L", ""]
+}

@@ -28,7 +28,7 @@ pub view ScaleForm() {
     title="Letter scale"
     accept="Save"
     can_accept={@scale is not none}
-    on.accept={if @scale is some(scale) { gradebook.change(book => book.scale = scale) }}
+    on.accept={if @scale is some(scale) { gradebook.change(book => book.set_scale(scale)) }}
   >
     <div class="row">
       <span class="muted">"Start from"</span>

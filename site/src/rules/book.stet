@@ -9,11 +9,11 @@ import ./marks { Mark }
 import ./numbers { Possible }
 
 pub type Book {
-  pub key id: Int,
-  pub name: Text,
+  pub readonly key id: Int,
+  pub readonly name: Text,
   pub readonly categories: List<Category> = [],
   pub readonly students: List<Student> = [],
-  pub scale: Scale = letters.plus_and_minus,
+  pub readonly scale: Scale = letters.plus_and_minus,
   next_id: Int = 1,
 }
   // No two parts share an id, and the next id is free. Saved data is tested for this as it's read.
@@ -23,6 +23,18 @@ pub type Book {
     and categories_differ(@categories)
     and assignments_differ(@categories)
     and kinds_differ(@categories, @students)
+  // No change loses a cell or alters its mark, even one that's added later. Each of the exceptions
+  // claims the same of all the cells that it isn't about.
+  claim every pub method except [set_mark, remove_student, remove_assignment] {
+    every place: Place { keeps_cell(old self, self, place) }
+  }
+  // Only the changes to a category alter the weights, the drops or the late penalties.
+  claim every pub method except [add_category, put_category, remove_empty_category] {
+    have_same_settings(old @categories, @categories)
+  }
+  claim every pub method except [set_scale] { @scale == old @scale }
+  // A class is saved by its id, so with another it would overwrite a different class.
+  claim every pub method { @id == old @id }
 
 // A backup file holds one of these.
 pub Book is Json { is_saved = true }
@@ -31,6 +43,12 @@ pub Book is Json { is_saved = true }
 pub data Place { student_id: Int, assignment_id: Int }
 
 pub fn Book.new(id: Int, name: Str) -> Book { Book { id, name } }
+
+pub fn Book.with_id(self, id: Int) -> Book { Book { ..self, id } }
+
+pub fn Book.rename(edit self, name: Str) { @name = name }
+
+pub fn Book.set_scale(edit self, scale: Scale) { @scale = scale }
 
 pub fn Book.assignments(self) -> List<Assignment> {
   @categories.flat_map(category => category.assignments)
@@ -41,11 +59,19 @@ pub fn Book.category_of(self, assignment_id: Int) -> Category? {
 }
 
 pub fn Book.mark(self, place: Place) -> Mark {
+  claim every student in @students {
+    if student.id == place.student_id { result == student.mark(place.assignment_id) }
+  }
+
   student = @students.first_where(it => it.id == place.student_id) else return :ungraded
   student.mark(place.assignment_id)
 }
 
 pub fn Book.set_mark(edit self, place: Place, mark: Mark) {
+  claim if has_cell(old self, place) { @mark(place) == mark } else { identical(self, old self) }
+  claim every other: Place { other == place or keeps_cell(old self, self, other) }
+  claim have_same_roster(old @students, @students) and @categories == old @categories
+
   if @category_of(place.assignment_id) is none { return }
   if edit @students.first_where(it => it.id == place.student_id) is some(student) {
     student.set_mark(place.assignment_id, mark)
@@ -65,28 +91,49 @@ pub fn Book.first_difference(self, other: Book) -> Place? {
 }
 
 pub fn Book.add_student(edit self, name: Str) -> ignorable Int {
+  claim identical(@students, old @students + [Student { id: result, name }])
+  claim @categories == old @categories
+
   id = @new_id()
   @students.push(Student { id, name })
   id
 }
 
 pub fn Book.rename_student(edit self, id: Int, name: Str) {
+  claim @students.size == old @students.size and @categories == old @categories
+  claim every at, was in old @students {
+    identical(@students[at], if was.id == id { Student { ..was, name } } else { was })
+  }
+
   if edit @students.first_where(it => it.id == id) is some(student) { student.name = name }
 }
 
-pub fn Book.remove_student(edit self, id: Int) { @students.retain(it => it.id != id) }
+pub fn Book.remove_student(edit self, id: Int) {
+  claim identical(@students, (old @students).filter(it => it.id != id))
+  claim every place: Place { place.student_id == id or keeps_cell(old self, self, place) }
+  claim @categories == old @categories
+
+  @students.retain(it => it.id != id)
+}
 
 pub fn Book.sort_by_name(edit self, spelling: fn(Str) -> Text) {
+  claim is_permutation(@students, old @students) and @categories == old @categories
+
   locale.sort_by(edit @students, it => spelling(it.name))
 }
 
 // The lowest comes first, and those with no grade come last.
 pub fn Book.sort_by_grade(edit self) {
+  claim is_permutation(@students, old @students) and @categories == old @categories
+
   @students.sort_by(it => grading.report(@categories, it).percent?.units else Int.max_value())
 }
 
 // Adds a category with these settings, a new id and no assignments.
 pub fn Book.add_category(edit self, settings: Category) -> ignorable Int {
+  claim @categories == old @categories + [Category { ..settings, id: result, assignments: [] }]
+  claim identical(@students, old @students)
+
   id = @new_id()
   @categories.push(Category { ..settings, id, assignments: [] })
   id
@@ -94,6 +141,23 @@ pub fn Book.add_category(edit self, settings: Category) -> ignorable Int {
 
 // Gives these settings to the category with this id, which keeps its assignments, or else adds it.
 pub fn Book.put_category(edit self, settings: Category) {
+  claim every at, was in old @categories {
+    @categories.get(at)
+      == if was.id == settings.id {
+        Category { ..settings, assignments: was.assignments }
+      } else {
+        was
+      }
+  }
+
+  claim if any was in old @categories { was.id == settings.id } {
+    @categories.size == old @categories.size
+  } else {
+    @categories == old @categories + [Category { ..settings, id: old @next_id, assignments: [] }]
+  }
+
+  claim identical(@students, old @students)
+
   if edit @categories.first_where(it => it.id == settings.id) is some(category) {
     category = Category { ..settings, assignments: category.assignments }
   } else {
@@ -102,6 +166,14 @@ pub fn Book.put_category(edit self, settings: Category) {
 }
 
 pub fn Book.remove_empty_category(edit self, id: Int) {
+  claim every category: Category {
+    @categories.has(category)
+      == ((old @categories).has(category)
+        and not (category.id == id and category.assignments.is_empty()))
+  }
+
+  claim identical(@students, old @students)
+
   @categories.retain(category => category.id != id or not category.assignments.is_empty())
 }
 
@@ -112,14 +184,41 @@ pub fn Book.add_assignment(
   name: Str,
   possible: Possible,
 ) -> ignorable Int? {
+  claim (result is none) == every category in @categories { category.id != category_id }
+  claim every at, was in old @categories {
+    @categories.get(at) is some(now)
+      and now.assignments
+        == if was.id == category_id and result is some(id) {
+          was.assignments + [Assignment { id, name, possible }]
+        } else {
+          was.assignments
+        }
+  }
+
+  claim if result is some(id) {
+    every student in @students { student.mark(id) is :ungraded }
+  }
+
+  claim have_same_roster(old @students, @students)
+
   at = try @categories.find_where(category => category.id == category_id)
   id = @new_id()
   @categories[at].assignments.push(Assignment { id, name, possible })
+
+  // A backup that was edited by hand may already have marks under this id.
+  for edit student in @students { student.set_mark(id, :ungraded) }
+
   id
 }
 
 // Replaces the assignment that has this one's id. If it's in another category, it moves.
 pub fn Book.update_assignment(edit self, category_id: Int, work: Assignment) {
+  spec is_found = has_work(old @categories, work.id)
+    and any it in old @categories { it.id == category_id }
+  claim if is_found { is_listed(@categories, category_id, work) } else { identical(self, old self) }
+  claim lists_the_same_apart_from(work.id, old @categories, @categories)
+  claim identical(@students, old @students)
+
   to = @categories.find_where(category => category.id == category_id) else return
   if @categories[to].assignments.find_where(it => it.id == work.id) is some(at) {
     @categories[to].assignments[at] = work
@@ -130,15 +229,22 @@ pub fn Book.update_assignment(edit self, category_id: Int, work: Assignment) {
 }
 
 pub fn Book.remove_assignment(edit self, id: Int) {
+  claim not has_work(@categories, id)
+    and lists_the_same_apart_from(id, old @categories, @categories)
+  claim every place: Place {
+    place.assignment_id == id or keeps_cell(old self, self, place)
+  }
+
+  claim have_same_roster(old @students, @students)
+
   @unlist(id)
   for edit student in @students { student.set_mark(id, :ungraded) }
 }
 
 fn Book.unlist(edit self, assignment_id: Int) {
-  claim @categories.size == old @categories.size
-  claim every category in @categories {
-    every work in category.assignments { work.id != assignment_id }
-  }
+  claim not has_work(@categories, assignment_id)
+  claim lists_the_same_apart_from(assignment_id, old @categories, @categories)
+  claim have_same_settings(old @categories, @categories) and identical(@students, old @students)
 
   for edit category in @categories { category.assignments.retain(it => it.id != assignment_id) }
 }
@@ -185,5 +291,48 @@ spec fn kinds_differ(categories: [Category], students: [Student]) -> Bool {
         (every student in students { student.id != work.id })
           and every other in categories { other.id != work.id }
       }
+  }
+}
+
+// What it means for a change to leave the rest alone.
+
+spec fn has_work(categories: [Category], id: Int) -> Bool {
+  any category in categories {
+    any work in category.assignments { work.id == id }
+  }
+}
+
+spec fn is_listed(categories: [Category], category_id: Int, work: Assignment) -> Bool {
+  any category in categories {
+    category.id == category_id and category.assignments.has(work)
+  }
+}
+
+spec fn has_cell(book: Book, place: Place) -> Bool {
+  has_work(book.categories, place.assignment_id)
+    and any student in book.students { student.id == place.student_id }
+}
+
+spec fn keeps_cell(before: Book, after: Book, place: Place) -> Bool {
+  if has_cell(before, place) {
+    has_cell(after, place) and after.mark(place) == before.mark(place)
+  }
+}
+
+spec fn have_same_roster(before: [Student], after: [Student]) -> Bool {
+  before.size == after.size
+    and every at, was in before { was.id == after[at].id and was.name == after[at].name }
+}
+
+spec fn have_same_settings(before: [Category], after: [Category]) -> Bool {
+  before.size == after.size and every at, was in before {
+    after[at] == Category { ..was, assignments: after[at].assignments }
+  }
+}
+
+// Each category has the same other assignments, in the same order.
+spec fn lists_the_same_apart_from(id: Int, before: [Category], after: [Category]) -> Bool {
+  before.size == after.size and every at, was in before {
+    after[at].assignments.filter(it => it.id != id) == was.assignments.filter(it => it.id != id)
   }
 }

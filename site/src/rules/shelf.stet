@@ -18,10 +18,9 @@ pub fn Shelf.replace(edit self, version: Book) {
 }
 
 // The class is given a new id, which is returned.
-pub fn Shelf.add(edit self, take added: Book) -> ignorable Int {
+pub fn Shelf.add(edit self, added: Book) -> ignorable Int {
   id = @next_id
-  added.id = id
-  @books.push(added)
+  @books.push(added.with_id(id))
   @next_id += 1
   id
 }
