@@ -3,6 +3,7 @@ import widgets/shortcuts
 import widgets/toasts
 import widgets/tooltips
 import ./forms/open_dialog { OpenDialog }
+import ./rules/shelf
 import ./state/clipboard
 import ./state/commands
 import ./state/cursor
@@ -14,6 +15,9 @@ import ./views/setup { Setup }
 import ./views/sheet { Sheet }
 import ./views/student_panel { StudentPanel }
 import ./views/toolbar { Toolbar }
+
+// Undo can't bring back a class, so none is deleted until the teacher has said yes.
+claim before shelf.Shelf.remove(_, _) { dialog.confirm returned true }
 
 view Page() {
   var listener = shortcuts.Listener()

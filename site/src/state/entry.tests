@@ -125,7 +125,8 @@ test "a half-typed score doesn't go to another class that has the same ids" {
   tab = open_small_class()
   tab.press("4")
   saved = tab.stored(:local, "gradebook") else panic("the class was stored")
-  tab.store(:local, "gradebook", saved.replace(`"id":1,"name":"Biology"`, `"id":7,"name":"Twin"`))
+  twin = saved.replace(`"id":1,"name":"Biology"`, `"id":7,"name":"Twin"`)
+  tab.store(:local, "gradebook", twin.replace(`"next_id":2}`, `"next_id":8}`))
   tab.press("enter")
   expect tab.is_visible("Twin") and row(tab, 3)[0] == ""
 }
