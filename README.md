@@ -47,6 +47,8 @@ Everything else is only tested: reading what's typed, the keys, the forms, Undo,
 - A category's grade is its points earned over its points possible, so larger assignments count for more.
 - Missing work is a zero, which may be dropped. A score is dropped only if that helps.
 - Late work loses a percentage of its score. Each category sets that, and it starts at 0. Late work that has no score yet is ungraded, and typing its score leaves it late.
+- Typing 70 over 70L leaves the work late, but pasting 70 over it makes it on time. A paste replaces each whole mark, so that copied cells come back just as they were, and a pasted blank clears its cell. To paste a late score, write it as 70L.
+- L on missing or excused work says that it has now been handed in, so missing work loses its zero until it's scored. L again leaves it on time and ungraded, and doesn't bring back the M or the E. Undo does.
 - Weights are scaled to make 100%, among the categories that have something graded for that student.
 - A category's grade is rounded up to a billionth, and the course grade to the nearest tenth of a percent. The letter goes by what's shown, so 89.95% is 90.0%.
 - A score above the points possible is extra credit, and is highlighted in case it's a slip. Points go up to 10,000, with two decimals.

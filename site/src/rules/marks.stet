@@ -27,6 +27,10 @@ pub fn Mark.earned(self, penalty: WholePercent) -> Points? {
 
 // The score as the teacher gave it, before any penalty.
 pub fn Mark.points(self) -> Points? {
+  claim every points: Points {
+    (result == points) == (self == :scored(points) or self == :late(points))
+  }
+
   match self {
     :scored(points) | :late(some(points)) => points
     else => none
@@ -41,9 +45,23 @@ pub fn Mark.with_points(self, points: Points) -> Mark {
   if self is :late(_) { :late(points) } else { :scored(points) }
 }
 
-// Marks the work as late or as on time, and keeps its score.
+// What this mark becomes when another is typed over it. A plain score leaves late work late.
+pub fn Mark.typed_over(self, typed: Mark) -> Mark {
+  claim if self is :late(_) and typed is :scored(points) {
+    result == :late(points)
+  } else {
+    result == typed
+  }
+
+  if typed is :scored(points) { @with_points(points) } else { typed }
+}
+
+// Marks the work as late or as on time, and keeps its score. Late work has been handed in, so it's
+// no longer missing or excused, and it doesn't go back to that when it's made on time.
 pub fn Mark.with_lateness(self, is_late: Bool) -> Mark {
   claim result.points() == @points() and (result is :late(_)) == is_late
+  claim if not is_late and self is :late(none) { result is :ungraded }
+  claim if not is_late and self is not :late(_) { result == self }
 
   match self {
     _ if is_late => :late(@points())

@@ -22,7 +22,8 @@ pub action copy_selected() {
   }
 }
 
-// Pastes all of the cells or none, since a few that were left out would be hard to notice.
+// Pastes all of the cells or none, since a few that were left out would be hard to notice. Each
+// replaces a whole mark, its L included, so that copied cells come back just as they were.
 pub fn paste(text: Str) {
   changes = changes_for(text) catch refusal {
     reason = match refusal {

@@ -1,5 +1,5 @@
 import test_tabs { css }
-import ../helpers { cell_at, open_small_class, press_each, row }
+import ../helpers { cell_at, grades, open_small_class, press_each, row }
 
 with test_tabs
 
@@ -32,4 +32,21 @@ test "the selection is copied as it would be typed" {
   tab.click(cell_at(1, 2))
   press_each(tab, "shift+down shift+right shift+right ctrl+c")
   expect tab.copied() == "13\t45\t80\r\nE\t40\t70L\r\n"
+}
+
+test "pasting a plain score over late work makes it on time" {
+  tab = open_small_class()
+  tab.click(cell_at(2, 4))
+  tab.paste(css("#sheet"), "70")
+
+  // Ben's midterm now counts for 70, and not 63.
+  expect row(tab, 2)[3] == "70" and grades(tab)[1] == "74.0% C"
+}
+
+test "a copied row is pasted just as it was, blanks and all" {
+  tab = open_small_class()
+  tab.click(cell_at(2, 5))
+  press_each(tab, "5 0 up shift+home ctrl+c down")
+  tab.paste(css("#sheet"), tab.copied() else panic("Ada's row was copied"))
+  expect row(tab, 2) == ["2", "13 dropped", "45", "80", ""] and grades(tab)[1] == "82.2% B"
 }

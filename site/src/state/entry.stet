@@ -58,10 +58,8 @@ pub fn keep() -> Bool {
 
   @draft = none
   gradebook.change(book => {
-    book.set_mark(typed.place, match mark {
-      :scored(points) if typed.is_typed_over => book.mark(typed.place).with_points(points)
-      else => mark
-    })
+    was = book.mark(typed.place)
+    book.set_mark(typed.place, if typed.is_typed_over { was.typed_over(mark) } else { mark })
   })
 
   true

@@ -49,6 +49,33 @@ test "L may come before or after a score" {
   expect row(tab, 3)[0] == "4L"
 }
 
+test "typing a plain score over late work leaves it late" {
+  tab = open_small_class()
+  tab.click(cell_at(2, 4))
+  press_each(tab, "8 0 enter")
+
+  // Ben's midterm now counts for 72.
+  expect row(tab, 2)[3] == "80L" and grades(tab)[1] == "75.2% C"
+}
+
+test "L on missing work takes away its zero, and L again leaves it ungraded" {
+  tab = open_small_class()
+  tab.click(cell_at(1, 5))
+  press_each(tab, "m up l")
+  expect row(tab, 1)[4] == "L" and grades(tab)[0] == "82.2% B"
+  tab.press("l")
+  expect row(tab, 1)[4] == "" and grades(tab)[0] == "82.2% B"
+  press_each(tab, "ctrl+z ctrl+z")
+  expect row(tab, 1)[4] == "M" and grades(tab)[0] == "58.2% F"
+}
+
+test "L twice on excused work leaves it ungraded too" {
+  tab = open_small_class()
+  tab.click(cell_at(2, 2))
+  press_each(tab, "l l")
+  expect row(tab, 2) == ["M dropped", "", "40", "70L", ""]
+}
+
 test "deleting the L from a cell's text makes it on time" {
   tab = open_small_class()
   tab.double_click(cell_at(2, 4))
