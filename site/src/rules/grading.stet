@@ -55,6 +55,10 @@ pub fn CategoryGrade.dropped(self) -> List<Assignment> {
     if @is_dropped[at] { result.has(work) }
   }
 
+  claim every work in result {
+    any at, it in @graded { @is_dropped[at] and it == work }
+  }
+
   var dropped = List<Assignment>()
   for at, work in @graded {
     if @is_dropped[at] { dropped.push(work) }
@@ -63,10 +67,19 @@ pub fn CategoryGrade.dropped(self) -> List<Assignment> {
   dropped
 }
 
-pub fn Report.dropped(self) -> List<Assignment> { @categories.flat_map(grade => grade.dropped()) }
+pub fn Report.dropped(self) -> List<Assignment> {
+  claim every work: Assignment {
+    result.has(work) == any grade in @categories {
+      any at, it in grade.graded { grade.is_dropped[at] and it == work }
+    }
+  }
+
+  @categories.flat_map(grade => grade.dropped())
+}
 
 // Rounds a total to the nearest tenth of a percent. It's none if there are no points in it.
 pub fn percent_of(total: Total) -> Percent? {
+  claim is_shown_as(total.earned, total.possible, result)
   claim never panics
 
   if total.possible == 0 { return none }
@@ -142,6 +155,13 @@ pub spec fn is_category_grade(category: Category, student: Student, grade: Categ
       grade.weight == category.weight.units
         and grade.billionths == (grade.total.earned * billion).ceil_div(grade.total.possible)
     }
+}
+
+// The fraction, rounded up to a billionth and then to the nearest tenth of a percent.
+pub spec fn is_shown_as(earned: Int, possible: Int, percent: Percent?) -> Bool {
+  if possible <= 0 { return percent is none }
+  percent is some(it)
+    and it.units == ((earned * billion).ceil_div(possible) * 1000 + billion / 2) / billion
 }
 
 // The weighted average, to the nearest tenth of a percent. A half rounds up.
