@@ -194,7 +194,4 @@ proof fn a_weighted_score_gives_a_grade(categories: [Category], student: Student
         student.mark(work.id) is :missing | :scored(_) | :late(some(_))
       })
   }
-
-  prove (report.categories.sum(grade => grade.weight) > 0)
-    == any grade in report.categories { grade.weight > 0 }
 }

@@ -169,8 +169,9 @@ proof fn greater_lead_keeps_less(e0: Int, p0: Int, e1: Int, p1: Int, e2: Int, p2
 
   spec most = e1 * p0 - p1 * e0
   prove (e2 * p1) * p0 > (e1 * p2) * p0
-  prove (e2 * p0 - p2 * e0) * p1 <= most * p1
-  prove most * p2 < most * p1
+
+  // The last has more pull for each point that it keeps, and yet no more in all.
+  prove most * p2 < (e2 * p0 - p2 * e0) * p1 <= most * p1
 }
 
 proof fn next_pass_keeps_less(

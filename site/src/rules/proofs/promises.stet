@@ -98,21 +98,6 @@ proof fn category_is_no_lower(
   }
 }
 
-spec fn are_no_lower(was: [CategoryGrade], now: [CategoryGrade]) -> Bool {
-  was.size == now.size and every i, grade in was {
-    0 <= grade.weight == now[i].weight and 0 <= grade.billionths <= now[i].billionths
-  }
-}
-
-proof fn sums_are_no_lower(was: [CategoryGrade], now: [CategoryGrade]) {
-  require are_no_lower(was, now)
-  claim was.sum(it => it.weight) == now.sum(it => it.weight)
-  claim 0 <= was.sum(it => it.weight * it.billionths) <= now.sum(it => it.weight * it.billionths)
-
-  last = was.size - 1
-  if last >= 0 { sums_are_no_lower(was[..last], now[..last]) }
-}
-
 proof fn no_worse_is_no_lower(
   a: [Category],
   before: Student,
@@ -131,6 +116,4 @@ proof fn no_worse_is_no_lower(
   } by {
     category_is_no_lower(a[i], before, grade, b[i], after, now.categories[i])
   }
-
-  sums_are_no_lower(was.categories, now.categories)
 }

@@ -112,19 +112,14 @@ proof fn category_does_as_well(
 
   spec scores = grading.scores_in(category, after)
   spec carried = carried_over(was.is_dropped, category.assignments, category, before, after)
-  prove identical(scores, scores_on(category.assignments, category, after))
-  prove identical(
-    grading.scores_in(category, before),
-    scores_on(category.assignments, category, before),
-  )
   carried_drops_do_no_worse(was.is_dropped, category.assignments, category, before, after)
   if was.total.earned > 0 {
     spec earned = drops.kept_earned(scores, carried)
     spec possible = drops.kept_possible(scores, carried)
+
+    // The carried drops are among the choices that the new ones had to match or beat.
     prove drops.is_allowed(scores, category.drops, carried)
     prove earned * now.total.possible <= now.total.earned * possible
-    prove was.total.earned * now.total.possible <= earned * now.total.possible
-    prove now.total.earned * possible <= now.total.earned * was.total.possible
     rounding_up_keeps_order(
       was.total.earned * grading.billion,
       was.total.possible,
@@ -148,17 +143,6 @@ proof fn sums_earn_more_on_less_weight(was: [CategoryGrade], now: [CategoryGrade
 
   last = was.size - 1
   if last >= 0 { sums_earn_more_on_less_weight(was[..last], now[..last]) }
-}
-
-proof fn rounding_keeps_order(a: Int, half_b: Int, c: Int, half_d: Int) {
-  require 0 <= a <= c and 0 < half_d <= half_b
-  claim (a + half_b) / (2 * half_b) <= (c + half_d) / (2 * half_d)
-
-  spec rounded = (a + half_b) / (2 * half_b)
-  if rounded > 0 {
-    prove (2 * rounded - 1) * half_d <= (2 * rounded - 1) * half_b
-    prove rounded * (2 * half_d) <= c + half_d
-  }
 }
 
 proof fn doing_as_well_is_no_lower(
@@ -186,14 +170,6 @@ proof fn doing_as_well_is_no_lower(
   }
 
   sums_earn_more_on_less_weight(was.categories, now.categories)
-  if now.percent is not none {
-    rounding_keeps_order(
-      was.categories.sum(it => it.weight * it.billionths),
-      was.categories.sum(it => it.weight) * (grading.billion / 2000),
-      now.categories.sum(it => it.weight * it.billionths),
-      now.categories.sum(it => it.weight) * (grading.billion / 2000),
-    )
-  }
 }
 
 // Restates what `finished` does, an assignment at a time. Two assignments could share an id in a
@@ -224,18 +200,9 @@ proof fn filling_in_projects(
       }
     }
   }
-
-  prove every work in remaining { outlook.remains(categories, now, work) } by {
-    prove remaining.has(work)
-  }
-
-  prove every category in categories {
-    every work in category.assignments {
-      if category.weight > 0 and awaits_a_score(now.mark(work.id)) { remaining.has(work) }
-    }
-  }
 }
 
+// Any mark at all keeps up with a score of 0.
 spec fn keeps_up(categories: [Category], now: Student, score: Int, later: Student) -> Bool {
   every category in categories {
     category.weight == 0 or every work in category.assignments {
