@@ -23,8 +23,8 @@ pub type Book {
     and categories_differ(@categories)
     and assignments_differ(@categories)
     and kinds_differ(@categories, @students)
-  // No change loses a cell or alters its mark, even one that's added later. Each of the exceptions
-  // claims the same of all the cells that it isn't about.
+  // No method loses a cell or alters its mark, and nor may one that's written later. Each of the
+  // exceptions claims the same of all the cells that it isn't about.
   claim every pub method except [set_mark, remove_student, remove_assignment] {
     every place: Place { keeps_cell(old self, self, place) }
   }
@@ -44,11 +44,23 @@ pub data Place { student_id: Int, assignment_id: Int }
 
 pub fn Book.new(id: Int, name: Str) -> Book { Book { id, name } }
 
-pub fn Book.with_id(self, id: Int) -> Book { Book { ..self, id } }
+pub fn Book.with_id(self, id: Int) -> Book {
+  claim result.id == id and identical(self, Book { ..result, id: @id })
 
-pub fn Book.rename(edit self, name: Str) { @name = name }
+  Book { ..self, id }
+}
 
-pub fn Book.set_scale(edit self, scale: Scale) { @scale = scale }
+pub fn Book.rename(edit self, name: Str) {
+  claim identical(self, Book { ..old self, name })
+
+  @name = name
+}
+
+pub fn Book.set_scale(edit self, scale: Scale) {
+  claim identical(self, Book { ..old self, scale })
+
+  @scale = scale
+}
 
 pub fn Book.assignments(self) -> List<Assignment> {
   @categories.flat_map(category => category.assignments)

@@ -165,8 +165,8 @@ spec fn gets_at_most(score: Int, work: Assignment, now: Mark, later: Mark) -> Bo
   }
 }
 
-// Scoring less than what's shown on every assignment falls short, and so do full marks if the
-// cutoff is "out of reach".
+// Scoring a whole percent less than what's shown, or worse, on every assignment falls short. So do
+// full marks if the cutoff is "out of reach".
 pub proof fn less_than_the_score_needed_falls_short(
   categories: [Category],
   now: Student,
