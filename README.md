@@ -16,7 +16,7 @@ It opens on a sample class, so just start typing. **New class** starts your own.
 | Key | What it does |
 |-|-|
 | A number, then Enter | Enters a score, and goes down the column |
-| M, L, E | Marks work as missing, late or excused. L again makes it on time |
+| M, L, E | Marks work as missing, late or excused. L again makes it on time, and ungraded if it has no score |
 | Delete, F2 | Clears a cell, or edits it |
 | Arrows, with Shift | Moves, or selects a block to mark |
 | Ctrl+C, Ctrl+V | Copies to a spreadsheet, or pastes from one |
@@ -34,13 +34,40 @@ These are proved for any course and any marks. The first three are SPEC.md's, an
 - **Raising a score never lowers the course grade.** Nor does forgiving lateness, or giving missing work a score.
 - **A category never drops more scores than it allows, and keeps at least one if any are graded.**
 - **The drops are the best ones.** No other allowed choice gives a higher grade in that category ([drops.stet](site/src/rules/drops.stet)).
-- **The course grade is the weighted average** of the categories that have something graded, rounded as described below.
-- **The score needed is the lowest whole percentage** whose projected grade reaches the cutoff, and there's none only if no score up to 100% does. Finding the remaining work and filling in its scores is only tested.
-- **A grade gets the highest letter that it has reached,** and the next letter is the nearest one above.
+- **The course grade is the weighted average** of the categories that have something graded, rounded as described below. A student has one just when some work counts in a category that has weight.
+- **A grade gets the highest letter that it has reached,** and the next letter is the nearest one above. Writing that letter's name, or F, is only tested.
+- **The class averages leave out excused and ungraded work,** and students who have no grade ([summary.stet](site/src/rules/summary.stet)).
 
-The proofs are about calculations that finish. That they do finish, and don't overflow, is only tested, with up to 1,000 assignments.
+### The score needed
 
-Everything else is only tested: reading what's typed, the keys, the forms, Undo, saving, two tabs at once, the class averages, the comparison with dropping the lowest percentage, the export, and all that the page draws. It hasn't been tried with a screen reader.
+The first is in [outlook.stet](site/src/rules/outlook.stet), and the others are in promises.stet.
+
+- **The remaining work is just the work that has no score yet,** isn't missing or excused, and is in a category that has weight.
+- **Scoring at least what's shown on each assignment reaches the cutoff,** by whatever differing amounts, and however the drops then move. That allows for work that's already marked late. It may not be enough if other work turns out late, or some is excused.
+- **Scoring a whole percent less, or worse, on each of them falls short.** So do full marks, if the letter is "out of reach". Extra credit, an excuse or forgiven lateness could still reach it.
+- **A letter that's "safe, whatever happens" is kept,** whether the remaining work is scored, late, missing, excused or never graded.
+
+These are about the course as it stands. They don't cover a new or edited assignment, new settings, or a mark that's already given and is then changed, except that raising one never loses the letter.
+
+### Changes to a class
+
+These are in [book.stet](site/src/rules/book.stet) and [shelf.stet](site/src/rules/shelf.stet). No other code can change a class, except by way of their methods.
+
+- **Setting a mark changes that cell and no other.**
+- **No other change alters or loses a mark,** apart from those of a student or an assignment that's deleted. That covers adding, editing or moving an assignment, a category's settings, a sort, and any method that's written later. A new student or assignment starts ungraded.
+- **Only a change to the categories alters the weights, drops or late penalties.**
+- **No two students, assignments or categories in a class share an id,** and nor do two classes. Saved classes and backups are checked for this at run time, as they're read, and are refused if they break it.
+- **Saving, adding or deleting a class leaves the others as they were,** and none is deleted until the teacher has answered yes.
+
+Which cell, student or class a key or a form passes to those methods is only tested. So is Undo, which brings back a whole earlier class.
+
+### Ending, and overflow
+
+**Working out a grade, its drops, the score needed, the averages and the comparison with dropping the lowest always ends, and never overflows or panics** ([limits.stet](site/src/rules/limits.stet)). That's proved for up to 100 million students, categories, and assignments in a category, which is far more than a browser can store. How long it takes isn't proved. The other proofs are about calls that return, and other arithmetic, such as counting out ids, is checked at run time.
+
+### Only tested
+
+Everything else is only tested: reading what's typed or pasted, the keys, the forms, Undo, the browser's storage, two tabs at once, the order that a sort gives, the answer of the comparison with dropping the lowest, the export, and all that the page draws, including when it says "safe" or "out of reach". It hasn't been tried with a screen reader.
 
 ## Where the spec was silent
 
