@@ -157,3 +157,10 @@ test "a half-typed score doesn't go to another class that has the same ids" {
   tab.press("enter")
   expect tab.is_visible("Twin") and row(tab, 3)[0] == ""
 }
+
+test "Tab and then Enter at the end of a row leaves excused work excused" {
+  tab = open_small_class()
+  tab.click(cell_at(1, 5))
+  press_each(tab, "e tab enter")
+  expect row(tab, 1)[4] == "E" and grades(tab)[0] == "82.2% B"
+}
