@@ -38,3 +38,14 @@ test "Shift or a drag selects a block, and Escape lets it go" {
   tab.hover(cell_at(3, 5))
   expect tab.texts(selected) == ["2", "13 dropped", "M dropped", "E"]
 }
+
+// The last key is a spreadsheet's habit, or the start of the next score.
+test "a key that's meant for the grid changes nothing once Tab has left it" {
+  tab = open_small_class()
+  saved = tab.stored(:local, "gradebook")
+  tab.click(cell_at(each(1..=3), 2))
+  press_each(tab, each("end tab", "home shift+tab"))
+  expect not tab.is_focused(css("#sheet"))
+  press_each(tab, each("enter", "shift+enter", "space", "down", "8 5 enter"))
+  expect tab.stored(:local, "gradebook") == saved and tab.count(css("dialog")) == 0
+}
