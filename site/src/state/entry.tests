@@ -135,7 +135,7 @@ test "two tabs can enter scores at the same time" {
 test "typing replaces a score, however the teacher came back to its cell" {
   tab = open_small_class()
   tab.click(cell_at(1, 1))
-  tab.click(css("#standing"))
+  tab.click(css(each("#standing", "#cell-note")))
   if each(false, true) { tab.click(cell_at(1, 1)) }
   press_each(tab, "4 . 5 enter")
   expect row(tab, 1)[0] == "4.5"

@@ -13,7 +13,8 @@ pub view CellBar() {
   category = gradebook.book.category_of(work.id) else return
 
   <footer>
-    <p id="cell-note" role="status">
+    // Tab leaves the grid for this, where an Enter that was meant for the grid does no harm.
+    <p id="cell-note" role="status" tabindex="0" on.mouseup={cursor.focus_grid()}>
       <b>"{student.name} · {work.name} "</b>
       if entry.draft is some(draft) and draft.is_refused {
         <span class="danger">"“{draft.text}” isn't a score. {entry.how_to_type}"</span>
@@ -36,9 +37,11 @@ pub view CellBar() {
   </footer>
 }
 
+// The grid has a key for each of these, so Tab passes them by.
 view MarkButton(on.press, children: view()) {
   <button
     class="ghost small"
+    tabindex="-1"
     on.click={
       on.press()
       cursor.focus_grid()
