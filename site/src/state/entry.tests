@@ -164,3 +164,10 @@ test "Tab and then Enter at the end of a row leaves excused work excused" {
   press_each(tab, "e tab enter")
   expect row(tab, 1)[4] == "E" and grades(tab)[0] == "82.2% B"
 }
+
+test "a score that begins with a slip of Shift isn't entered as the rest of it" {
+  tab = open_small_class()
+  tab.click(cell_at(1, 5))
+  press_each(tab, "( 5 enter")
+  expect grades(tab)[0] == "82.2% B" and note(tab).starts_with("“(5” isn't a score.")
+}
