@@ -1,4 +1,5 @@
 import test_tabs { BrowserTab, css, open_tab }
+import unicode
 import ../helpers { cell_at, current_cell, grades, open_small_class, press_each, row }
 
 with test_tabs
@@ -170,4 +171,13 @@ test "a score that begins with a slip of Shift isn't entered as the rest of it" 
   tab.click(cell_at(1, 5))
   press_each(tab, "( 5 enter")
   expect grades(tab)[0] == "82.2% B" and note(tab).starts_with("“(5” isn't a score.")
+}
+
+test "a character that isn't a command shows in the cell" (key: Char) {
+  set_time_limit(120s)
+  is_command = key is 'm' | 'M' | 'l' | 'L' | 'e' | 'E' | '/' | '?'
+  if is_command or key.is_space() or not unicode.is_printable(key) { return }
+  tab = open_small_class()
+  tab.press("{key}")
+  expect tab.value("Score out of 5") == "{key}"
 }
