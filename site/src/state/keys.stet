@@ -2,6 +2,7 @@
 import extra/data_table/cells
 import widgets/toasts
 import ./clipboard
+import ./commands
 import ./cursor
 import ./entry
 
@@ -57,7 +58,7 @@ fn press_on_cell(event: KeyEvent) -> Bool {
   true
 }
 
-// A stray letter begins one too, so that it's refused in plain sight and doesn't skip a student.
+// A stray character begins one too, so that it's refused in plain sight and isn't skipped.
 fn begins_an_entry(key: Str) -> Bool {
-  key.size == 1 and key[0] is '0'..='9' | '.' | ',' | '-' | 'a'..='z' | 'A'..='Z'
+  key.char_count() == 1 and key != " " and commands.all.all(command => command.keys != key)
 }
