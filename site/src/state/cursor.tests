@@ -1,5 +1,5 @@
 import test_tabs { css }
-import ../helpers { cell_at, current_cell, open_small_class, press_each }
+import ../helpers { cell_at, current_cell, open_small_class, press_each, row }
 
 with test_tabs
 
@@ -49,4 +49,14 @@ test "a key that's meant for the grid changes nothing once Tab has left it" {
   expect not tab.is_focused(css("#sheet"))
   press_each(tab, each("enter", "shift+enter", "space", "down", "8 5 enter"))
   expect tab.stored(:local, "gradebook") == saved and tab.count(css("dialog")) == 0
+}
+
+test "undoing a sort doesn't bring another student into the selected block" {
+  tab = open_small_class()
+  tab.click("More")
+  tab.click("Sort by grade, lowest first")
+
+  // That's Cy and Ada, whom Undo puts on either side of Ben.
+  press_each(tab, "shift+up ctrl+z delete")
+  expect row(tab, 2)[0] == "M dropped"
 }
