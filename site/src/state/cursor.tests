@@ -1,5 +1,5 @@
-import test_tabs { css }
-import ../helpers { cell_at, current_cell, open_small_class, press_each, row }
+import test_tabs { BrowserTab, css, open_tab }
+import ../helpers { cell_at, current_cell, names, open_small_class, press_each, row }
 
 with test_tabs
 
@@ -59,4 +59,53 @@ test "undoing a sort doesn't bring another student into the selected block" {
   // That's Cy and Ada, whom Undo puts on either side of Ben.
   press_each(tab, "shift+up ctrl+z delete")
   expect row(tab, 2)[0] == "M dropped"
+}
+
+// Each is a student's name and an assignment's.
+fn selected_work(tab: BrowserTab) -> List<(Text, Text)> {
+  var found = List<(Text, Text)>()
+  for line, student in names(tab) {
+    for column, work in tab.texts(css(".work span")) {
+      if tab.attribute(cell_at(line + 1, column + 1), "aria-selected") == "true" {
+        found.push((student, work))
+      }
+    }
+  }
+
+  found
+}
+
+type Rearrangement = sort_rows | add_column | move_column | delete_column
+
+fn rearrange(tab: BrowserTab, how: Rearrangement) {
+  match how {
+    :sort_rows => {
+      tab.click("More")
+      tab.click("Sort by grade, lowest first")
+    }
+    :add_column => {
+      tab.click("Add assignment")
+      tab.type("Name", "Plants")
+      tab.click("Add")
+    }
+    :move_column => {
+      tab.click("Edit Genes")
+      tab.type("Category", "Exams")
+      tab.click("Save")
+    }
+    :delete_column => {
+      tab.click("Edit Midterm")
+      tab.click("Delete")
+    }
+  }
+}
+
+test "however rows or columns move, a block keeps the same work or is let go" {
+  tab = open_small_class()
+  tab.click(cell_at(2, 3))
+  press_each(tab, each("shift+down shift+right", "shift+up shift+left"))
+  chosen = selected_work(tab)
+  rearrange(open_tab("/"), each(Rearrangement.all))
+  now = selected_work(tab)
+  expect chosen.size == 4 and (now.sorted() == chosen.sorted() or now.size == 1)
 }
