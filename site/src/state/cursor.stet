@@ -26,6 +26,13 @@ task start_over_in_each_class {
   go_to(first_ungraded())
 }
 
+// Its corners could now have other students or assignments between them.
+task let_go_of_the_block_when_the_grid_moves {
+  restart on gradebook.book.students.map(it => it.id), gradebook.assignments.map(it => it.id)
+
+  @anchor = none
+}
+
 pub fn element_id(target: Cell) -> HtmlName { "cell-{target.line}-{target.column}" }
 
 // A class has no grid until it has a student and an assignment.

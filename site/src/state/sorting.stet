@@ -16,6 +16,6 @@ pub fn sort_students(order: Order) {
     :grade => book.sort_by_grade()
   })
 
-  // A selected block would now span other students.
+  // The current student may have moved out of view.
   cursor.go_to(cursor.cell)
 }
