@@ -56,3 +56,15 @@ test "saving keeps an assignment that another tab added meanwhile" {
   first.click("Save")
   expect first.is_visible("Edit Plants")
 }
+
+test "renaming a category keeps a weight that another tab changed meanwhile" {
+  first = open_small_class()
+  first.click("Weights and drops")
+  second = open_tab("/")
+  second.click("Weights and drops")
+  second.type("Weight of category 2", "10")
+  second.click("Save")
+  first.type("Name of category 1", "Checks")
+  first.click("Save")
+  expect first.texts(css(".band")) == ["Checks 40% · drop 1", "Exams 10%"]
+}
