@@ -5,6 +5,7 @@ import ../rules/numbers { Possible }
 import ../state/cursor
 import ../state/dialogs
 import ../state/gradebook
+import ./follow { Follow }
 import ./form_dialog { FormDialog }
 
 // With no `existing` assignment, it adds one. That starts out like the one at the cursor.
@@ -12,6 +13,12 @@ pub view AssignmentForm(existing: Assignment?) {
   var name = existing?.name else ""
   var possible: Possible? = (existing else cursor.work)?.possible else 10
   var category_id: Int? = category_like(existing else cursor.work)
+
+  task forget_a_deleted_category {
+    run while @category_id is some(id) and gradebook.book.category(id) is none
+
+    @category_id = none
+  }
 
   fn save() {
     (some(points), some(category)) = (@possible, @category_id) else return
@@ -58,6 +65,11 @@ pub view AssignmentForm(existing: Assignment?) {
         }
       </select>
     </label>
+    if existing is some(work) {
+      <Follow field={edit @name} saved={work.name}/>
+      <Follow field={edit @possible} saved={some(work.possible)}/>
+      <Follow field={edit @category_id} saved={category_like(work)}/>
+    }
   </FormDialog>
 }
 

@@ -3,6 +3,7 @@ import icons { Icon }
 import ../rules/course { Category }
 import ../rules/numbers { Amount, Weight, WholePercent, short }
 import ../state/gradebook
+import ./follow { Follow }
 import ./form_dialog { FormDialog }
 
 // A category as it's being typed. A new one has a negative id, which no saved one has.
@@ -42,6 +43,15 @@ pub view CategoriesForm() {
   var added = 0
   live total: Amount = @rows.sum(row => row.weight else 0)
 
+  task follow_categories_that_come_and_go {
+    restart on gradebook.book.categories.map(it => it.id)
+
+    @rows.retain(row => row.id < 0 or gradebook.book.category(row.id) is not none)
+    for it in gradebook.book.categories {
+      if not @removed.has(it.id) and @rows.all(row => row.id != it.id) { @rows.push(row_for(it)) }
+    }
+  }
+
   fn add() {
     @added += 1
     @rows.push(Row { id: -@added })
@@ -61,7 +71,7 @@ pub view CategoriesForm() {
     title="Weights and drops"
     accept="Save"
     is_wide
-    can_accept={@rows.all(row => not row.name.is_blank())}
+    can_accept={not @rows.is_empty() and @rows.all(row => not row.name.is_blank())}
     on.accept={save()}
   >
     view extra() {
@@ -131,6 +141,13 @@ view Fields(edit row: Row, number: Int, is_only: Bool, on.remove) {
       <Icon name={icons.trash_2}/>
     </button>
   </div>
+  if gradebook.book.category(@row.id).map(row_for) is some(saved) {
+    <Follow field={edit @row.name} saved={saved.name}/>
+    <Follow field={edit @row.weight} saved={saved.weight}/>
+    <Follow field={edit @row.drops} saved={saved.drops}/>
+    <Follow field={edit @row.late_penalty} saved={saved.late_penalty}/>
+    <Follow field={edit @row.has_work} saved={saved.has_work}/>
+  }
 }
 
 fn describe_total(total: Amount) -> Text {

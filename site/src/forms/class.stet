@@ -3,6 +3,7 @@ import widgets/dialog
 import ../rules/shelf
 import ../state/dialogs
 import ../state/gradebook
+import ./follow { Follow }
 import ./form_dialog { FormDialog }
 
 pub view NewClass() {
@@ -50,5 +51,6 @@ pub view EditClass() {
       <button type="button" class="ghost danger" on.click={delete()}>"Delete"</button>
     }
     <label>"Name" <input autofocus autocomplete="off" value={edit @name}/></label>
+    <Follow field={edit @name} saved={gradebook.book.name}/>
   </FormDialog>
 }

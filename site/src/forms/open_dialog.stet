@@ -7,15 +7,20 @@ import ./files { FilesDialog }
 import ./find { Find }
 import ./scale { ScaleForm }
 import ./students { AddStudents, EditStudent }
+import ../state/gradebook
 
 pub view OpenDialog() {
   dialog = dialogs.current else return
 
   match dialog {
     :add_students => <AddStudents/>
-    :edit_student(student) => <EditStudent key={student.id} student={student}/>
+    :edit_student(id) => if gradebook.book.student(id) is some(student) {
+      <EditStudent key={id} student={student}/>
+    }
     :add_assignment => <AssignmentForm key="new" existing={none}/>
-    :edit_assignment(work) => <AssignmentForm key={work.id} existing={work}/>
+    :edit_assignment(id) => if gradebook.book.assignment(id) is some(work) {
+      <AssignmentForm key={id} existing={work}/>
+    }
     :categories => <CategoriesForm/>
     :scale => <ScaleForm/>
     :new_class => <NewClass/>

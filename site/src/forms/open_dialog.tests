@@ -42,7 +42,6 @@ fn change(tab: BrowserTab, field: Field) {
 fn saved(tab: BrowserTab) -> Text { tab.stored(:local, "gradebook") else panic("it was stored") }
 
 test "saving a form that wasn't touched changes nothing" {
-  set_time_limit(120s)
   theirs = each(Field.all)
   tab = open_small_class()
   open(tab, theirs.form)
@@ -54,7 +53,6 @@ test "saving a form that wasn't touched changes nothing" {
 }
 
 test "changes to two fields of a form, in two tabs, are both kept" {
-  set_time_limit(120s)
   (mine, theirs) = (each(Field.all), each(Field.all))
   if mine == theirs or mine.form != theirs.form { return }
   tab = open_small_class()
@@ -73,7 +71,6 @@ test "changes to two fields of a form, in two tabs, are both kept" {
 }
 
 test "another tab doesn't replace what has been typed" {
-  set_time_limit(120s)
   field = each(Field.all.filter(it => it != :moved))
   tab = open_small_class()
   open(tab, field.form)

@@ -2,6 +2,7 @@
 import ../rules/letters { Cutoff, Letter, Scale }
 import ../state/gradebook
 import ../views/figures { LetterBadge }
+import ./follow { Follow }
 import ./form_dialog { FormDialog }
 
 data Row { key name: Text, cutoff: Cutoff? }
@@ -21,7 +22,9 @@ fn scale_from(rows: [Row]) -> Scale? {
 }
 
 pub view ScaleForm() {
-  var rows = rows_for(gradebook.book.scale)
+  live saved = rows_for(gradebook.book.scale)
+  var rows = @saved
+  live has_saved_letters = @rows.map(it => it.name) == @saved.map(it => it.name)
   live scale = scale_from(@rows)
 
   <FormDialog
@@ -44,9 +47,13 @@ pub view ScaleForm() {
         <div>
           <LetterBadge name={row.name}/>
           <input aria-label="Lowest {row.name}" inputmode="decimal" value={edit @rows[at].cutoff}/>
+          if @has_saved_letters {
+            <Follow field={edit @rows[at].cutoff} saved={@saved[at].cutoff}/>
+          }
         </div>
       }
     </div>
+    <Follow field={edit @rows} saved={@saved}/>
     if @scale is none {
       <p class="danger" role="alert">
         "Give each letter a percentage that's lower than the one before it."

@@ -5,6 +5,7 @@ import ../rules/roster
 import ../state/cursor
 import ../state/dialogs
 import ../state/gradebook
+import ./follow { Follow }
 import ./form_dialog { FormDialog }
 
 pub view AddStudents() {
@@ -50,5 +51,6 @@ pub view EditStudent(student: Student) {
       <button type="button" class="ghost danger" on.click={remove()}>"Remove"</button>
     }
     <label>"Name" <input autofocus autocomplete="off" value={edit @name}/></label>
+    <Follow field={edit @name} saved={student.name}/>
   </FormDialog>
 }

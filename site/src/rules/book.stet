@@ -66,6 +66,12 @@ pub fn Book.assignments(self) -> List<Assignment> {
   @categories.flat_map(category => category.assignments)
 }
 
+pub fn Book.assignment(self, id: Int) -> Assignment? { @assignments().first_where(it => it.id == id) }
+
+pub fn Book.student(self, id: Int) -> Student? { @students.first_where(it => it.id == id) }
+
+pub fn Book.category(self, id: Int) -> Category? { @categories.first_where(it => it.id == id) }
+
 pub fn Book.category_of(self, assignment_id: Int) -> Category? {
   @categories.first_where(category => category.assignments.any(work => work.id == assignment_id))
 }

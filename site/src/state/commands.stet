@@ -35,11 +35,11 @@ fn editors() -> List<Command<Action>> {
     Command { id: :open(:categories), label: "Weights and drops…" },
   ]
   if cursor.work is some(work) {
-    found.push(Command { id: :open(:edit_assignment(work)), label: "Edit this assignment…" })
+    found.push(Command { id: :open(:edit_assignment(work.id)), label: "Edit this assignment…" })
   }
 
   if cursor.student is some(student) {
-    found.push(Command { id: :open(:edit_student(student)), label: "Edit this student…" })
+    found.push(Command { id: :open(:edit_student(student.id)), label: "Edit this student…" })
   }
 
   found

@@ -41,7 +41,6 @@ test "Shift or a drag selects a block, and Escape lets it go" {
 
 // The last key is a spreadsheet's habit, or the start of the next score.
 test "a key that's meant for the grid changes nothing once Tab has left it" {
-  set_time_limit(120s)
   tab = open_small_class()
   saved = tab.stored(:local, "gradebook")
   tab.click(cell_at(each(1..=3), 2))

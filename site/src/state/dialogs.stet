@@ -1,13 +1,12 @@
-// Which dialog is open. One that edits something has that as it was when the dialog opened.
-import ../rules/course { Assignment, Student }
+// Which dialog is open. One that edits something has only its id, since a copy could go stale.
 import ./cursor
 import ./gradebook
 
 pub type Dialog =
   | add_students
-  | edit_student(Student)
+  | edit_student(id: Int)
   | add_assignment
-  | edit_assignment(Assignment)
+  | edit_assignment(id: Int)
   | categories
   | scale
   | new_class
@@ -23,6 +22,16 @@ task close_when_the_class_changes {
   restart on gradebook.book.id
 
   @current = none
+}
+
+task close_when_its_subject_is_deleted {
+  run while match @current {
+    some(:edit_student(id)) => gradebook.book.student(id) is none
+    some(:edit_assignment(id)) => gradebook.book.assignment(id) is none
+    else => false
+  }
+
+  close()
 }
 
 pub fn open(dialog: Dialog) { @current = dialog }

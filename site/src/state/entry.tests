@@ -174,7 +174,6 @@ test "a score that begins with a slip of Shift isn't entered as the rest of it" 
 }
 
 test "a character that isn't a command shows in the cell" (key: Char) {
-  set_time_limit(120s)
   is_command = key is 'm' | 'M' | 'l' | 'L' | 'e' | 'E' | '/' | '?'
   if is_command or key.is_space() or not unicode.is_printable(key) { return }
   tab = open_small_class()

@@ -80,7 +80,7 @@ view Headings() {
               tabindex="-1"
               aria-label="Edit {work.name}"
               data-tip="Edit {work.name}"
-              on.click={dialogs.open(:edit_assignment(work))}
+              on.click={dialogs.open(:edit_assignment(work.id))}
             >
               <span>{work.name}</span>
               <small>"/{short(work.possible)}"</small>

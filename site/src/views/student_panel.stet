@@ -42,7 +42,7 @@ pub view StudentPanel() {
         class="ghost icon"
         aria-label="Edit {student.name}"
         data-tip="Rename or remove"
-        on.click={dialogs.open(:edit_student(student))}
+        on.click={dialogs.open(:edit_student(student.id))}
       >
         <Icon name={icons.pencil}/>
       </button>
