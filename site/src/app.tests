@@ -27,3 +27,10 @@ test "random clicks and keys don't break the page" {
   set_time_limit(120s)
   open_small_class().run_random_steps(150)
 }
+
+test "the browser asks before a reload loses a score that's being typed" {
+  tab = open_small_class()
+  tab.press("4")
+  tab.reload()
+  expect tab.browser_messages() == ["Leave site?"]
+}
