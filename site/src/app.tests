@@ -1,4 +1,4 @@
-import test_tabs { css, open_blank_tab }
+import test_tabs { BrowserTab, css, open_blank_tab }
 import ./helpers { cell_at, open_small_class, press_each, row }
 
 with test_tabs
@@ -33,4 +33,46 @@ test "the browser asks before a reload loses a score that's being typed" {
   tab.press("4")
   tab.reload()
   expect tab.browser_messages() == ["Leave site?"]
+}
+
+type Unsaved = score | slip | roster | assignment | weight | no_room
+
+fn begin(tab: BrowserTab, work: Unsaved) {
+  match work {
+    :score => press_each(tab, "f2 4")
+    :slip => press_each(tab, "4 x enter")
+    :roster => {
+      tab.click("Add students")
+      tab.type(css("textarea"), "Di\nEd")
+    }
+    :assignment => {
+      tab.click("Add assignment")
+      tab.type("Name", "Plants")
+    }
+    :weight => {
+      tab.click("Weights and drops")
+      tab.type("Weight of category 1", "10")
+    }
+    :no_room => {
+      tab.set_storage_full(true)
+      press_each(tab, "4 tab")
+    }
+  }
+}
+
+test "leaving asks first, whatever work would be lost" {
+  tab = open_small_class()
+  begin(tab, each(Unsaved.all))
+  tab.reload()
+  expect tab.browser_messages() == ["Leave site?"]
+}
+
+test "leaving doesn't ask once that work is canceled or saved, or for an untouched form" {
+  tab = open_small_class()
+  begin(tab, each(Unsaved.all))
+  tab.set_storage_full(false)
+  press_each(tab, "escape m")
+  tab.click("Weights and drops")
+  tab.reload()
+  expect tab.browser_messages() == []
 }
