@@ -1,3 +1,4 @@
+import router
 import widgets/dialog
 import widgets/shortcuts
 import widgets/toasts
@@ -8,6 +9,7 @@ import ./state/clipboard
 import ./state/commands
 import ./state/cursor
 import ./state/dialogs
+import ./state/entry
 import ./state/gradebook
 import ./state/keys
 import ./views/cell_bar { CellBar }
@@ -18,6 +20,12 @@ import ./views/toolbar { Toolbar }
 
 // Undo can't bring back a class, so none is deleted until the teacher has said yes.
 claim before shelf.Shelf.remove(_, _) { dialog.confirm returned true }
+
+task ask_before_scores_are_lost {
+  run while entry.draft is not none or gradebook.is_unsaved
+
+  await router.ask_before_leaving("Leave without saving?")
+}
 
 view Page() {
   var listener = shortcuts.Listener()

@@ -1,3 +1,4 @@
+import router
 import widgets/dialog
 import ../state/dialogs
 
@@ -12,12 +13,21 @@ pub view FormDialog(
   extra: view() = view() {},
   is_wide: Bool = false,
 ) {
+  var has_typing = false
+
+  task ask_before_typing_is_lost {
+    run while @has_typing
+
+    await router.ask_before_leaving("Leave without saving?")
+  }
+
   <dialog.AlertDialog
     aria-label={title}
     class={if is_wide { "roomy" } else { "snug" }}
     on.close={dialogs.close()}
   >
     <form
+      on.input={@has_typing = true}
       on.submit={
         on.accept()
         dialogs.close()

@@ -16,6 +16,7 @@ var history = History<Book>.new(max_steps: 200)
 var open_id = Storage.get(:local, "open-class")?.to_int() else 0
 
 pub live is_unreadable = @store.is_unreadable
+pub live is_unsaved = @store.has_failed
 pub live classes = @store.value.books
 pub live book = @store.value.book_or_first(@open_id)
 pub live assignments = @book.assignments()
