@@ -99,3 +99,17 @@ test "a letter that a late penalty is sure to cost can't be kept" {
   expect goal(tab)[2..]
     == ["Full marks on the remaining work would make 73.2%.", "Even that wouldn't keep the B."]
 }
+
+test "a letter that the next assignment could lose isn't safe whatever happens" {
+  tab = open_small_class()
+  tab.click(cell_at(1, 5))
+  press_each(tab, "8 0 tab home delete")
+  promise = goal(tab).join(" ")
+  tab.click("Add assignment")
+  tab.type("Name", "Essay")
+  tab.type("Points possible", "100")
+  tab.type("Category", "Exams")
+  tab.click("Add")
+  tab.press("m")
+  expect grades(tab)[0] == "68.0% D" and not promise.contains("whatever happens")
+}
