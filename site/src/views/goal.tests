@@ -1,5 +1,6 @@
 import test_tabs { BrowserTab, css }
 import ../helpers { cell_at, grades, open_small_class, press_each }
+import ../rules/marks { Mark }
 
 with test_tabs
 
@@ -112,4 +113,13 @@ test "a letter that the next assignment could lose isn't safe whatever happens" 
   tab.click("Add")
   tab.press("m")
   expect grades(tab)[0] == "68.0% D" and not promise.contains("whatever happens")
+}
+
+test "every forecast says what it takes for granted" (quiz: Mark, midterm: Mark) {
+  tab = open_small_class()
+  tab.click(cell_at(each(1, 3), 3))
+  tab.paste(css("#sheet"), "{quiz.text()}\t{midterm.text()}")
+  expect tab.is_visible(css("#what-if"))
+  expect tab.has_text(css("aside"), "only the assignments added so far")
+  expect tab.has_text(css("aside"), "late or excused")
 }
