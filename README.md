@@ -45,7 +45,7 @@ The first is in [outlook.stet](site/src/rules/outlook.stet), and the others are 
 - **The remaining work is just the work that has no score yet,** isn't missing or excused, and is in a category that has weight.
 - **Scoring at least what's shown on each assignment reaches the cutoff,** by whatever differing amounts, and however the drops then move. That allows for work that's already marked late. It may not be enough if other work turns out late, or some is excused.
 - **Scoring a whole percent less, or worse, on each of them falls short.** So do full marks, if the letter is "out of reach". Extra credit, an excuse or forgiven lateness could still reach it.
-- **A letter that's "safe, whatever happens" is kept,** whether the remaining work is scored, late, missing, excused or never graded.
+- **A letter that's called safe is kept,** whether the remaining work is scored, late, missing, excused or never graded.
 
 These are about the course as it stands. They don't cover a new or edited assignment, new settings, or a mark that's already given and is then changed, except that raising one never loses the letter.
 

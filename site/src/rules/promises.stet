@@ -132,8 +132,8 @@ pub proof fn the_score_needed_is_enough(
   projection_is_a_floor(categories, now, ahead.remaining, score, ahead.grades[score], later, final)
 }
 
-// A letter that's "safe, whatever happens" is kept, whether the remaining work is scored, late,
-// missing, excused or never graded.
+// A letter that's called safe is kept, whether the remaining work is scored, late, missing, excused
+// or never graded.
 pub proof fn a_safe_letter_is_safe(
   categories: [Category],
   now: Student,

@@ -57,7 +57,7 @@ view Needed(score: WholePercent, ahead: Outlook) {
 
 fn keeping(letter: Letter, ahead: Outlook) -> Text {
   match ahead.needed(letter.cutoff) {
-    some(0) => "The {letter.name} is safe, whatever happens."
+    some(0) => "The {letter.name} is safe, even with zeros on what's left."
     some(score) => "Keeping the {letter.name} takes {score}%."
     none => "Even that wouldn't keep the {letter.name}."
   }

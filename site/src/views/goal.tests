@@ -73,7 +73,7 @@ test "a letter that a zero wouldn't lose is safe" {
   press_each(tab, "8 0 tab home delete")
 
   // A zero on Pop would be dropped, which leaves Ada at 81.1%.
-  expect goal(tab).last() == "The B is safe, whatever happens."
+  expect goal(tab).last() == "The B is safe, even with zeros on what's left."
 }
 
 test "a letter that a zero would only just lose isn't called safe" {

@@ -49,6 +49,9 @@ pub view StudentPanel() {
     </header>
     if report.percent is some(percent) { <Goal grade={percent} scale={scale} ahead={@ahead}/> }
     if @ahead is some(ahead) {
+      <small class="muted">
+        "Forecasts count only the assignments added so far, and change if more work is late or excused."
+      </small>
       <WhatIf
         key={student.id}
         ahead={ahead}
