@@ -67,3 +67,13 @@ test "names sort by their last word, or as they're written" {
   tab.click("Sort by name, as written")
   expect names(tab) == ["Ada", "Ben", "Cy", "Di Abara"]
 }
+
+test "a roster from a web page may have no-break spaces" {
+  tab = open_small_class()
+  tab.click("Add students")
+  tab.type(css("textarea"), "Di\u{a0}Abara\n\u{a0}\n\u{3000}")
+  tab.click("Add 1 student")
+  tab.click("More")
+  tab.click("Sort by last name")
+  expect names(tab) == ["Di Abara", "Ada", "Ben", "Cy"]
+}

@@ -66,7 +66,9 @@ pub fn Book.assignments(self) -> List<Assignment> {
   @categories.flat_map(category => category.assignments)
 }
 
-pub fn Book.assignment(self, id: Int) -> Assignment? { @assignments().first_where(it => it.id == id) }
+pub fn Book.assignment(self, id: Int) -> Assignment? {
+  @assignments().first_where(it => it.id == id)
+}
 
 pub fn Book.student(self, id: Int) -> Student? { @students.first_where(it => it.id == id) }
 

@@ -50,3 +50,9 @@ test "a copied row is pasted just as it was, blanks and all" {
   tab.paste(css("#sheet"), tab.copied() else panic("Ada's row was copied"))
   expect row(tab, 2) == ["2", "13 dropped", "45", "80", ""] and grades(tab)[1] == "82.2% B"
 }
+
+test "cells from a web page may have no-break spaces" {
+  tab = open_small_class()
+  tab.paste(css("#sheet"), "4\u{a0}L\t\u{a0}\t\u{a0}E")
+  expect row(tab, 3) == ["4L", "", "E", "", ""]
+}
