@@ -1,6 +1,7 @@
 // What one cell of the gradebook holds, what that's worth, and how it's typed.
 import decimal
 import json { Json }
+import unicode
 import ./numbers { Amount, Points, WholePercent, short }
 
 // Work that's `late(none)` has been handed in, and is waiting for its score.
@@ -85,7 +86,7 @@ pub fn Mark.text(self) -> Text {
 
 // Reads a typed or pasted cell, such as "8.5", "8.5L", "M" or "excused".
 pub fn parse(text: Str) -> Mark? {
-  entry = text.trim().lower_ascii()
+  entry = unicode.trim(text).lower_ascii()
   match entry {
     "" => :ungraded
     "e" | "ex" | "excused" => :excused
@@ -93,7 +94,7 @@ pub fn parse(text: Str) -> Mark? {
     "l" | "late" => :late(none)
     else => {
       score = entry.strip_suffix("l") else return :scored(try parse_points(entry))
-      :late(some(try parse_points(score.trim())))
+      :late(some(try parse_points(unicode.trim(score))))
     }
   }
 }

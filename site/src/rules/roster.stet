@@ -1,14 +1,15 @@
 // Reads students' names.
+import unicode
 
 // Takes a name from each line. A spreadsheet's tabs become spaces, which joins first and last
 // names.
 pub fn read_names(text: Str) -> List<Text> {
-  text.lines().map(line => line.words().list().join(" ")).filter(name => not name.is_empty())
+  text.lines().map(line => unicode.words(line).join(" ")).filter(name => not name.is_empty())
 }
 
 // That's what comes before a comma, or else the last word.
 pub fn last_name(name: Str) -> Text {
-  if name.cut(',') is (before, some(_)) { before } else { name.words().list().last() else name }
+  if name.cut(',') is (before, some(_)) { before } else { unicode.words(name).last() else name }
 }
 
 expect read_names(" Ada\tByron \r\n\n  \nZoë Li") == ["Ada Byron", "Zoë Li"]
