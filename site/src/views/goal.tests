@@ -1,6 +1,5 @@
 import test_tabs { BrowserTab, css }
 import ../helpers { cell_at, grades, open_small_class, press_each }
-import ../rules/marks { Mark }
 
 with test_tabs
 
@@ -115,10 +114,10 @@ test "a letter that the next assignment could lose isn't safe whatever happens" 
   expect grades(tab)[0] == "68.0% D" and not promise.contains("whatever happens")
 }
 
-test "every forecast says what it takes for granted" (quiz: Mark, midterm: Mark) {
+test "every forecast says what it takes for granted" {
   tab = open_small_class()
-  tab.click(cell_at(each(1, 3), 3))
-  tab.paste(css("#sheet"), "{quiz.text()}\t{midterm.text()}")
+  tab.click(cell_at(each(1, 3), 4))
+  press_each(tab, each("delete", "m", "e", "delete l", "7 0 l tab", "1 0 0 tab", "4 0 0 tab"))
   expect tab.is_visible(css("#what-if"))
   expect tab.has_text(css("aside"), "only the assignments added so far")
   expect tab.has_text(css("aside"), "late or excused")
