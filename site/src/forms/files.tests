@@ -71,3 +71,13 @@ test "a stray mark in a backup doesn't land on the next assignment that's added"
   tab.click("Add")
   expect row(tab, 2) == ["", "E", "40", "", "70L", ""]
 }
+
+test "a spreadsheet won't take a dropped assignment's name for a date" {
+  tab = open_small_class()
+  tab.click("Edit Cells")
+  tab.type("Name", "3-1")
+  tab.click("Save")
+  open_files(tab)
+  tab.click("Download a spreadsheet")
+  expect tab.downloads()[0].text().lines()[1] == "Ada,82.2,B,85.5,80.0,2,13,45,80,,'3-1"
+}
