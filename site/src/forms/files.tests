@@ -79,5 +79,6 @@ test "a spreadsheet won't take a dropped assignment's name for a date" {
   tab.click("Save")
   open_files(tab)
   tab.click("Download a spreadsheet")
-  expect tab.downloads()[0].text().lines()[1] == "Ada,82.2,B,85.5,80.0,2,13,45,80,,'3-1"
+  ada = tab.downloads()[0].text().lines()[1].replace(`"`, "")
+  expect ada == "Ada,82.2,B,85.5,80.0,2,13,45,80,,'3-1"
 }

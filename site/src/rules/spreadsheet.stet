@@ -9,7 +9,9 @@ import ./numbers { Percent, short }
 const byte_order_mark = "\u{feff}"
 
 pub fn to_csv(class: Book) -> Text {
-  var writer = csv.Writer.for_people(',', [:words])
+  // The first and last columns hold names, which a spreadsheet mustn't take for numbers or dates.
+  figures = List.filled(headings(class).size - 2, csv.ColumnFormat.general)
+  var writer = csv.Writer.for_people(',', [csv.ColumnFormat.words] + figures + [:words])
   writer.write_row(headings(class))
   for student in class.students { writer.write_row(row_for(class, student)) }
 
