@@ -68,3 +68,10 @@ test "renaming a category keeps a weight that another tab changed meanwhile" {
   first.click("Save")
   expect first.texts(css(".band")) == ["Checks 40% · drop 1", "Exams 10%"]
 }
+
+test "it takes no pointer to learn why a category can't be deleted" {
+  tab = open_small_class()
+  tab.click("Weights and drops")
+  expect tab.is_disabled("Delete category 1")
+  expect tab.has_text(css("dialog"), "or delete its assignments first")
+}
