@@ -99,7 +99,8 @@ pub view CategoriesForm() {
     </p>
     <p class="muted">
       "Each student gets the drops that help them most, and always keeps one score. "
-      "Late work loses that percentage of its score."
+      "Late work loses that percentage of its score. "
+      "To delete a category, move or delete its assignments first."
     </p>
   </FormDialog>
 }
