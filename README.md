@@ -56,6 +56,7 @@ These are in [book.stet](site/src/rules/book.stet) and [shelf.stet](site/src/rul
 - **Setting a mark changes that cell and no other.**
 - **No other change alters or loses a mark,** apart from those of a student or an assignment that's deleted. That covers adding, editing or moving an assignment, a category's settings, a sort, and any method that's written later. A new student or assignment starts ungraded.
 - **Only a change to the categories alters the weights, drops or late penalties.**
+- **Only editing or deleting an assignment alters its name, its points or its category.**
 - **No two students, assignments or categories in a class share an id,** and nor do two classes. Saved classes and backups are checked for this at run time, as they're read, and are refused if they break it.
 - **Saving, adding or deleting a class leaves the others as they were,** and none is deleted until the teacher has answered yes.
 

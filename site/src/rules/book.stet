@@ -32,6 +32,12 @@ pub type Book {
   claim every pub method except [add_category, put_category, remove_empty_category] {
     have_same_settings(old @categories, @categories)
   }
+  // A mark is worth something else if its assignment gets other points, or another category.
+  claim every pub method except [update_assignment, remove_assignment] {
+    every was in old @categories {
+      every work in was.assignments { is_listed(@categories, was.id, work) }
+    }
+  }
   claim every pub method except [set_scale] { @scale == old @scale }
   // A class is saved by its id, so with another it would overwrite a different class.
   claim every pub method { @id == old @id }
