@@ -9,6 +9,16 @@ It's one web page, with no server, and saves its classes in the browser. It's wr
     stet prove
     stet release        # writes the site to site/dist
 
+## Questions for the owner
+
+The spec doesn't settle these. The first three can change a grade with no warning.
+
+1. **Should L pass over missing and excused work in a block?** Now it replaces each M and E there, so the zeros go, and L again doesn't bring them back. It could leave those alone unless only one cell is selected.
+2. **Should pasting 70 over 70L keep it late, as typing does?** Now it forgives the penalty, and a pasted blank clears an M or an E. If they were kept, copied cells wouldn't always come back as they were.
+3. **Should a half-typed score stay open while the teacher looks at another tab?** Now it's entered, so typing 1, looking away, and then typing 8 gives 8 and not 18.
+4. **Should the page offer a download of saved classes that it can't read?** Now it shows the sample and a warning. At the next change the warning goes, and the old text moves to the storage key `gradebook.unread`, which only the browser's developer tools can reach.
+5. **Should deleting a student or an assignment ask first?** Now only Undo protects their marks, and a reload or any change in another tab forgets it.
+
 ## Using it
 
 It opens on a sample class, so just start typing. **New class** starts your own.
@@ -51,16 +61,16 @@ These are about the course as it stands. They don't cover a new or edited assign
 
 ### Changes to a class
 
-These are in [book.stet](site/src/rules/book.stet) and [shelf.stet](site/src/rules/shelf.stet). No other code can change a class, except by way of their methods.
+These are in [book.stet](site/src/rules/book.stet) and [shelf.stet](site/src/rules/shelf.stet). No other code can change a part of a class, except by way of their methods.
 
 - **Setting a mark changes that cell and no other.**
 - **No other change alters or loses a mark,** apart from those of a student or an assignment that's deleted. That covers adding, editing or moving an assignment, a category's settings, a sort, and any method that's written later. A new student or assignment starts ungraded.
 - **Only a change to the categories alters the weights, drops or late penalties.**
 - **Only editing or deleting an assignment alters its name, its points or its category.**
 - **No two students, assignments or categories in a class share an id,** and nor do two classes. Saved classes and backups are checked for this at run time, as they're read, and are refused if they break it.
-- **Saving, adding or deleting a class leaves the others as they were,** and none is deleted until the teacher has answered yes.
+- **Saving, adding or deleting a class leaves the others as they were,** and the method that deletes one is never called until the teacher has answered yes.
 
-Which cell, student or class a key or a form passes to those methods is only tested. So is Undo, which brings back a whole earlier class.
+Which cell, student or class a key or a form passes to those methods is only tested. So is what's then saved, since no claim stops code from replacing a whole class, as Undo does, or all of them.
 
 ### Ending, and overflow
 
@@ -82,6 +92,10 @@ Everything else is only tested: reading what's typed or pasted, the keys, the fo
 - A score above the points possible is extra credit, and is highlighted in case it's a slip. Points go up to 10,000, with two decimals.
 - The remaining work is whatever has been added and is still ungraded. The score needed is the same percentage on each of those, and allows for the drops that it would change.
 - Sorting happens once, so rows don't move while scores are typed.
+- A selected block is let go whenever rows or columns are added, deleted or moved.
+- Any character that isn't a command or a space begins an entry, so a slip is refused in its cell.
+- An open form follows another tab's changes, except in the fields that the teacher has changed. It closes if its student, assignment or class is deleted.
+- The browser asks before a reload or a closed tab loses what's typed in a cell or a form, or changes that couldn't be saved. A phone may not ask.
 - Undo is forgotten at a reload, in another class, or when another tab makes a change. Deleting a class can't be undone, so it asks first.
 
 ## The code
