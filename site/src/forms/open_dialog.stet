@@ -1,4 +1,5 @@
 import ../state/dialogs
+import ../state/gradebook
 import ../views/help { Help }
 import ./assignment { AssignmentForm }
 import ./categories { CategoriesForm }
@@ -7,7 +8,6 @@ import ./files { FilesDialog }
 import ./find { Find }
 import ./scale { ScaleForm }
 import ./students { AddStudents, EditStudent }
-import ../state/gradebook
 
 pub view OpenDialog() {
   dialog = dialogs.current else return

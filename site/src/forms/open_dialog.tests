@@ -79,6 +79,18 @@ test "another tab doesn't replace what has been typed" {
   expect tab.value(field.label) == "95"
 }
 
+test "the scale's form follows a change to more letters, and back to fewer" {
+  tab = open_small_class()
+  open(tab, :scale)
+  other = open_tab("/")
+  for (start_from, count) in [("Plus and minus", 11), ("Plain letters", 4)] {
+    open(other, :scale)
+    other.click(start_from)
+    other.click("Save")
+    expect tab.count(css("dialog input")) == count
+  }
+}
+
 test "a form closes if another tab deletes what it's for" {
   (form, delete) = each((Form.assignment, "Delete"), (Form.student, "Remove"))
   tab = open_small_class()
