@@ -48,6 +48,10 @@ pub fn row(tab: BrowserTab, number: Int) -> List<Text> {
   tab.texts(css("#sheet tbody tr:nth-child({number}) .mark"))
 }
 
+pub fn column(tab: BrowserTab, number: Int) -> List<Text> {
+  List.filled_by(names(tab).size, line => row(tab, line + 1)[number - 1])
+}
+
 pub fn names(tab: BrowserTab) -> List<Text> { tab.texts(css("#sheet tbody .student")) }
 
 pub fn grades(tab: BrowserTab) -> List<Text> { tab.texts(css("#sheet tbody .grade")) }

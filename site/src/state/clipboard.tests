@@ -1,5 +1,5 @@
 import test_tabs { css }
-import ../helpers { cell_at, grades, open_small_class, press_each, row }
+import ../helpers { cell_at, column, grades, open_small_class, press_each, row }
 
 with test_tabs
 
@@ -55,4 +55,25 @@ test "cells from a web page may have no-break spaces" {
   tab = open_small_class()
   tab.paste(css("#sheet"), "4\u{a0}L\t\u{a0}\t\u{a0}E")
   expect row(tab, 3) == ["4L", "", "E", "", ""]
+}
+
+test "a pasted column leaves late work late, and says so" {
+  tab = open_small_class()
+  tab.click(cell_at(1, 4))
+  tab.paste(css("#sheet"), "80\n75\n90\n")
+  expect column(tab, 4) == ["80", "75L", "90"] and grades(tab)[1] == "72.5% C"
+  expect tab.is_visible("Pasted 3 cells, and 1 stayed late.")
+  tab.press("ctrl+z")
+  expect column(tab, 4) == ["80", "70L", ""] and tab.is_disabled("Undo")
+}
+
+test "pasted blanks leave their cells alone, and aren't counted" {
+  tab = open_small_class()
+  tab.click(cell_at(1, 1))
+  tab.paste(css("#sheet"), "3\n\n4\n")
+  expect column(tab, 1) == ["3", "M dropped", "4"] and tab.is_visible("Pasted 2 cells.")
+  tab.click(cell_at(1, 2))
+  tab.paste(css("#sheet"), "\n\n18\n")
+  expect column(tab, 2) == ["13 dropped", "E", "18"] and tab.is_visible("Pasted 1 cell.")
+  expect grades(tab) == ["82.9% B", "69.8% D", "90.0% A"]
 }
