@@ -334,7 +334,7 @@ spec fn is_listed(categories: [Category], category_id: Int, work: Assignment) ->
   }
 }
 
-spec fn has_cell(book: Book, place: Place) -> Bool {
+pub spec fn has_cell(book: Book, place: Place) -> Bool {
   has_work(book.categories, place.assignment_id)
     and any student in book.students { student.id == place.student_id }
 }

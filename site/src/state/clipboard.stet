@@ -3,6 +3,7 @@ import extra/data_table/cells { Cell, Pasted }
 import extra/data_table/clipboard_text
 import widgets/toasts
 import ../rules/book { Place }
+import ../rules/marking
 import ../rules/marks { Mark }
 import ./cursor
 import ./gradebook
@@ -36,18 +37,18 @@ pub fn paste(text: Str) {
   }
 
   if changes.is_empty() { return }
-  gradebook.change(book => for (place, mark) in changes { book.set_mark(place, mark) })
+  gradebook.change(book => marking.paste(edit book, changes))
   toasts.show("Pasted {changes.size.with_noun("cell", "cells")}.")
 }
 
-fn changes_for(text: Str) -> List<(Place, Mark)> {
-  var changes = List<(Place, Mark)>()
+fn changes_for(text: Str) -> Map<Place, Mark> {
+  var changes = Map<Place, Mark>()
   if text.is_empty() or cursor.place is none { return changes }
   for row in lay_over_grid(text) else fail Refusal.does_not_fit {
     for offset, entry in row.texts {
       cell = Cell { line: row.row, column: cursor.block.left + offset }
       place = cursor.place_at(cell) else panic("a paste that fits is within the grid")
-      changes.push((place, marks.parse(entry) else fail Refusal.not_a_mark(entry)))
+      changes[place] = marks.parse(entry) else fail Refusal.not_a_mark(entry)
     }
   }
 

@@ -77,3 +77,17 @@ test "pasted blanks leave their cells alone, and aren't counted" {
   expect column(tab, 2) == ["13 dropped", "E", "18"] and tab.is_visible("Pasted 1 cell.")
   expect grades(tab) == ["82.9% B", "69.8% D", "90.0% A"]
 }
+
+// Ben's row has every kind of mark but a lone L, which pressing L adds.
+test "over any mark, a pasted blank does nothing, and a pasted score does what typing does" {
+  tab = open_small_class()
+  tab.click(cell_at(2, each(1..=5)))
+  press_each(tab, each("", "l"))
+  before = tab.stored(:local, "gradebook")
+  tab.paste(css("#sheet"), " \n")
+  expect tab.stored(:local, "gradebook") == before
+  tab.paste(css("#sheet"), "4")
+  pasted = tab.stored(:local, "gradebook")
+  press_each(tab, "ctrl+z 4 enter")
+  expect tab.stored(:local, "gradebook") == pasted and pasted != before
+}
