@@ -14,10 +14,13 @@ It's one web page, with no server, and saves its classes in the browser. It's wr
 The spec doesn't settle these. The first three can change a grade with no warning.
 
 1. **Should L pass over missing and excused work in a block?** Now it replaces each M and E there, so the zeros go, and L again doesn't bring them back. It could leave those alone unless only one cell is selected.
-2. **Should pasting 70 over 70L keep it late, as typing does?** Now it forgives the penalty, and a pasted blank clears an M or an E. If they were kept, copied cells wouldn't always come back as they were.
 3. **Should a half-typed score stay open while the teacher looks at another tab?** Now it's entered, so typing 1, looking away, and then typing 8 gives 8 and not 18.
 4. **Should the page offer a download of saved classes that it can't read?** Now it shows the sample and a warning. At the next change the warning goes, and the old text moves to the storage key `gradebook.unread`, which only the browser's developer tools can reach.
 5. **Should deleting a student or an assignment ask first?** Now only Undo protects their marks, and a reload or any change in another tab forgets it.
+
+## Rules that the owner has settled
+
+- **A pasted plain score leaves late work late,** as typing does, and a pasted blank leaves its cell alone. Any other pasted mark replaces the cell. So copied cells don't always come back as they were. The message counts the cells that weren't blank, and the plain scores that stayed late.
 
 ## Using it
 
@@ -72,6 +75,12 @@ These are in [book.stet](site/src/rules/book.stet) and [shelf.stet](site/src/rul
 
 Which cell, student or class a key or a form passes to those methods is only tested. So is what's then saved, since no claim stops code from replacing a whole class, as Undo does, or all of them.
 
+### Marking many cells
+
+These are in [marking.stet](site/src/rules/marking.stet). Finding the cells and reading the clipboard are only tested.
+
+- **A pasted score gives the same mark as typing it, and a pasted blank changes nothing.** No other cell changes.
+
 ### Ending, and overflow
 
 **Working out a grade, its drops, the score needed, the averages and the comparison with dropping the lowest always ends, and never overflows or panics** ([limits.stet](site/src/rules/limits.stet)). That's proved for up to 100 million students, categories, and assignments in a category, which is far more than a browser can store. How long it takes isn't proved. The other proofs are about calls that return, and other arithmetic, such as counting out ids, is checked at run time.
@@ -85,7 +94,6 @@ Everything else is only tested: reading what's typed or pasted, the keys, the fo
 - A category's grade is its points earned over its points possible, so larger assignments count for more.
 - Missing work is a zero, which may be dropped. A score is dropped only if that helps.
 - Late work loses a percentage of its score. Each category sets that, and it starts at 0. Late work that has no score yet is ungraded, and typing its score leaves it late.
-- Typing 70 over 70L leaves the work late, but pasting 70 over it makes it on time. A paste replaces each whole mark, so that copied cells come back just as they were, and a pasted blank clears its cell. To paste a late score, write it as 70L.
 - L on missing or excused work says that it has now been handed in, so missing work loses its zero until it's scored. L again leaves it on time and ungraded, and doesn't bring back the M or the E. Undo does.
 - Weights are scaled to make 100%, among the categories that have something graded for that student.
 - A category's grade is rounded up to a billionth, and the course grade to the nearest tenth of a percent. The letter goes by what's shown, so 89.95% is 90.0%.

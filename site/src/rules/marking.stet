@@ -14,5 +14,7 @@ pub fn paste(edit book: Book, pasted: Map<Place, Mark>) {
     }
   }
 
-  for place, mark in pasted { book.set_mark(place, mark) }
+  for place, mark in pasted {
+    if mark is not :ungraded { book.set_mark(place, book.mark(place).typed_over(mark)) }
+  }
 }

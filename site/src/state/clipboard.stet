@@ -2,7 +2,7 @@
 import extra/data_table/cells { Cell, Pasted }
 import extra/data_table/clipboard_text
 import widgets/toasts
-import ../rules/book { Place }
+import ../rules/book { Book, Place }
 import ../rules/marking
 import ../rules/marks { Mark }
 import ./cursor
@@ -23,8 +23,7 @@ pub action copy_selected() {
   }
 }
 
-// Pastes all of the cells or none, since a few that were left out would be hard to notice. Each
-// replaces a whole mark, its L included, so that copied cells come back just as they were.
+// Pastes all of the cells or none, since a few that were left out would be hard to notice.
 pub fn paste(text: Str) {
   changes = changes_for(text) catch refusal {
     reason = match refusal {
@@ -38,7 +37,17 @@ pub fn paste(text: Str) {
 
   if changes.is_empty() { return }
   gradebook.change(book => marking.paste(edit book, changes))
-  toasts.show("Pasted {changes.size.with_noun("cell", "cells")}.")
+  toasts.show(describe(changes, gradebook.book))
+}
+
+fn describe(pasted: Map<Place, Mark>, after: Book) -> Text {
+  entered = pasted.count((_, mark) => mark is not :ungraded).with_noun("cell", "cells")
+  still_late = pasted.count((place, mark) => mark is :scored(_) and after.mark(place) is :late(_))
+  if still_late == 0 {
+    "Pasted {entered}."
+  } else {
+    "Pasted {entered}, and {still_late} stayed late."
+  }
 }
 
 fn changes_for(text: Str) -> Map<Place, Mark> {

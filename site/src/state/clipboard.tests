@@ -7,8 +7,8 @@ test "a block from a spreadsheet is pasted at the cursor, as one step" {
   tab = open_small_class()
   tab.click(cell_at(2, 4))
   tab.paste(css("#sheet"), "71\tm\r\n88.5L\texcused\r\n")
-  expect row(tab, 2)[3..] == ["71", "M"] and row(tab, 3)[3..] == ["88.5L", "E"]
-  expect tab.is_visible("Pasted 4 cells.")
+  expect row(tab, 2)[3..] == ["71L", "M"] and row(tab, 3)[3..] == ["88.5L", "E"]
+  expect tab.is_visible("Pasted 4 cells, and 1 stayed late.")
   tab.press("ctrl+z")
   expect row(tab, 2)[3..] == ["70L", ""] and row(tab, 3)[3..] == ["", ""]
 }
@@ -34,21 +34,22 @@ test "the selection is copied as it would be typed" {
   expect tab.copied() == "13\t45\t80\r\nE\t40\t70L\r\n"
 }
 
-test "pasting a plain score over late work makes it on time" {
+test "any other pasted mark replaces late work, and isn't said to stay late" {
   tab = open_small_class()
   tab.click(cell_at(2, 4))
-  tab.paste(css("#sheet"), "70")
-
-  // Ben's midterm now counts for 70, and not 63.
-  expect row(tab, 2)[3] == "70" and grades(tab)[1] == "74.0% C"
+  mark = each("M", "E", "L", "60L")
+  tab.paste(css("#sheet"), mark)
+  expect row(tab, 2)[3] == mark and tab.is_visible("Pasted 1 cell.")
 }
 
-test "a copied row is pasted just as it was, blanks and all" {
+test "a copied row replaces M and E, but not lateness or what its blanks fall on" {
   tab = open_small_class()
   tab.click(cell_at(2, 5))
   press_each(tab, "5 0 up shift+home ctrl+c down")
   tab.paste(css("#sheet"), tab.copied() else panic("Ada's row was copied"))
-  expect row(tab, 2) == ["2", "13 dropped", "45", "80", ""] and grades(tab)[1] == "82.2% B"
+
+  // Ben has 40% of 47/55 and 60% of 122/200.
+  expect row(tab, 2) == ["2", "13 dropped", "45", "80L", "50"] and grades(tab)[1] == "70.8% C"
 }
 
 test "cells from a web page may have no-break spaces" {
