@@ -1,6 +1,6 @@
 import test_tabs { BrowserTab, css, open_tab }
 import unicode
-import ../helpers { cell_at, current_cell, grades, open_small_class, press_each, row }
+import ../helpers { cell_at, column, current_cell, grades, open_small_class, press_each, row }
 
 with test_tabs
 
@@ -179,4 +179,16 @@ test "a character that isn't a command shows in the cell" (key: Char) {
   tab = open_small_class()
   tab.press("{key}")
   expect tab.value("Score out of 5") == "{key}"
+}
+
+test "L on a block passes over missing and excused work, and L on one cell doesn't" {
+  tab = open_small_class()
+  tab.click(cell_at(1, 5))
+  press_each(tab, "9 0 enter m enter e shift+up shift+up")
+  if each(true, false) { tab.press("l") } else { tab.click("Late") }
+  expect column(tab, 5) == ["90L", "M", "E"] and grades(tab)[..2] == ["82.5% B", "50.9% F"]
+  tab.press("l")
+  expect column(tab, 5) == ["90", "M", "E"] and grades(tab)[..2] == ["85.2% B", "50.9% F"]
+  press_each(tab, "down l")
+  expect column(tab, 5) == ["90", "L", "E"] and grades(tab)[1] == "69.8% D"
 }
