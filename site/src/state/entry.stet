@@ -2,6 +2,7 @@
 import extra/data_table/cells { Cell }
 import widgets/toasts
 import ../rules/book { Place }
+import ../rules/marking
 import ../rules/marks { Mark }
 import ./cursor
 import ./gradebook
@@ -82,15 +83,9 @@ pub fn mark_selected(mark: Mark) {
   gradebook.change(book => for place in places { book.set_mark(place, mark) })
 }
 
-// Makes the selected work late, or on time if it's all late already.
 pub fn toggle_late() {
   places = selected_places()
-  is_late = not places.all(place => gradebook.book.mark(place) is :late(_))
-  gradebook.change(book => {
-    for place in places {
-      book.set_mark(place, book.mark(place).with_lateness(is_late))
-    }
-  })
+  gradebook.change(book => marking.toggle_late(edit book, places))
 }
 
 fn selected_places() -> List<Place> {
