@@ -13,7 +13,6 @@ It's one web page, with no server, and saves its classes in the browser. It's wr
 
 The spec doesn't settle these. The first three can change a grade with no warning.
 
-1. **Should L pass over missing and excused work in a block?** Now it replaces each M and E there, so the zeros go, and L again doesn't bring them back. It could leave those alone unless only one cell is selected.
 3. **Should a half-typed score stay open while the teacher looks at another tab?** Now it's entered, so typing 1, looking away, and then typing 8 gives 8 and not 18.
 4. **Should the page offer a download of saved classes that it can't read?** Now it shows the sample and a warning. At the next change the warning goes, and the old text moves to the storage key `gradebook.unread`, which only the browser's developer tools can reach.
 5. **Should deleting a student or an assignment ask first?** Now only Undo protects their marks, and a reload or any change in another tab forgets it.
@@ -21,6 +20,7 @@ The spec doesn't settle these. The first three can change a grade with no warnin
 ## Rules that the owner has settled
 
 - **A pasted plain score leaves late work late,** as typing does, and a pasted blank leaves its cell alone. Any other pasted mark replaces the cell. So copied cells don't always come back as they were. The message counts the cells that weren't blank, and the plain scores that stayed late.
+- **On more than one cell, L and the Late button pass over missing and excused work.** The other cells become late, or on time if they're all late already.
 
 ## Using it
 
@@ -80,6 +80,7 @@ Which cell, student or class a key or a form passes to those methods is only tes
 These are in [marking.stet](site/src/rules/marking.stet). Finding the cells and reading the clipboard are only tested.
 
 - **A pasted score gives the same mark as typing it, and a pasted blank changes nothing.** No other cell changes.
+- **L never changes a score's points, and on more than one cell it never changes missing or excused work.** The other selected cells all become late, or on time if they were all late, and no more change.
 
 ### Ending, and overflow
 
@@ -94,7 +95,7 @@ Everything else is only tested: reading what's typed or pasted, the keys, the fo
 - A category's grade is its points earned over its points possible, so larger assignments count for more.
 - Missing work is a zero, which may be dropped. A score is dropped only if that helps.
 - Late work loses a percentage of its score. Each category sets that, and it starts at 0. Late work that has no score yet is ungraded, and typing its score leaves it late.
-- L on missing or excused work says that it has now been handed in, so missing work loses its zero until it's scored. L again leaves it on time and ungraded, and doesn't bring back the M or the E. Undo does.
+- L on one cell of missing or excused work says that it has now been handed in, so missing work loses its zero until it's scored. L again leaves it on time and ungraded, and doesn't bring back the M or the E. Undo does.
 - Weights are scaled to make 100%, among the categories that have something graded for that student.
 - A category's grade is rounded up to a billionth, and the course grade to the nearest tenth of a percent. The letter goes by what's shown, so 89.95% is 90.0%.
 - A score above the points possible is extra credit, and is highlighted in case it's a slip. Points go up to 10,000, with two decimals.

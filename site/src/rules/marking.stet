@@ -43,8 +43,17 @@ pub fn toggle_late(edit book: Book, selected: [Place]) {
     }
   }
 
-  is_late = not selected.all(place => book.mark(place) is :late(_))
-  for place in selected {
+  places = selected.filter(it => selected.size == 1 or book.mark(it) is not :missing | :excused)
+  is_late = not places.all(place => book.mark(place) is :late(_))
+  for at, place in places {
+    invariant every it: Place {
+      if has_cell(old book, it) {
+        was = (old book).mark(it)
+        has_cell(book, it)
+          and book.mark(it) == if places[..at].has(it) { was.with_lateness(is_late) } else { was }
+      }
+    }
+
     book.set_mark(place, book.mark(place).with_lateness(is_late))
   }
 }
