@@ -29,16 +29,18 @@ fn small_class() -> Book {
   book
 }
 
-fn enroll(edit book: Book, name: Str, marks: [Mark]) {
+pub fn enroll(edit book: Book, name: Str, marks: [Mark]) {
   student_id = book.add_student(name)
   for at, mark in marks {
     book.set_mark(Place { student_id, assignment_id: book.assignments()[at].id }, mark)
   }
 }
 
-pub fn open_small_class() -> BrowserTab {
+pub fn open_small_class() -> BrowserTab { open_class(small_class()) }
+
+pub fn open_class(book: Book) -> BrowserTab {
   tab = open_blank_tab()
-  tab.store(:local, "gradebook", json.encode(Shelf(small_class())))
+  tab.store(:local, "gradebook", json.encode(Shelf(book)))
   tab.visit("/")
   tab
 }

@@ -1,5 +1,7 @@
 import test_tabs { BrowserTab, css }
-import ../helpers { cell_at, grades, open_small_class, press_each }
+import ../helpers { cell_at, enroll, grades, open_class, open_small_class, press_each }
+import ../rules/book { Book }
+import ../rules/course { Category }
 
 with test_tabs
 
@@ -121,4 +123,67 @@ test "every forecast says what it takes for granted" {
   expect tab.is_visible(css("#what-if"))
   expect tab.has_text(css("aside"), "only the assignments added so far")
   expect tab.has_text(css("aside"), "late or excused")
+}
+
+// Homework is 40%, and has three assignments out of 20. The others have none yet.
+fn early_class(others: [Category], drops: Size = 1) -> Book {
+  var book = Book(1, "History")
+  book.set_scale(letters.plain)
+  homework = book.add_category(Category { id: 0, name: "Homework", weight: 40, drops })
+  for week in 1..=3 { book.add_assignment(homework, "Week {week}", 20) }
+  for category in others { book.add_category(category) }
+  enroll(edit book, "Di", [:scored(17), :scored(17)])
+  enroll(edit book, "Ed", [:scored(17), :scored(17), :scored(17)])
+  enroll(edit book, "Flo", [:scored(16), :scored(16)])
+  book
+}
+
+const exams = Category { id: 0, name: "Exams", weight: 60 }
+const exams_are_left_out = "Exams (60%) has no assignments yet, so it's left out."
+
+test "no letter is promised while most of the course has no assignments" {
+  tab = open_class(early_class([exams]))
+  expect grades(tab)[0] == "85.0% B"
+  expect goal(tab) == [
+    "To reach A at 90.0%",
+    "95% on the one assignment left so far",
+    "Week 3 19/20",
+    "Keeping the B takes 0% on the work added so far.",
+    exams_are_left_out,
+  ]
+  tab.click(css("th", text: "Ed"))
+  expect goal(tab) == ["Nothing that counts is waiting for a score yet.", exams_are_left_out]
+}
+
+test "nor is a letter ruled out" {
+  tab = open_class(early_class([exams], drops: 0))
+  tab.click(css("th", text: "Flo"))
+  expect goal(tab) == [
+    "To reach A at 90.0%",
+    "Not in reach yet",
+    "Full marks on the remaining work would make 86.7%.",
+    "Keeping the B takes 80%.",
+    exams_are_left_out,
+  ]
+}
+
+test "a category is no longer left out once it has an assignment" {
+  tab = open_class(early_class([exams]))
+  tab.click("Add assignment")
+  tab.type("Name", "Final")
+  tab.type("Points possible", "100")
+  tab.type("Category", "Exams")
+  tab.click("Add")
+  expect goal(tab)[1] == "92% on each of the 2 assignments left"
+  expect not tab.has_text(css("#goal"), "left out")
+}
+
+test "an empty category that has no weight doesn't stop a letter being safe" {
+  tab = open_class(early_class([Category { ..exams, weight: 0 }]))
+  expect goal(tab) == [
+    "To reach A at 90.0%",
+    "95% on the last assignment",
+    "Week 3 19/20",
+    "The B is safe, even with zeros on what's left.",
+  ]
 }
