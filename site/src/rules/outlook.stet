@@ -48,6 +48,15 @@ pub fn Outlook.needed(self, target: Percent) -> WholePercent? {
   try @grades.find_where(grade => grade >= target)
 }
 
+// Whether the letter with this cutoff may be called safe.
+pub fn Outlook.is_safe(self, cutoff: Percent, categories: [Category]) -> Bool {
+  claim result == (@needed(cutoff) == 0 and every category in categories {
+    category.weight == 0 or category.assignments.size > 0
+  })
+
+  @needed(cutoff) == 0
+}
+
 // A percentage of an assignment's points, rounded up to a score that could be entered.
 pub fn points_for(score: WholePercent, possible: Possible) -> Points {
   claim 0 <= result.units * 100 - possible.units * score < 100

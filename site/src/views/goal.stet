@@ -1,10 +1,11 @@
 // The score that a student needs on the remaining work, to reach the next letter.
+import ../rules/course { Category }
 import ../rules/letters { Letter, Scale }
 import ../rules/numbers { Percent, WholePercent, short }
 import ../rules/outlook { Outlook }
 import ./figures { LetterBadge }
 
-pub view Goal(grade: Percent, scale: Scale, ahead: Outlook?) {
+pub view Goal(grade: Percent, scale: Scale, categories: [Category], ahead: Outlook?) {
   <section id="goal">
     match (ahead, scale.next(grade), scale.reached(grade)) {
       (none, _, _) => {
@@ -15,7 +16,7 @@ pub view Goal(grade: Percent, scale: Scale, ahead: Outlook?) {
       }
       (some(it), some(next), current) => {
         <Target verb="reach" letter={next} ahead={it}/>
-        if current is some(letter) { <p class="aside">{keeping(letter, it)}</p> }
+        if current is some(letter) { <p class="aside">{keeping(letter, it, categories)}</p> }
       }
       (some(it), none, some(top)) => {
         <Target verb="keep" letter={top} ahead={it}/>
@@ -55,9 +56,12 @@ view Needed(score: WholePercent, ahead: Outlook) {
   </ul>
 }
 
-fn keeping(letter: Letter, ahead: Outlook) -> Text {
+fn keeping(letter: Letter, ahead: Outlook, categories: [Category]) -> Text {
+  if ahead.is_safe(letter.cutoff, categories) {
+    return "The {letter.name} is safe, even with zeros on what's left."
+  }
+
   match ahead.needed(letter.cutoff) {
-    some(0) => "The {letter.name} is safe, even with zeros on what's left."
     some(score) => "Keeping the {letter.name} takes {score}%."
     none => "Even that wouldn't keep the {letter.name}."
   }

@@ -2,6 +2,7 @@ import test_tabs { BrowserTab, css }
 import ../helpers { cell_at, enroll, grades, open_class, open_small_class, press_each }
 import ../rules/book { Book }
 import ../rules/course { Category }
+import ../rules/marks { Mark }
 
 with test_tabs
 
@@ -186,4 +187,23 @@ test "an empty category that has no weight doesn't stop a letter being safe" {
     "Week 3 19/20",
     "The B is safe, even with zeros on what's left.",
   ]
+}
+
+test "whatever the answer, it names each empty category that has weight, and isn't final" {
+  labs = Category { id: 0, name: "Labs", weight: 0.01 }
+  practice = Category { id: 0, name: "Practice", weight: 0 }
+  var book = early_class([exams, practice, labs], drops: each(0, 1, 2))
+  for first in [Mark.missing, :scored(13), :scored(17), :scored(20), :scored(60)] {
+    for graded in 1..=3 { enroll(edit book, "Gus", List.filled(graded, first)) }
+  }
+
+  tab = open_class(book)
+  for line in 1..=book.students.size {
+    tab.click(cell_at(line, 1))
+    expect goal(tab).filter(it => it.contains("left out"))
+      == [exams_are_left_out, "Labs (0.01%) has no assignments yet, so it's left out."]
+    for promise in ["safe", "the last assignment", "No work remains", "Out of reach"] {
+      expect not tab.has_text(css("#goal"), promise)
+    }
+  }
 }
