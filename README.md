@@ -21,6 +21,7 @@ The spec doesn't settle these. The first three can change a grade with no warnin
 
 - **A pasted plain score leaves late work late,** as typing does, and a pasted blank leaves its cell alone. Any other pasted mark replaces the cell. So copied cells don't always come back as they were. The message counts the cells that weren't blank, and the plain scores that stayed late.
 - **On more than one cell, L and the Late button pass over missing and excused work.** The other cells become late, or on time if they're all late already.
+- **While a category that has weight has no assignments, the box with the score needed names it and its weight,** and says that it's left out. The box then never says "safe", "the last assignment" or "No work remains", and "Out of reach" reads "Not in reach yet". The numbers are the same.
 
 ## Using it
 
@@ -53,9 +54,10 @@ These are proved for any course and any marks. The first three are SPEC.md's, an
 
 ### The score needed
 
-The first is in [outlook.stet](site/src/rules/outlook.stet), and the others are in promises.stet.
+The first two are in [outlook.stet](site/src/rules/outlook.stet), and the others are in promises.stet.
 
 - **The remaining work is just the work that has no score yet,** isn't missing or excused, and is in a category that has weight.
+- **No letter counts as safe while a category that has weight has no assignments,** and just those categories are listed as left out.
 - **Scoring at least what's shown on each assignment reaches the cutoff,** by whatever differing amounts, and however the drops then move. That allows for work that's already marked late. It may not be enough if other work turns out late, or some is excused.
 - **Scoring a whole percent less, or worse, on each of them falls short.** So do full marks, if the letter is "out of reach". Extra credit, an excuse or forgiven lateness could still reach it.
 - **A letter that's called safe is kept,** whether the remaining work is scored, late, missing, excused or never graded.
@@ -88,7 +90,7 @@ These are in [marking.stet](site/src/rules/marking.stet). Finding the cells and 
 
 ### Only tested
 
-Everything else is only tested: reading what's typed or pasted, the keys, the forms, Undo, the browser's storage, two tabs at once, the order that a sort gives, the answer of the comparison with dropping the lowest, the export, and all that the page draws, including when it says "safe" or "out of reach". It hasn't been tried with a screen reader.
+Everything else is only tested: reading what's typed or pasted, the keys, the forms, Undo, the browser's storage, two tabs at once, the order that a sort gives, the answer of the comparison with dropping the lowest, the export, and all that the page draws, including the words in the box with the score needed. It hasn't been tried with a screen reader.
 
 ## Where the spec was silent
 

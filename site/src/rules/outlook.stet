@@ -54,7 +54,16 @@ pub fn Outlook.is_safe(self, cutoff: Percent, categories: [Category]) -> Bool {
     category.weight == 0 or category.assignments.size > 0
   })
 
-  @needed(cutoff) == 0
+  @needed(cutoff) == 0 and left_out(categories).is_empty()
+}
+
+// The categories that will count, but have no assignments yet for a forecast to go by.
+pub fn left_out(categories: [Category]) -> List<Category> {
+  claim every it: Category {
+    result.has(it) == (categories.has(it) and it.weight != 0 and it.assignments.size == 0)
+  }
+
+  categories.filter(it => it.weight > 0 and it.assignments.is_empty())
 }
 
 // A percentage of an assignment's points, rounded up to a score that could be entered.

@@ -6,43 +6,64 @@ import ../rules/outlook { Outlook }
 import ./figures { LetterBadge }
 
 pub view Goal(grade: Percent, scale: Scale, categories: [Category], ahead: Outlook?) {
+  left_out = outlook.left_out(categories)
+  is_partial = not left_out.is_empty()
+
   <section id="goal">
     match (ahead, scale.next(grade), scale.reached(grade)) {
       (none, _, _) => {
-        <p>"No work remains that could change this grade."</p>
+        if is_partial {
+          <p>"Nothing that counts is waiting for a score yet."</p>
+        } else {
+          <p>"No work remains that could change this grade."</p>
+        }
         <small>
           "Add the assignments that are still to come, and this shows the score needed."
         </small>
       }
       (some(it), some(next), current) => {
-        <Target verb="reach" letter={next} ahead={it}/>
+        <Target verb="reach" letter={next} ahead={it} is_partial={is_partial}/>
         if current is some(letter) { <p class="aside">{keeping(letter, it, categories)}</p> }
       }
       (some(it), none, some(top)) => {
-        <Target verb="keep" letter={top} ahead={it}/>
+        <Target verb="keep" letter={top} ahead={it} is_partial={is_partial}/>
         <p class="aside">"There's no higher letter."</p>
       }
       else => {}
     }
+    for it in left_out {
+      <p class="warning">
+        <b>"{it.name} ({short(it.weight)}%)"</b> " has no assignments yet, so it's left out."
+      </p>
+    }
   </section>
 }
 
-view Target(verb: Str, letter: Letter, ahead: Outlook) {
+// A forecast is partial if it leaves out a category, and then it mustn't sound final.
+view Target(verb: Str, letter: Letter, ahead: Outlook, is_partial: Bool) {
   <h3>"To {verb} " <LetterBadge name={letter.name}/> <small>" at {letter.cutoff}%"</small></h3>
   if ahead.needed(letter.cutoff) is some(score) {
-    <Needed score={score} ahead={ahead}/>
+    <Needed score={score} ahead={ahead} is_partial={is_partial}/>
   } else {
-    <p class="answer"><strong class="words">"Out of reach"</strong></p>
+    <p class="answer">
+      <strong class="words">
+        if is_partial { "Not in reach yet" } else { "Out of reach" }
+      </strong>
+    </p>
     <p>"Full marks on the remaining work would make {ahead.grades[100]}%."</p>
   }
 }
 
-view Needed(score: WholePercent, ahead: Outlook) {
+view Needed(score: WholePercent, ahead: Outlook, is_partial: Bool) {
   count = ahead.remaining.size
 
   <p class="answer">
     <strong>"{score}% "</strong>
-    if count == 1 { "on the last assignment" } else { "on each of the {count} assignments left" }
+    match count {
+      1 if is_partial => "on the one assignment left so far"
+      1 => "on the last assignment"
+      else => "on each of the {count} assignments left"
+    }
   </p>
   <ul>
     for work in ahead.remaining {
@@ -62,6 +83,7 @@ fn keeping(letter: Letter, ahead: Outlook, categories: [Category]) -> Text {
   }
 
   match ahead.needed(letter.cutoff) {
+    some(0) => "Keeping the {letter.name} takes 0% on the work added so far."
     some(score) => "Keeping the {letter.name} takes {score}%."
     none => "Even that wouldn't keep the {letter.name}."
   }
