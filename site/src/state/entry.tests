@@ -1,4 +1,4 @@
-import test_tabs { BrowserTab, css, open_tab }
+import test_tabs { BrowserTab, css, open_tab, wait }
 import unicode
 import ../helpers { cell_at, column, current_cell, grades, open_small_class, press_each, row }
 
@@ -191,4 +191,21 @@ test "L on a block passes over missing and excused work, and L on one cell doesn
   expect column(tab, 5) == ["90", "M", "E"] and grades(tab)[..2] == ["85.2% B", "50.9% F"]
   press_each(tab, "down l")
   expect column(tab, 5) == ["90", "L", "E"] and grades(tab)[1] == "69.8% D"
+}
+
+// A browser tells the field that it has lost the focus, though it's still the page's focused
+// element. Hiding a test's tab doesn't send that event.
+fn look_away_and_back(tab: BrowserTab, is_hidden: Bool) {
+  tab.fire_event(css("#entry"), "blur")
+  if is_hidden { tab.hide() }
+  wait(1m)
+  if is_hidden { tab.show() }
+}
+
+test "a look at another tab or window doesn't split a score" {
+  tab = open_small_class()
+  press_each(tab, "right 1")
+  look_away_and_back(tab, each(true, false))
+  press_each(tab, "8 enter")
+  expect row(tab, 3)[1] == "18" and grades(tab)[2] == "90.0% A"
 }
