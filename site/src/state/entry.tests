@@ -209,3 +209,24 @@ test "a look at another tab or window doesn't split a score" {
   press_each(tab, "8 enter")
   expect row(tab, 3)[1] == "18" and grades(tab)[2] == "90.0% A"
 }
+
+test "looking away changes nothing, at any point in any kind of entry" {
+  tab = open_small_class()
+  saved = tab.stored(:local, "gradebook")
+  tab.click(cell_at(2, 4))
+  for key in each("7 2 . 5 l", "f2 backspace backspace backspace", "( 5").words() {
+    tab.press(key)
+    typed = tab.value(css("#entry"))
+    look_away_and_back(tab, true)
+    expect tab.stored(:local, "gradebook") == saved
+    expect tab.is_focused(css("#entry")) and tab.value(css("#entry")) == typed
+  }
+}
+
+test "a click elsewhere on the page enters a score, even after a look away" {
+  tab = open_small_class()
+  tab.press("4")
+  look_away_and_back(tab, true)
+  tab.click(each(cell_at(1, 5), css("#standing"), "Add students"))
+  expect row(tab, 3)[0] == "4"
+}
