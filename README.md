@@ -11,17 +11,17 @@ It's one web page, with no server, and saves its classes in the browser. It's wr
 
 ## Questions for the owner
 
-The spec doesn't settle these. The first three can change a grade with no warning.
+The spec doesn't settle these.
 
-3. **Should a half-typed score stay open while the teacher looks at another tab?** Now it's entered, so typing 1, looking away, and then typing 8 gives 8 and not 18.
-4. **Should the page offer a download of saved classes that it can't read?** Now it shows the sample and a warning. At the next change the warning goes, and the old text moves to the storage key `gradebook.unread`, which only the browser's developer tools can reach.
-5. **Should deleting a student or an assignment ask first?** Now only Undo protects their marks, and a reload or any change in another tab forgets it.
+1. **Should the page offer a download of saved classes that it can't read?** Now it shows the sample and a warning. At the next change the warning goes, and the old text moves to the storage key `gradebook.unread`, which only the browser's developer tools can reach.
+2. **Should deleting a student or an assignment ask first?** Now only Undo protects their marks, and a reload or any change in another tab forgets it.
 
 ## Rules that the owner has settled
 
 - **A pasted plain score leaves late work late,** as typing does, and a pasted blank leaves its cell alone. Any other pasted mark replaces the cell. So copied cells don't always come back as they were. The message counts the cells that weren't blank, and the plain scores that stayed late.
 - **On more than one cell, L and the Late button pass over missing and excused work.** The other cells become late, or on time if they're all late already.
 - **While a category that has weight has no assignments, the box with the score needed names it and its weight,** and says that it's left out. The box then never says "safe", "the last assignment" or "No work remains", and "Out of reach" reads "Not in reach yet". The numbers are the same.
+- **What's typed in a cell stays open while the teacher is in another tab or window.** A click elsewhere on this page enters it.
 
 ## Using it
 

@@ -76,6 +76,13 @@ pub fn keep_or_discard() {
   cancel()
 }
 
+// The field hears that it has lost the focus when the teacher looks at another tab or window too.
+// But then it's still the page's focused element, and the typing isn't over.
+pub fn lose_focus() {
+  has_focus = Window.find("#entry", "id").any(((_, is_focused)) => is_focused)
+  if not has_focus { keep_or_discard() }
+}
+
 pub fn cancel() { @draft = none }
 
 pub fn mark_selected(mark: Mark) {

@@ -180,7 +180,7 @@ view Editor(draft: entry.Draft, work: Assignment) {
     autocomplete="off"
     value={draft.text}
     on.input={entry.set_text(value)}
-    on.blur={entry.keep_or_discard()}
+    on.blur={entry.lose_focus()}
   />
 }
 
