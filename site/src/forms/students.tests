@@ -1,5 +1,7 @@
 import test_tabs { css, open_tab }
-import ../helpers { current_cell, names, open_small_class, press_each, row }
+import ../helpers { current_cell, names, open_class, open_small_class, press_each, row }
+import ../rules/book { Book }
+import ../rules/course { Category }
 
 with test_tabs
 
@@ -76,4 +78,17 @@ test "a roster from a web page may have no-break spaces" {
   tab.click("More")
   tab.click("Sort by last name")
   expect names(tab) == ["Di Abara", "Ada", "Ben", "Cy"]
+}
+
+test "a Jr. or a III isn't taken for a last name, and is still shown" {
+  var book = Book(1, "Art")
+  book.add_assignment(book.add_category(Category { id: 0, name: "Work", weight: 100 }), "Sketch", 5)
+  for name in ["Ed Moss, Jr.", "Cy Young III", "Al King Jr.", "Bo Kane", "Di Lee"] {
+    book.add_student(name)
+  }
+
+  tab = open_class(book)
+  tab.click("More")
+  tab.click("Sort by last name")
+  expect names(tab) == ["Bo Kane", "Al King Jr.", "Di Lee", "Ed Moss, Jr.", "Cy Young III"]
 }
