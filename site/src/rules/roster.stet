@@ -7,8 +7,11 @@ pub fn read_names(text: Str) -> List<Text> {
   text.lines().map(line => unicode.words(line).join(" ")).filter(name => not name.is_empty())
 }
 
+// What a sort by last name compares.
+pub fn last_name_first(name: Str) -> Text { "{last_name(name)} {name}" }
+
 // That's what comes before a comma, or else the last word.
-pub fn last_name(name: Str) -> Text {
+fn last_name(name: Str) -> Text {
   if name.cut(',') is (before, some(_)) { before } else { unicode.words(name).last() else name }
 }
 

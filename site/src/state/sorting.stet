@@ -11,7 +11,7 @@ pub table Order | label: Str {
 
 pub fn sort_students(order: Order) {
   gradebook.change(book => match order {
-    :last_name => book.sort_by_name(name => "{roster.last_name(name)} {name}")
+    :last_name => book.sort_by_name(roster.last_name_first)
     :whole_name => book.sort_by_name(name => name)
     :grade => book.sort_by_grade()
   })
