@@ -22,6 +22,7 @@ The spec doesn't settle these.
 - **On more than one cell, L and the Late button pass over missing and excused work.** The other cells become late, or on time if they're all late already.
 - **While a category that has weight has no assignments, the box with the score needed names it and its weight,** and says that it's left out. The box then never says "safe", "the last assignment" or "No work remains", and "Out of reach" reads "Not in reach yet". The numbers are the same.
 - **What's typed in a cell stays open while the teacher is in another tab or window.** A click elsewhere on this page enters it.
+- **Sorting by last name ignores a final Jr, Sr, II, III or IV,** spelled just so, with any comma before it or period after it, unless that's the whole name. The last name is then what comes before a comma, or else the last word. Other names can be written as "Last, First", such as "de la Cruz, Ana".
 
 ## Using it
 

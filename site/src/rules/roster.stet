@@ -8,7 +8,23 @@ pub fn read_names(text: Str) -> List<Text> {
 }
 
 // What a sort by last name compares.
-pub fn last_name_first(name: Str) -> Text { "{last_name(name)} {name}" }
+pub fn last_name_first(name: Str) -> Text {
+  plain = without_suffix(unicode.trim(name))
+  "{last_name(plain)} {plain}"
+}
+
+fn without_suffix(name: Str) -> Text {
+  undotted = name.strip_suffix(".") else name
+  for suffix in ["Jr", "Sr", "II", "III", "IV"] {
+    before = undotted.strip_suffix(suffix) else continue
+    rest = unicode.trim(unicode.trim(before).strip_suffix(",") else before)
+
+    // With no space or comma before it, it's just the end of a longer word.
+    if rest != before and not rest.is_empty() { return rest }
+  }
+
+  name
+}
 
 // That's what comes before a comma, or else the last word.
 fn last_name(name: Str) -> Text {
