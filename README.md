@@ -9,13 +9,6 @@ It's one web page, with no server, and saves its classes in the browser. It's wr
     stet prove
     stet release        # writes the site to site/dist
 
-## Questions for the owner
-
-The spec doesn't settle these.
-
-1. **Should the page offer a download of saved classes that it can't read?** Now it shows the sample and a warning. At the next change the warning goes, and the old text moves to the storage key `gradebook.unread`, which only the browser's developer tools can reach.
-2. **Should deleting a student or an assignment ask first?** Now only Undo protects their marks, and a reload or any change in another tab forgets it.
-
 ## Rules that the owner has settled
 
 - **A pasted plain score leaves late work late,** as typing does, and a pasted blank leaves its cell alone. Any other pasted mark replaces the cell. So copied cells don't always come back as they were. The message counts the cells that weren't blank, and the plain scores that stayed late.
@@ -23,6 +16,9 @@ The spec doesn't settle these.
 - **While a category that has weight has no assignments, the box with the score needed names it and its weight,** and says that it's left out. The box then never says "safe", "the last assignment" or "No work remains", and "Out of reach" reads "Not in reach yet". The numbers are the same.
 - **What's typed in a cell stays open while the teacher is in another tab or window.** A click elsewhere on this page enters it.
 - **Sorting by last name ignores a final Jr, Sr, II, III or IV,** spelled just so, with any comma before it or period after it, unless that's the whole name. The last name is then what comes before a comma, or else the last word. Other names can be written as "Last, First", such as "de la Cruz, Ana".
+- **Deleting a student or an assignment that has marks asks first.** The question names it, and counts every cell that isn't blank. It's asked again if another tab has raised that count meanwhile. With no marks, it doesn't ask. Undo brings either back.
+- **Saved classes that can't be read are offered as a download,** from a warning, exactly as they were stored. The warning stays, across changes and reloads, until it's dismissed. If it happens twice, each has its own download. Dismissing erases nothing, but only the browser's developer tools can then reach them.
+- **A score above the points possible is shown in magenta, in case it's a slip.** Typing one gives a brief message with the student, the score and the points possible, and the typing goes on. It counts as extra credit.
 
 ## Using it
 
@@ -101,7 +97,7 @@ Everything else is only tested: reading what's typed or pasted, the keys, the fo
 - L on one cell of missing or excused work says that it has now been handed in, so missing work loses its zero until it's scored. L again leaves it on time and ungraded, and doesn't bring back the M or the E. Undo does.
 - Weights are scaled to make 100%, among the categories that have something graded for that student.
 - A category's grade is rounded up to a billionth, and the course grade to the nearest tenth of a percent. The letter goes by what's shown, so 89.95% is 90.0%.
-- A score above the points possible is extra credit, and is highlighted in case it's a slip. Points go up to 10,000, with two decimals.
+- Points go up to 10,000, with two decimals.
 - The remaining work is whatever has been added and is still ungraded. The score needed is the same percentage on each of those, and allows for the drops that it would change.
 - Sorting happens once, so rows don't move while scores are typed.
 - A selected block is let go whenever rows or columns are added, deleted or moved.
