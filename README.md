@@ -71,6 +71,7 @@ These are in [book.stet](site/src/rules/book.stet) and [shelf.stet](site/src/rul
 - **Only editing or deleting an assignment alters its name, its points or its category.**
 - **No two students, assignments or categories in a class share an id,** and nor do two classes. Saved classes and backups are checked for this at run time, as they're read, and are refused if they break it.
 - **Saving, adding or deleting a class leaves the others as they were,** and the method that deletes one is never called until the teacher has answered yes.
+- **No student or assignment is deleted without first passing the check that asks about their marks,** and a count of no marks means that every one of their cells is blank. That the check asks, and the number that it gives, are only tested.
 
 Which cell, student or class a key or a form passes to those methods is only tested. So is what's then saved, since no claim stops code from replacing a whole class, as Undo does, or all of them.
 

@@ -7,12 +7,14 @@ import ../state/dialogs
 import ../state/gradebook
 import ./follow { Follow }
 import ./form_dialog { FormDialog }
+import ./losing_marks { may_lose_marks }
 
 // With no `existing` assignment, it adds one. That starts out like the one at the cursor.
 pub view AssignmentForm(existing: Assignment?) {
   var name = existing?.name else ""
   var possible: Possible? = (existing else cursor.work)?.possible else 10
   var category_id: Int? = category_like(existing else cursor.work)
+  var is_deleting = false
 
   task forget_a_deleted_category {
     run while @category_id is some(id) and gradebook.book.category(id) is none
@@ -38,7 +40,17 @@ pub view AssignmentForm(existing: Assignment?) {
     if id is some(saved) { cursor.go_to_assignment(saved, from_top: existing is none) }
   }
 
-  fn delete(work: Assignment) {
+  task delete {
+    run while @is_deleting
+
+    work = existing else return
+    is_sure = await may_lose_marks(
+      "Delete {work.name}?",
+      "Delete assignment",
+      book => book.marks_in_column(work.id),
+    )
+    @is_deleting = false
+    if not is_sure { return }
     gradebook.change(book => book.remove_assignment(work.id))
     toasts.show("Deleted {work.name}. Undo brings it back.")
     dialogs.close()
@@ -51,8 +63,8 @@ pub view AssignmentForm(existing: Assignment?) {
     on.accept={save()}
   >
     view extra() {
-      if existing is some(work) {
-        <button type="button" class="ghost danger" on.click={delete(work)}>"Delete"</button>
+      if existing is not none {
+        <button type="button" class="ghost danger" on.click={@is_deleting = true}>"Delete"</button>
       }
     }
     <label>"Name" <input autofocus autocomplete="off" value={edit @name}/></label>

@@ -49,7 +49,21 @@ test "Undo brings back a deleted assignment, with its marks" {
   tab = open_small_class()
   tab.click("Edit Cells")
   tab.click("Delete")
+  tab.click("Delete assignment")
   expect row(tab, 1) == ["2 dropped", "45", "80", ""]
   tab.press("ctrl+z")
   expect row(tab, 1) == ["2", "13 dropped", "45", "80", ""]
+}
+
+test "deleting an assignment asks first, unless it has no marks" {
+  tab = open_small_class()
+  tab.click("Edit Midterm")
+  tab.click("Delete")
+  expect tab.is_visible("Delete Midterm?") and tab.is_visible("2 marks will go too.")
+  tab.press("escape")
+  tab.click("Cancel")
+  expect headings(tab).size == 5 and tab.is_disabled("Undo")
+  tab.click("Edit Final")
+  tab.click("Delete")
+  expect headings(tab) == ["Pop", "Cells", "Genes", "Midterm"] and tab.count(css("dialog")) == 0
 }

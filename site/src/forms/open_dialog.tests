@@ -98,6 +98,7 @@ test "a form closes if another tab deletes what it's for" {
   other = open_tab("/")
   open(other, form)
   other.click(delete)
+  if form == :assignment { other.click("Delete assignment") }
   expect tab.count(css("dialog")) == 0 and tab.is_focused(css("#sheet"))
 }
 

@@ -7,6 +7,7 @@ import ../state/dialogs
 import ../state/gradebook
 import ./follow { Follow }
 import ./form_dialog { FormDialog }
+import ./losing_marks { may_lose_marks }
 
 pub view AddStudents() {
   var text = ""
@@ -34,8 +35,18 @@ pub view AddStudents() {
 
 pub view EditStudent(student: Student) {
   var name = student.name
+  var is_removing = false
 
-  fn remove() {
+  task remove {
+    run while @is_removing
+
+    is_sure = await may_lose_marks(
+      "Remove {student.name}?",
+      "Remove student",
+      book => book.marks_in_row(student.id),
+    )
+    @is_removing = false
+    if not is_sure { return }
     gradebook.change(book => book.remove_student(student.id))
     toasts.show("Removed {student.name}. Undo brings them back.")
     dialogs.close()
@@ -48,7 +59,7 @@ pub view EditStudent(student: Student) {
     on.accept={gradebook.change(book => book.rename_student(student.id, @name.trim()))}
   >
     view extra() {
-      <button type="button" class="ghost danger" on.click={remove()}>"Remove"</button>
+      <button type="button" class="ghost danger" on.click={@is_removing = true}>"Remove"</button>
     }
     <label>"Name" <input autofocus autocomplete="off" value={edit @name}/></label>
     <Follow field={edit @name} saved={student.name}/>

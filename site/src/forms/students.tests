@@ -1,5 +1,5 @@
 import test_tabs { css, open_tab }
-import ../helpers { current_cell, names, open_class, open_small_class, press_each, row }
+import ../helpers { current_cell, grades, names, open_class, open_small_class, press_each, row }
 import ../rules/book { Book }
 import ../rules/course { Category }
 
@@ -32,9 +32,66 @@ test "Undo brings back a removed student, with their marks" {
   tab.press("up")
   tab.click("Edit Ben")
   tab.click("Remove")
-  expect names(tab) == ["Ada", "Cy"]
+  expect tab.is_visible("Remove Ben?") and tab.is_visible("4 marks will go too.")
+  tab.click("Remove student")
+  expect names(tab) == ["Ada", "Cy"] and tab.is_focused(css("#sheet"))
   tab.press("ctrl+z")
-  expect row(tab, 2) == ["M dropped", "E", "40", "70L", ""]
+  expect row(tab, 2) == ["M dropped", "E", "40", "70L", ""] and grades(tab)[1] == "69.8% D"
+}
+
+test "removing a student asks about any kind of mark, and canceling changes nothing" {
+  tab = open_small_class()
+  press_each(tab, each("m", "e", "l", "0 enter", "4 l enter"))
+  saved = tab.stored(:local, "gradebook")
+  tab.click("Edit Cy")
+  tab.click("Remove")
+  expect tab.is_visible("1 mark will go too.")
+  tab.press("escape")
+  expect tab.stored(:local, "gradebook") == saved and tab.value("Name") == "Cy"
+}
+
+test "a student with no marks is removed without a question" {
+  tab = open_small_class()
+  tab.click("Edit Cy")
+  tab.click("Remove")
+  expect names(tab) == ["Ada", "Ben"] and tab.count(css("dialog")) == 0
+}
+
+test "a yes doesn't cover a mark that another tab adds meanwhile" {
+  tab = open_small_class()
+  tab.press("m")
+  tab.click("Edit Cy")
+  tab.click("Remove")
+  open_tab("/").press("e")
+  tab.click("Remove student")
+  expect tab.is_visible("2 marks will go too.") and names(open_tab("/")).size == 3
+  tab.click("Remove student")
+  expect names(tab) == ["Ada", "Ben"]
+}
+
+test "the question goes if another tab removes its student" {
+  tab = open_small_class()
+  other = open_tab("/")
+  for it in [tab, other] {
+    it.press("up")
+    it.click("Edit Ben")
+    it.click("Remove")
+  }
+
+  other.click("Remove student")
+  expect tab.count(css("dialog")) == 0 and names(tab) == ["Ada", "Cy"]
+}
+
+test "a yes doesn't reach another class that has the same ids" {
+  tab = open_small_class()
+  tab.press("up")
+  tab.click("Edit Ben")
+  tab.click("Remove")
+  saved = tab.stored(:local, "gradebook") else panic("the class was stored")
+  twin = saved.replace(`"id":1,"name":"Biology"`, `"id":0,"name":"Twin"`)
+  tab.store(:local, "gradebook", twin, is_heard: false)
+  tab.click("Remove student")
+  expect tab.is_visible("Twin") and tab.stored(:local, "gradebook") == twin
 }
 
 test "a half-typed score goes to nobody else if another tab removes its student" {

@@ -116,6 +116,19 @@ pub fn Book.first_difference(self, other: Book) -> Place? {
   none
 }
 
+// These two count every cell that isn't blank.
+pub fn Book.marks_in_row(self, student_id: Int) -> Size {
+  claim if result == 0 { every assignment_id: Int { is_blank(self, Place { student_id, assignment_id }) } }
+
+  @assignments().count(it => @mark(Place { student_id, assignment_id: it.id }) is not :ungraded)
+}
+
+pub fn Book.marks_in_column(self, assignment_id: Int) -> Size {
+  claim if result == 0 { every student_id: Int { is_blank(self, Place { student_id, assignment_id }) } }
+
+  @students.count(it => it.mark(assignment_id) is not :ungraded)
+}
+
 pub fn Book.add_student(edit self, name: Str) -> ignorable Int {
   claim identical(@students, old @students + [Student { id: result, name }])
   claim @categories == old @categories
@@ -337,6 +350,10 @@ spec fn is_listed(categories: [Category], category_id: Int, work: Assignment) ->
 pub spec fn has_cell(book: Book, place: Place) -> Bool {
   has_work(book.categories, place.assignment_id)
     and any student in book.students { student.id == place.student_id }
+}
+
+spec fn is_blank(book: Book, place: Place) -> Bool {
+  if has_cell(book, place) { book.mark(place) is :ungraded }
 }
 
 spec fn keeps_cell(before: Book, after: Book, place: Place) -> Bool {

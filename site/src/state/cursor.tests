@@ -95,6 +95,7 @@ fn rearrange(tab: BrowserTab, how: Rearrangement) {
     :delete_column => {
       tab.click("Edit Midterm")
       tab.click("Delete")
+      tab.click("Delete assignment")
     }
   }
 }

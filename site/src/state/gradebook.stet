@@ -27,6 +27,12 @@ pub live reports = @book.students.map(student => grading.report(@book.categories
 pub live can_undo = @history.can_undo()
 pub live can_redo = @history.can_redo()
 
+// The open class, with any change from another tab that this one hasn't heard of yet.
+pub fn latest() -> Book {
+  @store.read_again()
+  @book
+}
+
 // Makes and saves a change, as one step for Undo.
 pub fn change(make_change: fn(edit Book)) {
   @store.read_again()
