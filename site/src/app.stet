@@ -19,6 +19,7 @@ import ./views/setup { Setup }
 import ./views/sheet { Sheet }
 import ./views/student_panel { StudentPanel }
 import ./views/toolbar { Toolbar }
+import ./views/unread_warning { UnreadWarning }
 
 // Undo can't bring back a class, so none is deleted until the teacher has said yes.
 claim before shelf.Shelf.remove(_, _) { dialog.confirm returned true }
@@ -54,11 +55,7 @@ view Page() {
     on.keydown={press(event)}
   >
     <Toolbar/>
-    if gradebook.is_unreadable {
-      <p class="alert warning" role="alert">
-        "The classes that were saved in this browser couldn't be read, so this is the sample."
-      </p>
-    }
+    <UnreadWarning/>
     <main>
       if gradebook.book.students.is_empty() or gradebook.assignments.is_empty() {
         <Setup/>

@@ -6,9 +6,11 @@ import ../rules/grading
 import ../rules/sample
 import ../rules/shelf { Shelf }
 
+pub const storage_key = "gradebook"
+
 // Undo brings back a whole gradebook, so it mustn't reach past another tab's change.
 live store =
-  storage.slot("gradebook", Shelf(sample.biology(1)), on.outside_change: @history.clear())
+  storage.slot(storage_key, Shelf(sample.biology(1)), on.outside_change: @history.clear())
 
 var history = History<Book>.new(max_steps: 200)
 
@@ -31,6 +33,12 @@ pub live can_redo = @history.can_redo()
 pub fn latest() -> Book {
   @store.read_again()
   @book
+}
+
+// What's stored in place of the classes, if it can't be read.
+pub fn unreadable_text() -> Text? {
+  @store.read_again()
+  if @is_unreadable { Storage.get(:local, storage_key) } else { none }
 }
 
 // Makes and saves a change, as one step for Undo.
