@@ -4,6 +4,7 @@ import widgets/toasts
 import ../rules/book { Place }
 import ../rules/marking
 import ../rules/marks { Mark }
+import ../rules/numbers { short }
 import ./cursor
 import ./gradebook
 
@@ -63,7 +64,18 @@ pub fn keep() -> Bool {
     book.set_mark(typed.place, if typed.is_typed_over { was.typed_over(mark) } else { mark })
   })
 
+  point_out_extra_credit(typed.place)
   true
+}
+
+// It may be a slip, such as 45 for 4.5, and the cursor is about to move on.
+fn point_out_extra_credit(place: Place) {
+  student = gradebook.book.student(place.student_id) else return
+  work = gradebook.book.assignment(place.assignment_id) else return
+  if student.mark(work.id).points() is some(points) and points > work.possible {
+    score = "{short(points)} out of {short(work.possible)}"
+    toasts.show("{student.name} has {score}, which counts as extra credit.", kind: :warning)
+  }
 }
 
 // For when the teacher has gone elsewhere, so there's no chance to correct a slip.

@@ -123,6 +123,25 @@ test "a score above the points possible is pointed out" {
   expect tab.texts(css(".extra")) == ["45"]
 }
 
+test "typing one gives a brief message, and the next key still goes to the next student" {
+  tab = open_small_class()
+  tab.click(cell_at(1, 1))
+  press_each(tab, "4 5 enter")
+  expect tab.is_visible("Ada has 45 out of 5, which counts as extra credit.")
+  expect grades(tab)[0] == "140.8% A"
+  press_each(tab, "5 enter")
+  expect row(tab, 2)[0] == "5" and tab.count(css(".toast")) == 1
+  wait(6s)
+  expect tab.count(css(".toast")) == 0 and tab.texts(css(".extra")) == ["45"]
+}
+
+test "that message comes however the score was typed and entered" {
+  tab = open_small_class()
+  press_each(tab, each("5 . 0 1", "5 . 0 1 l tab", "l 5 . 0 1 up", "f2 5 . 0 1 enter"))
+  tab.click(css("#standing"))
+  expect tab.is_visible("Cy has 5.01 out of 5, which counts as extra credit.")
+}
+
 test "two tabs can enter scores at the same time" {
   first = open_small_class()
   second = open_tab("/")

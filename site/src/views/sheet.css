@@ -84,10 +84,12 @@ thead :is(.student, .grade, .work) { border-bottom-color: var(--strong-rule) }
 
 .mark { cursor: cell }
 .points + .tag { margin-left: 0.25rem }
-.extra .points { color: var(--success); font-weight: 700; text-decoration: underline dotted }
 .dropped { background-image: repeating-linear-gradient(135deg, transparent 0 5px, var(--rule) 5px 6px) }
 .dropped .points { color: var(--muted-foreground); text-decoration: line-through color-mix(in srgb, var(--destructive) 65%, transparent) 1px }
 .dropped .missing { background: var(--destructive-soft); color: var(--destructive); text-decoration: line-through }
+
+/* Extra credit may be a slip. It's magenta, since red is for M and amber for L. */
+.extra .points { padding: 0.1em 0.3em; border-radius: 0.3em; background: light-dark(#b5179e, #f58ae3); color: var(--paper); font-weight: 700; text-decoration-color: currentColor }
 
 /* The cursor, and its row and column. */
 tbody tr.current, .work.current { --row: light-dark(#e4f1e4, #21332a) }
