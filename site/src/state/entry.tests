@@ -249,3 +249,22 @@ test "a click elsewhere on the page enters a score, even after a look away" {
   tab.click(each(cell_at(1, 5), css("#standing"), "Add students"))
   expect row(tab, 3)[0] == "4"
 }
+
+test "a score isn't split if the other tab moves its row or its column" {
+  tab = open_small_class()
+  tab.click(cell_at(each(1, 2), 3))
+  tab.press("1")
+  look_away_and_back(tab, true)
+  other = open_tab("/")
+  if each(true, false) {
+    other.click("More")
+    other.click("Sort by grade, lowest first")
+  } else {
+    other.click("Edit Genes")
+    other.type("Category", "Exams")
+    other.click("Save")
+  }
+
+  press_each(tab, "8 enter up")
+  expect note(tab).starts_with("18 out of 50.")
+}
