@@ -77,9 +77,9 @@ Which cell, student or class a key or a form passes to those methods is only tes
 
 ### Marking many cells
 
-These are in [marking.stet](site/src/rules/marking.stet). Finding the cells and reading the clipboard are only tested.
+These are in [marking.stet](site/src/rules/marking.stet). Finding the cells, reading the clipboard and the counts in the message are only tested.
 
-- **A pasted score gives the same mark as typing it, and a pasted blank changes nothing.** No other cell changes.
+- **A pasted score gives the same mark as typing it, and a pasted blank changes nothing.** No other cell changes. That the keys use this same rule is only tested.
 - **L never changes a score's points, and on more than one cell it never changes missing or excused work.** The other selected cells all become late, or on time if they were all late, and no more change.
 
 ### Ending, and overflow
@@ -88,7 +88,7 @@ These are in [marking.stet](site/src/rules/marking.stet). Finding the cells and 
 
 ### Only tested
 
-Everything else is only tested: reading what's typed or pasted, the keys, the forms, Undo, the browser's storage, two tabs at once, the order that a sort gives, the answer of the comparison with dropping the lowest, the export, and all that the page draws, including the words in the box with the score needed. It hasn't been tried with a screen reader.
+Everything else is only tested: reading what's typed or pasted, the keys, the forms, Undo, the browser's storage, the warning about unreadable classes, two tabs at once, the order that a sort gives, the answer of the comparison with dropping the lowest, the export, and all that the page draws, including the words in the box with the score needed. The tests can't really switch tabs or windows, so they send the event that a browser would. It hasn't been tried with a screen reader.
 
 ## Where the spec was silent
 

@@ -15,7 +15,8 @@ pub fn may_lose_marks(title: Str, accept: Str, count_marks: fn(Book) -> Size) ->
     count = count_marks(book)
     if count <= agreed { return true }
     detail = "{count.with_noun("mark", "marks")} will go too."
-    if not await dialog.confirm(title, detail: detail, accept: accept, is_destructive: true) { return false }
+    is_sure = await dialog.confirm(title, detail: detail, accept: accept, is_destructive: true)
+    if not is_sure { return false }
     agreed = count
   }
 }

@@ -118,13 +118,17 @@ pub fn Book.first_difference(self, other: Book) -> Place? {
 
 // These two count every cell that isn't blank.
 pub fn Book.marks_in_row(self, student_id: Int) -> Size {
-  claim if result == 0 { every assignment_id: Int { is_blank(self, Place { student_id, assignment_id }) } }
+  claim if result == 0 {
+    every assignment_id: Int { is_blank(self, Place { student_id, assignment_id }) }
+  }
 
   @assignments().count(it => @mark(Place { student_id, assignment_id: it.id }) is not :ungraded)
 }
 
 pub fn Book.marks_in_column(self, assignment_id: Int) -> Size {
-  claim if result == 0 { every student_id: Int { is_blank(self, Place { student_id, assignment_id }) } }
+  claim if result == 0 {
+    every student_id: Int { is_blank(self, Place { student_id, assignment_id }) }
+  }
 
   @students.count(it => it.mark(assignment_id) is not :ungraded)
 }

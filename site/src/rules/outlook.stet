@@ -50,9 +50,9 @@ pub fn Outlook.needed(self, target: Percent) -> WholePercent? {
 
 // Whether the letter with this cutoff may be called safe.
 pub fn Outlook.is_safe(self, cutoff: Percent, categories: [Category]) -> Bool {
-  claim result == (@needed(cutoff) == 0 and every category in categories {
-    category.weight == 0 or category.assignments.size > 0
-  })
+  claim result
+    == (@needed(cutoff) == 0
+      and every category in categories { category.weight == 0 or category.assignments.size > 0 })
 
   @needed(cutoff) == 0 and left_out(categories).is_empty()
 }

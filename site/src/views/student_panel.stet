@@ -47,7 +47,9 @@ pub view StudentPanel() {
         <Icon name={icons.pencil}/>
       </button>
     </header>
-    if report.percent is some(percent) { <Goal grade={percent} scale={scale} categories={gradebook.book.categories} ahead={@ahead}/> }
+    if report.percent is some(percent) {
+      <Goal grade={percent} scale={scale} categories={gradebook.book.categories} ahead={@ahead}/>
+    }
     if @ahead is some(ahead) {
       <small class="muted">
         "Forecasts count only the assignments added so far, and change if more work is late or excused."
