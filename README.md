@@ -13,12 +13,27 @@ It's one web page, with no server, and saves its classes in the browser. It's wr
 
 - **A pasted plain score leaves late work late,** as typing does, and a pasted blank leaves its cell alone. Any other pasted mark replaces the cell. So copied cells don't always come back as they were. The message counts the cells that weren't blank, and the plain scores that stayed late.
 - **On more than one cell, L and the Late button pass over missing and excused work.** The other cells become late, or on time if they're all late already.
-- **While a category that has weight has no assignments, the box with the score needed names it and its weight,** and says that it's left out. The box then never says "safe", "the last assignment" or "No work remains", and "Out of reach" reads "Not in reach yet". The numbers are the same.
+- **While a category that has weight has no assignments, the boxes with the scores needed and the missing work name it and its weight,** and say that it's left out. The panel and the report then never say "safe", "the last assignment" or "No work remains", and "Out of reach" reads "Not in reach yet". The numbers are the same.
 - **What's typed in a cell stays open while the teacher is in another tab or window.** A click elsewhere on this page enters it.
 - **Sorting by last name ignores a final Jr, Sr, II, III or IV,** spelled just so, with any comma before it or period after it, unless that's the whole name. The last name is then what comes before a comma, or else the last word. Other names can be written as "Last, First", such as "de la Cruz, Ana".
-- **Deleting a student or an assignment that has marks asks first.** The question names it, and counts every cell that isn't blank. It's asked again if another tab has raised that count meanwhile. With no marks, it doesn't ask. Undo brings either back.
+- **Deleting a student or an assignment that has marks, or a student who has a comment, asks first.** The question names it, counts every cell that isn't blank, and says if a comment will go. It's asked again if another tab has raised that count or added a comment meanwhile. With nothing to lose, it doesn't ask. Undo brings either back.
 - **Saved classes that can't be read are offered as a download,** from a warning, exactly as they were stored. The warning stays, across changes and reloads, until it's dismissed. If it happens twice, each has its own download. Dismissing erases nothing, but only the browser's developer tools can then reach them.
 - **A score above the points possible is shown in magenta, in case it's a slip.** Typing one gives a brief message with the student, the score and the points possible, and the typing goes on. It counts as extra credit.
+
+### Missing work
+
+- **The panel lists each missing assignment, dropped or not, with the grade and letter if it alone were handed in for full marks.** It counts as late, and the drops are chosen afresh. The highest comes first, with ties in the grid's order. It says where the grade wouldn't change, and with two or more it gives the grade for all together.
+- **Below the top letter, missing work in a category that has weight brings a second score needed.** That's the lowest whole percentage, on each missing and each remaining assignment, that reaches the next letter, or else what full marks would make. The first is labeled as leaving missing work at zero. Nobody with such work is told "No work remains".
+- **Doing just what one of these forecasts says gives the grade, or reaches the letter, that it shows.** Scoring higher, or having the lateness forgiven, never gives less.
+
+### Progress reports
+
+- **The panel, the ⋯ menu and Find open a preview,** for the selected student, everyone, those with missing work, or those below a letter. A student with no grade isn't below any. Reports come in the grid's order. If nobody fits, there's nothing to print.
+- **The preview hides the grid, and no key or paste changes a mark meanwhile.** It follows another tab's changes, and Escape returns to the same cell.
+- **A report is for a parent who has never seen the page.** It has the date, the grade and the scale, each category, each assignment in words, the panel's forecasts and cautions, and the teacher's comment.
+- **A report never depends on another student's name, marks or comment.** Its grade, letter and drops are the grid's, and no report, forecast or comment changes a mark.
+- **A comment has up to 500 characters, and keeps its line breaks.** It's saved with the class and in backups, but not in the CSV export. Undo takes it back.
+- **Print prints only the reports, each from a new page, in black and white.** One for the sample class, with no comment, fits a page of Letter or A4. A longer one runs on.
 
 ## Using it
 
