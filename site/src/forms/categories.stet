@@ -6,11 +6,17 @@ import ../state/gradebook
 import ./follow { Follow }
 import ./form_dialog { FormDialog }
 
+// It's a float, since a field that's tied to a Weight would show 30 as "30.00".
+type TypedWeight = F64
+  where exact(it) is not none, "Enter a weight from 0 to 100, with up to two decimals."
+
+fn exact(typed: F64) -> Weight? { Weight.of(try Amount.read("{typed}")) }
+
 // A category as it's being typed. A new one has a negative id, which no saved one has.
 data Row {
   key id: Int,
   name: Text = "",
-  weight: Weight? = none,
+  weight: TypedWeight? = none,
   drops: Size? = 0,
   late_penalty: WholePercent? = 0,
   has_work: Bool = false,
@@ -20,7 +26,7 @@ fn row_for(category: Category) -> Row {
   Row {
     id: category.id,
     name: category.name,
-    weight: category.weight,
+    weight: F64(category.weight),
     drops: category.drops,
     late_penalty: category.late_penalty,
     has_work: not category.assignments.is_empty(),
@@ -31,7 +37,7 @@ fn Row.category(self) -> Category? {
   Category {
     id: @id,
     name: @name.trim(),
-    weight: try @weight,
+    weight: try exact(try @weight),
     drops: try @drops,
     late_penalty: try @late_penalty,
   }
@@ -41,7 +47,7 @@ pub view CategoriesForm() {
   var rows = gradebook.book.categories.map(row_for)
   var removed: List<Int> = []
   var added = 0
-  live total: Amount = @rows.sum(row => row.weight else 0)
+  live total: Amount = @rows.sum(row => exact(row.weight else 0.0) else 0)
 
   task follow_categories_that_come_and_go {
     restart on gradebook.book.categories.map(it => it.id)

@@ -1,4 +1,4 @@
-import test_tabs { css, open_tab }
+import test_tabs { css, open_blank_tab, open_tab }
 import ../helpers { grades, open_small_class, row }
 
 with test_tabs
@@ -25,7 +25,7 @@ test "a half-filled form isn't saved" {
   tab = open_small_class()
   tab.click("Weights and drops")
   tab.type("Scores to drop in category 1", "0")
-  tab.type("Weight of category 2", each("", "101"))
+  tab.type("Weight of category 2", each("", "101", "-1", "12.345"))
   tab.click("Save")
   tab.click("Cancel")
   expect grades(tab)[0] == "82.2% B" and tab.is_disabled("Undo")
@@ -74,4 +74,30 @@ test "it takes no pointer to learn why a category can't be deleted" {
   tab.click("Weights and drops")
   expect tab.is_disabled("Delete category 1")
   expect tab.has_text(css("dialog"), "or delete its assignments first")
+}
+
+test "a weight is shown without needless zeros" {
+  (typed, shown) = each(("30", "30"), ("12.50", "12.5"), ("0.05", "0.05"), ("100.0", "100"))
+  tab = open_small_class()
+  tab.click("Weights and drops")
+  tab.type("Weight of category 1", typed)
+  tab.click("Save")
+  tab.click("Weights and drops")
+  expect [tab.value("Weight of category 1"), tab.value("Weight of category 2")] == [shown, "60"]
+}
+
+test "every weight comes back from its field exactly" {
+  for units in 0..=10_000 {
+    expect exact(F64(Amount.units(units))) == Amount.units(units)
+  }
+}
+
+test "a weight may have the decimal mark of the teacher's language" {
+  tab = open_blank_tab()
+  tab.set_language("fr")
+  tab.visit("/")
+  tab.click("Weights and drops")
+  tab.type("Weight of category 1", "12,5")
+  tab.click("Save")
+  expect tab.texts(css(".band"))[0] == "Quizzes 12.5% · drop 1"
 }
