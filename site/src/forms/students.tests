@@ -149,3 +149,15 @@ test "a Jr. or a III isn't taken for a last name, and is still shown" {
   tab.click("Sort by last name")
   expect names(tab) == ["Bo Kane", "Al King Jr.", "Di Lee", "Ed Moss, Jr.", "Cy Young III"]
 }
+
+test "the form is out of sight behind the question, and comes back as it was" {
+  tab = open_small_class()
+  tab.press("up")
+  tab.click("Edit Ben")
+  tab.type("Name", "Benji")
+  tab.click("Remove")
+  expect tab.is_visible("Remove Ben?") and not tab.is_visible(css("form h2"))
+  tab.press("escape")
+  expect tab.is_visible(css("form h2")) and tab.value("Name") == "Benji"
+  expect tab.is_focused("Remove")
+}
