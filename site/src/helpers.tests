@@ -72,3 +72,24 @@ pub fn current_cell(tab: BrowserTab) -> (Int, Int)? {
 pub fn press_each(tab: BrowserTab, keys: Str) {
   for key in keys.words() { tab.press(key) }
 }
+
+// Pastes marks such as "4 M M 80" along a row, which leaves its student selected.
+pub fn give(tab: BrowserTab, row_number: Int, marks: Str) {
+  tab.click(cell_at(row_number, 1))
+  tab.paste(css("#sheet"), marks.replace(" ", "\t"))
+}
+
+// The small class gets a third category, of 25%, with no assignments.
+pub fn add_labs(tab: BrowserTab) {
+  tab.click("Weights and drops")
+  tab.click("Add category")
+  tab.type("Name of category 3", "Labs")
+  tab.type("Weight of category 3", "25")
+  tab.click("Save")
+}
+
+pub fn change_setting(tab: BrowserTab, label: Str, text: Str) {
+  tab.click("Weights and drops")
+  tab.type(label, text)
+  tab.click("Save")
+}

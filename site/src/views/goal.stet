@@ -3,11 +3,11 @@ import ../rules/course { Category }
 import ../rules/letters { Letter, Scale }
 import ../rules/numbers { Percent, WholePercent, short }
 import ../rules/outlook { Outlook }
+import ./cautions { LeftOut }
 import ./figures { LetterBadge }
 
 pub view Goal(grade: Percent, scale: Scale, categories: [Category], ahead: Outlook?) {
-  left_out = outlook.left_out(categories)
-  is_partial = not left_out.is_empty()
+  is_partial = not outlook.left_out(categories).is_empty()
 
   <section id="goal">
     match (ahead, scale.next(grade), scale.reached(grade)) {
@@ -31,11 +31,7 @@ pub view Goal(grade: Percent, scale: Scale, categories: [Category], ahead: Outlo
       }
       else => {}
     }
-    for it in left_out {
-      <p class="warning">
-        <b>"{it.name} ({short(it.weight)}%)"</b> " has no assignments yet, so it's left out."
-      </p>
-    }
+    <LeftOut categories={categories}/>
   </section>
 }
 

@@ -7,7 +7,9 @@ import ../state/cursor
 import ../state/dialogs
 import ../state/gradebook
 import ./breakdown { Breakdown }
+import ./cautions { Assumptions }
 import ./goal { Goal }
+import ./missing_list { MissingList }
 import ./what_if { WhatIf }
 
 pub view StudentPanel() {
@@ -50,10 +52,9 @@ pub view StudentPanel() {
     if report.percent is some(percent) {
       <Goal grade={percent} scale={scale} categories={gradebook.book.categories} ahead={@ahead}/>
     }
+    <MissingList categories={gradebook.book.categories} scale={scale} student={student} grade={report.percent}/>
+    if @ahead is not none or missing > 0 { <Assumptions/> }
     if @ahead is some(ahead) {
-      <small class="muted">
-        "Forecasts count only the assignments added so far, and change if more work is late or excused."
-      </small>
       <WhatIf
         key={student.id}
         ahead={ahead}
