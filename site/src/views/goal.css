@@ -15,3 +15,4 @@ ul { display: grid; grid-template-columns: 1fr 1fr; gap: 0.1rem 1.1rem; margin: 
 li { display: flex; min-width: 0; margin: 0; white-space: nowrap }
 li span { flex: 1; overflow: hidden; text-overflow: ellipsis }
 .aside { padding-top: 0.4rem; border-top: 1px solid var(--rule); color: var(--muted-foreground) }
+.second { display: grid; gap: inherit; padding-top: 0.6rem; border-top: 1px solid var(--strong-rule) }

@@ -1,18 +1,43 @@
-// The score that a student needs on the remaining work, to reach the next letter.
-import ../rules/course { Category }
+// The score that a student needs on the remaining work to reach the next letter, and the score that
+// they'd need if they handed in their missing work too.
+import ../rules/course { Category, Student }
 import ../rules/letters { Letter, Scale }
+import ../rules/missing_work
 import ../rules/numbers { Percent, WholePercent, short }
 import ../rules/outlook { Outlook }
 import ./cautions { LeftOut }
 import ./figures { LetterBadge }
 
-pub view Goal(grade: Percent, scale: Scale, categories: [Category], ahead: Outlook?) {
-  is_partial = not outlook.left_out(categories).is_empty()
+// What an answer does with the missing work.
+table Missing | label: Str                          | scored: Str {
+  has_none    | ""                                  | "remaining"
+  at_zero     | "With missing work left at zero:"   | "remaining"
+  handed_in   | "With missing work handed in late:" | "missing and remaining"
+}
 
-  <section id="goal">
+pub view Goal(
+  grade: Percent,
+  scale: Scale,
+  categories: [Category],
+  student: Student,
+  ahead: Outlook?,
+  ...section,
+) {
+  live if_handed_in = if scale.next(grade) is none {
+    none
+  } else {
+    missing_work.outlook_if_handed_in(categories, student)
+  }
+
+  is_partial = not outlook.left_out(categories).is_empty()
+  missing: Missing = if missing_work.has_weight(categories, student) { :at_zero } else { :has_none }
+
+  <section class="goal" ...>
     match (ahead, scale.next(grade), scale.reached(grade)) {
       (none, _, _) => {
-        if is_partial {
+        if missing == :at_zero {
+          <p>"With missing work left at zero, nothing that counts is waiting for a score."</p>
+        } else if is_partial {
           <p>"Nothing that counts is waiting for a score yet."</p>
         } else {
           <p>"No work remains that could change this grade."</p>
@@ -22,40 +47,48 @@ pub view Goal(grade: Percent, scale: Scale, categories: [Category], ahead: Outlo
         </small>
       }
       (some(it), some(next), current) => {
-        <Target verb="reach" letter={next} ahead={it} is_partial={is_partial}/>
+        <Target verb="reach" letter={next} ahead={it} missing={missing} is_partial={is_partial}/>
         if current is some(letter) { <p class="aside">{keeping(letter, it, categories)}</p> }
       }
       (some(it), none, some(top)) => {
-        <Target verb="keep" letter={top} ahead={it} is_partial={is_partial}/>
+        <Target verb="keep" letter={top} ahead={it} missing={missing} is_partial={is_partial}/>
         <p class="aside">"There's no higher letter."</p>
       }
       else => {}
+    }
+    if @if_handed_in is some(it) and scale.next(grade) is some(next) {
+      <div class="second">
+        <Target verb="reach" letter={next} ahead={it} missing={:handed_in} is_partial={is_partial}/>
+      </div>
     }
     <LeftOut categories={categories}/>
   </section>
 }
 
 // A forecast is partial if it leaves out a category, and then it mustn't sound final.
-view Target(verb: Str, letter: Letter, ahead: Outlook, is_partial: Bool) {
+view Target(verb: Str, letter: Letter, ahead: Outlook, missing: Missing, is_partial: Bool) {
   <h3>"To {verb} " <LetterBadge name={letter.name}/> <small>" at {letter.cutoff}%"</small></h3>
+  if missing != :has_none { <p>{missing.label}</p> }
   if ahead.needed(letter.cutoff) is some(score) {
-    <Needed score={score} ahead={ahead} is_partial={is_partial}/>
+    <Needed score={score} ahead={ahead} missing={missing} is_partial={is_partial}/>
   } else {
     <p class="answer">
       <strong class="words">
         if is_partial { "Not in reach yet" } else { "Out of reach" }
       </strong>
     </p>
-    <p>"Full marks on the remaining work would make {ahead.grades[100]}%."</p>
+    <p>"Full marks on the {missing.scored} work would make {ahead.grades[100]}%."</p>
   }
 }
 
-view Needed(score: WholePercent, ahead: Outlook, is_partial: Bool) {
+view Needed(score: WholePercent, ahead: Outlook, missing: Missing, is_partial: Bool) {
   count = ahead.remaining.size
 
   <p class="answer">
     <strong>"{score}% "</strong>
     match count {
+      1 if missing == :handed_in => "on the missing assignment"
+      _ if missing == :handed_in => "on each of the {count} assignments missing or left"
       1 if is_partial => "on the one assignment left so far"
       1 => "on the last assignment"
       else => "on each of the {count} assignments left"

@@ -1,5 +1,7 @@
 import test_tabs { BrowserTab, css }
-import ../helpers { cell_at, enroll, grades, open_class, open_small_class, press_each }
+import ../helpers {
+  add_labs, cell_at, change_setting, enroll, give, grades, open_class, open_small_class, press_each,
+}
 import ../rules/book { Book }
 import ../rules/course { Category }
 import ../rules/marks { Mark }
@@ -7,6 +9,10 @@ import ../rules/marks { Mark }
 with test_tabs
 
 fn goal(tab: BrowserTab) -> List<Text> { tab.texts(css("#goal h3, #goal p, #goal li")) }
+
+const at_zero = "With missing work left at zero:"
+const handed_in = "With missing work handed in late:"
+const only_missing = "With missing work left at zero, nothing that counts is waiting for a score."
 
 test "selecting a student shows the score that they need" {
   tab = open_small_class()
@@ -17,9 +23,15 @@ test "selecting a student shows the score that they need" {
   // Ben has 32 from quizzes and 18.9 from the midterm, and the final is worth 30.
   expect goal(tab) == [
     "To reach C at 70.0%",
+    at_zero,
     "64% on the last assignment",
     "Final 64/100",
     "Keeping the D takes 31%.",
+    "To reach C at 70.0%",
+    handed_in,
+    "64% on each of the 2 assignments missing or left",
+    "Pop 3.2/5",
+    "Final 64/100",
   ]
 }
 
@@ -30,6 +42,8 @@ test "the score that's shown earns the letter, and a point less doesn't" {
   expect grades(tab)[1] == "70.1% C"
   press_each(tab, "6 3 tab")
   expect grades(tab)[1] == "69.8% D"
+  expect goal(tab)[0] == only_missing
+  press_each(tab, "home 0 tab")
   expect goal(tab) == ["No work remains that could change this grade."]
 }
 
@@ -66,7 +80,7 @@ test "a failing student is shown how to pass" {
   tab = open_small_class()
   tab.click(cell_at(3, 4))
   tab.press("m")
-  expect goal(tab)[..2] == ["To reach D at 60.0%", "86% on each of the 4 assignments left"]
+  expect goal(tab)[..3] == ["To reach D at 60.0%", at_zero, "86% on each of the 4 assignments left"]
 }
 
 test "a letter that a zero wouldn't lose is safe" {
@@ -206,4 +220,74 @@ test "whatever the answer, it names each empty category that has weight, and isn
       expect not tab.has_text(css("#goal"), promise)
     }
   }
+}
+
+fn answers(tab: BrowserTab) -> List<Text> { tab.texts(css("#goal strong")) }
+
+test "handing in missing work lowers the score needed, and a percent less falls short" {
+  tab = open_small_class()
+  give(tab, 3, "4 M M 80")
+  expect goal(tab) == [
+    "To reach D at 60.0%",
+    at_zero,
+    "99% on the last assignment",
+    "Final 99/100",
+    "To reach D at 60.0%",
+    handed_in,
+    "48% on each of the 3 assignments missing or left",
+    "Cells 9.6/20",
+    "Genes 24/50",
+    "Final 48/100",
+  ]
+  give(tab, 3, "4 9.6L 24L 80 48")
+  expect grades(tab)[2] == "60.2% D"
+  give(tab, 3, "4 9.4L 23.5L 80 47")
+  expect grades(tab)[2] == "59.5% F"
+}
+
+test "missing work is still work to do, and its score allows for the penalty" {
+  tab = open_small_class()
+  give(tab, 1, "2 13 45 80 M")
+  expect goal(tab) == [
+    only_missing,
+    "To reach D at 60.0%",
+    handed_in,
+    "7% on the missing assignment",
+    "Final 7/100",
+  ]
+  press_each(tab, "end 7 l enter")
+  expect grades(tab)[0] == "60.1% D"
+}
+
+test "if full marks on it fall short, that isn't final while a category has no assignments" {
+  tab = open_small_class()
+  give(tab, 1, "2 13 45 80 M")
+  change_setting(tab, "Late penalty in category 2", "100")
+  best = "Full marks on the missing and remaining work would make 58.2%."
+  expect goal(tab)[2..] == [handed_in, "Out of reach", best]
+  add_labs(tab)
+  expect goal(tab)[2..]
+    == [handed_in, "Not in reach yet", best, "Labs (25%) has no assignments yet, so it's left out."]
+}
+
+test "there's a second score needed even if it's the same, but not at the top letter" {
+  tab = open_small_class()
+  give(tab, 3, "5 20 M 80")
+  expect answers(tab) == ["87%", "87%"]
+  give(tab, 3, "5 20 M 95")
+  expect goal(tab)[..2] == ["To keep A at 90.0%", at_zero] and answers(tab) == ["72%"]
+  give(tab, 3, "5 20 M 95 95")
+  expect goal(tab) == [only_missing]
+}
+
+test "missing work that has no weight brings no second score needed" {
+  tab = open_small_class()
+  change_setting(tab, "Weight of category 1", "0")
+  tab.press("up")
+  expect goal(tab) == [
+    "To reach C at 70.0%",
+    "77% on the last assignment",
+    "Final 77/100",
+    "Keeping the D takes 57%.",
+  ]
 }

@@ -50,7 +50,7 @@ pub view StudentPanel() {
       </button>
     </header>
     if report.percent is some(percent) {
-      <Goal grade={percent} scale={scale} categories={gradebook.book.categories} ahead={@ahead}/>
+      <Goal id="goal" grade={percent} scale={scale} categories={gradebook.book.categories} student={student} ahead={@ahead}/>
     }
     <MissingList categories={gradebook.book.categories} scale={scale} student={student} grade={report.percent}/>
     if @ahead is not none or missing > 0 { <Assumptions/> }
