@@ -19,6 +19,10 @@ dialog h2 { font: 700 1.4rem var(--font-heading) }
 /* Toasts stay clear of the buttons under the grid. */
 .toasts { --toasts-inset: auto 1rem 4rem auto }
 
+/* A parent may be looking at the preview, and a toast can name another student. */
+.previewing > :is(header, main, .alert) { visibility: hidden }
+.previewing .toasts { display: none }
+
 /* Whatever belongs to a category takes --tint and --ink from its place in the course. */
 .category-0 { --hue: 245 }
 .category-1 { --hue: 160 }

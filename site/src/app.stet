@@ -14,7 +14,9 @@ import ./state/dialogs
 import ./state/entry
 import ./state/gradebook
 import ./state/keys
+import ./state/preview
 import ./views/cell_bar { CellBar }
+import ./views/report_preview { ReportPreview }
 import ./views/setup { Setup }
 import ./views/sheet { Sheet }
 import ./views/student_panel { StudentPanel }
@@ -38,6 +40,8 @@ view Page() {
   var listener = shortcuts.Listener()
 
   fn press(event: KeyEvent) {
+    // A dialog keeps its keys to itself, but only while it has the focus.
+    if preview.is_open { return }
     if @listener.press(event, commands.all) is some(chosen) { return commands.run(chosen) }
 
     // After a click on some text, nothing has the focus, and typing should still enter scores.
@@ -49,8 +53,11 @@ view Page() {
 
   <div
     class="app"
+    class.previewing={preview.is_open}
     on.paste={
-      if not event.in_text_field and dialogs.current is none { clipboard.paste(event.text) }
+      if not event.in_text_field and dialogs.current is none and not preview.is_open {
+        clipboard.paste(event.text)
+      }
     }
     on.keydown={press(event)}
   >
@@ -64,6 +71,7 @@ view Page() {
         <StudentPanel/>
       }
     </main>
+    if preview.is_open { <ReportPreview/> }
     <OpenDialog/>
     <dialog.ConfirmDialog/>
     <toasts.ToastList/>

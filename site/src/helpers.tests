@@ -93,3 +93,11 @@ pub fn change_setting(tab: BrowserTab, label: Str, text: Str) {
   tab.type(label, text)
   tab.click("Save")
 }
+
+pub fn open_report(tab: BrowserTab, name: Str) {
+  tab.click(css("th", text: name))
+  tab.click("Progress report")
+}
+
+// Whose reports the preview shows.
+pub fn reported(tab: BrowserTab) -> List<Text> { tab.texts(css(".report h2")) }

@@ -26,7 +26,9 @@ pub fn outlook_if_handed_in(categories: [Category], student: Student) -> Outlook
 
 // Whether any missing work is in a category that has weight.
 pub fn has_weight(categories: [Category], student: Student) -> Bool {
-  categories.any(it => it.weight > 0 and it.assignments.any(work => student.mark(work.id) is :missing))
+  categories.any(
+    it => it.weight > 0 and it.assignments.any(work => student.mark(work.id) is :missing)
+  )
 }
 
 // That includes work that's dropped, or has no weight.
@@ -34,7 +36,11 @@ pub fn missing(categories: [Category], student: Student) -> List<Assignment> {
   categories.flat_map(it => it.assignments).filter(work => student.mark(work.id) is :missing)
 }
 
-fn grade_with_full_marks(categories: [Category], student: Student, works: [Assignment]) -> CourseGrade? {
+fn grade_with_full_marks(
+  categories: [Category],
+  student: Student,
+  works: [Assignment],
+) -> CourseGrade? {
   grading.report(categories, with_full_marks(copy student, works)).percent
 }
 

@@ -3,6 +3,7 @@ import widgets/shortcuts { Command }
 import ./cursor
 import ./dialogs { Dialog }
 import ./gradebook
+import ./preview
 import ./sorting { Order }
 
 pub type Action =
@@ -10,6 +11,7 @@ pub type Action =
   | redo
   | sort(Order)
   | open(Dialog)
+  | preview_reports
   | open_class(Int)
   | go_to_student(Int)
   | go_to_assignment(Int)
@@ -33,6 +35,7 @@ fn editors() -> List<Command<Action>> {
     Command { id: :open(:add_assignment), label: "Add assignment…" },
     Command { id: :open(:add_students), label: "Add students…" },
     Command { id: :open(:categories), label: "Weights and drops…" },
+    Command { id: :preview_reports, label: "Progress reports…" },
   ]
   if cursor.work is some(work) {
     found.push(Command { id: :open(:edit_assignment(work.id)), label: "Edit this assignment…" })
@@ -54,6 +57,7 @@ pub fn run(chosen: Action) {
     :go_to_student(id) => cursor.go_to_student(id)
     :go_to_assignment(id) => cursor.go_to_assignment(id)
     :open(dialog) => return dialogs.open(dialog)
+    :preview_reports => return preview.open()
   }
 
   cursor.focus_grid()

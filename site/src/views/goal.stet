@@ -42,7 +42,7 @@ pub view Goal(
         } else {
           <p>"No work remains that could change this grade."</p>
         }
-        <small>
+        <small class="hint">
           "Add the assignments that are still to come, and this shows the score needed."
         </small>
       }

@@ -12,6 +12,7 @@ aside {
   overflow-wrap: anywhere;
 }
 header { display: flex; align-items: center; gap: 0.8rem }
+button { flex: none }
 hgroup { flex: 1; min-width: 0 }
 h2 { font: 700 1.5rem / 1.15 var(--font-heading) }
 b { color: var(--foreground) }

@@ -6,6 +6,7 @@ import ../rules/outlook { Outlook }
 import ../state/cursor
 import ../state/dialogs
 import ../state/gradebook
+import ../state/preview
 import ./breakdown { Breakdown }
 import ./cautions { Assumptions }
 import ./goal { Goal }
@@ -49,10 +50,25 @@ pub view StudentPanel() {
         <Icon name={icons.pencil}/>
       </button>
     </header>
+    <button class="small" on.click={preview.open()}>
+      <Icon name={icons.file_text}/>"Progress report"
+    </button>
     if report.percent is some(percent) {
-      <Goal id="goal" grade={percent} scale={scale} categories={gradebook.book.categories} student={student} ahead={@ahead}/>
+      <Goal
+        id="goal"
+        grade={percent}
+        scale={scale}
+        categories={gradebook.book.categories}
+        student={student}
+        ahead={@ahead}
+      />
     }
-    <MissingList categories={gradebook.book.categories} scale={scale} student={student} grade={report.percent}/>
+    <MissingList
+      categories={gradebook.book.categories}
+      scale={scale}
+      student={student}
+      grade={report.percent}
+    />
     if @ahead is not none or missing > 0 { <Assumptions/> }
     if @ahead is some(ahead) {
       <WhatIf

@@ -70,6 +70,7 @@ view ClassMenu() {
 view MoreMenu() {
   <menus.Menu class="ghost icon" aria-label="More">
     view label() { <Icon name={icons.ellipsis}/> }
+    <menus.MenuItem on.click={run(:preview_reports)}>"Progress reports…"</menus.MenuItem>
     <menus.MenuItem on.click={run(:open(:scale))}>"Letter scale…"</menus.MenuItem>
     <menus.MenuItem on.click={run(:open(:files))}>"Export and back up…"</menus.MenuItem>
     <hr/>

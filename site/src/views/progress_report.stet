@@ -1,0 +1,56 @@
+// One student's report, for a parent who has never seen the grid. It reads none of the page's
+// state.
+import locale
+import time
+import ../rules/letters { Scale }
+import ../rules/missing_work
+import ../rules/outlook
+import ../rules/progress { Progress }
+import ./cautions { Assumptions }
+import ./goal { Goal }
+import ./missing_list { MissingList }
+import ./report_scores { ReportScores }
+
+pub view ProgressReport(report: Progress, date: time.Date) {
+  <article class="report" aria-label="Report for {report.student.name}">
+    <header>
+      <div>
+        <h2>{report.student.name}</h2>
+        <p>"Progress report · {report.class_name} · {locale.date(date, style: :long)}"</p>
+      </div>
+      <p class="course-grade">
+        if report.grades.percent is some(percent) {
+          "Course grade so far " <b>"{percent}% {report.scale.name_for(percent)}"</b>
+        } else {
+          <b>"No grade yet"</b>
+        }
+      </p>
+    </header>
+    <p class="scale">"Letter scale: {describe_scale(report.scale)}"</p>
+    <div class="halves">
+      <ReportScores report={report}/>
+      <Forecasts report={report}/>
+    </div>
+  </article>
+}
+
+view Forecasts(report: Progress) {
+  live ahead = outlook.outlook(report.categories, report.student)
+
+  (categories, scale, student) = (report.categories, report.scale, report.student)
+  grade = report.grades.percent
+  has_missing = not missing_work.missing(categories, student).is_empty()
+
+  <div class="forecasts">
+    <MissingList categories={categories} scale={scale} student={student} grade={grade}/>
+    if grade is some(it) {
+      <Goal grade={it} scale={scale} categories={categories} student={student} ahead={@ahead}/>
+    }
+    if has_missing or (grade is not none and @ahead is not none) { <Assumptions/> }
+  </div>
+}
+
+fn describe_scale(scale: Scale) -> Text {
+  passing = scale.letters.map(it => "{it.name} from {it.cutoff}%, ").join("")
+  "{passing}and {letters.failing} below that."
+}

@@ -1,0 +1,88 @@
+import test_tabs { BrowserTab, css, open_blank_tab, open_tab, wait }
+import ../helpers { add_labs, change_setting, give, open_report, open_small_class }
+
+with test_tabs
+
+fn rows(tab: BrowserTab) -> List<Text> { tab.texts(css(".report tbody tr")) }
+
+fn forecasts(tab: BrowserTab) -> List<Text> {
+  tab.texts(css(".report .missing-list li, .report .goal h3, .report .goal strong"))
+}
+
+test "a report says in words how each assignment counts" {
+  tab = open_small_class()
+  open_report(tab, "Ben")
+  expect tab.texts(css(".report h2, .report header p, .report .scale")) == [
+    "Ben",
+    "Progress report · Biology · March 1, 2027",
+    "Course grade so far 69.8% D",
+    "Letter scale: A from 90.0%, B from 80.0%, C from 70.0%, D from 60.0%, and F below that.",
+  ]
+  expect rows(tab) == [
+    "Quizzes (weight 40%, 1 drop allowed) 40 of 50 points, 80.0%",
+    "Pop 0 5 Missing. Dropped, so it doesn't count.",
+    "Cells – 20 Excused, so it doesn't count.",
+    "Genes 40 50",
+    "Exams (weight 60%, no drops allowed) 63 of 100 points, 63.0%",
+    "Midterm 70 100 Late: 70 before the 10% penalty, 63 after.",
+    "Final – 100 Not graded yet.",
+  ]
+  expect forecasts(tab)
+    == ["Pop 77.8% C", "To reach C at 70.0%", "64%", "To reach C at 70.0%", "64%"]
+  expect tab.has_text(css(".report"), "only the assignments added so far")
+}
+
+test "late work may have no penalty or no score, and a category no weight" {
+  tab = open_small_class()
+  change_setting(tab, "Weight of category 1", "0")
+  give(tab, 3, "1L L 45")
+  open_report(tab, "Cy")
+  expect rows(tab)[..3] == [
+    "Quizzes (weight 0%, 1 drop allowed) 45 of 50 points, 90.0%. "
+      + "With no weight, it's left out of the grade.",
+    "Pop 1 5 Late, with nothing taken off. Dropped, so it doesn't count.",
+    "Cells – 20 Late, and not graded yet.",
+  ]
+}
+
+test "a student with nothing graded has no grade, and no forecast" {
+  tab = open_small_class()
+  open_report(tab, "Cy")
+  expect tab.texts(css(".course-grade")) == ["No grade yet"] and forecasts(tab) == []
+  expect rows(tab)[0].ends_with("Nothing counts yet, so it's left out of the grade.")
+}
+
+test "a report promises nothing while a category has no assignments" {
+  tab = open_small_class()
+  give(tab, 3, each("5 20 M 80", "5 20 M 95", " 20 50 80 80"))
+  open_report(tab, "Cy")
+  promises = ["safe", "the last assignment"]
+  expect promises.any(it => tab.has_text(css(".report"), it))
+  add_labs(open_tab("/"))
+  expect not promises.any(it => tab.has_text(css(".report"), it))
+  expect rows(tab).last()
+    == "Labs (weight 25%, no drops allowed) No assignments yet, so it's left out of the grade."
+  expect tab.has_text(css(".report .goal"), "Labs (25%) has no assignments yet, so it's left out.")
+}
+
+test "the sample's reports say what the missing work is worth" {
+  tab = open_tab("/")
+  open_report(tab, "Zoë Fontaine")
+  expect tab.texts(css(".course-grade b")) == ["75.2% C"]
+  expect forecasts(tab)
+    == ["Fruit flies 88.7% B+", "To reach C+ at 77.0%", "82%", "To reach C+ at 77.0%", "63%"]
+  tab.press("escape")
+  open_report(tab, "Rafael Santos")
+  expect forecasts(tab)[..3]
+    == ["Genetics 65.4% D", "Field notes 63.3% D", "Both together 69.3% D+"]
+}
+
+test "the date is the teacher's own, and changes at midnight" {
+  tab = open_blank_tab()
+  tab.set_time_zone("Pacific/Honolulu")
+  tab.visit("/")
+  tab.click("Progress report")
+  expect tab.has_text(css(".report header"), "February 28, 2027")
+  wait(1h)
+  expect tab.has_text(css(".report header"), "March 1, 2027")
+}

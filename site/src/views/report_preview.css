@@ -1,0 +1,36 @@
+@media screen {
+  .preview {
+    display: flex;
+    flex-direction: column;
+    gap: 0;
+    width: 100vw;
+    max-width: none;
+    height: 100dvh;
+    max-height: none;
+    margin: 0;
+    padding: 0;
+    border: 0;
+    border-radius: 0;
+    background: var(--margin);
+    animation: none;
+  }
+  .reports { position: relative; flex: 1; margin: 0; padding: 0 0.5rem; overflow-y: auto; outline: none }
+  .paper {
+    max-width: 54rem;
+    margin: 1rem auto;
+    padding: clamp(0.75rem, 3vw, 2rem);
+    border: 1px solid var(--strong-rule);
+    background: var(--paper);
+  }
+}
+
+header {
+  display: flex;
+  flex-wrap: wrap;
+  align-items: center;
+  gap: 0.5rem;
+  margin: 0;
+  padding: 0.5rem 1rem;
+  border-bottom: 1px solid var(--strong-rule);
+}
+h2 { margin-right: auto }

@@ -1,0 +1,85 @@
+// A report's table of categories and assignments, with words in place of the grid's letters.
+import ../rules/course { Category }
+import ../rules/grading { CategoryGrade }
+import ../rules/marks { Mark }
+import ../rules/numbers { Amount, WholePercent, short }
+import ../rules/progress { Progress }
+
+pub view ReportScores(report: Progress) {
+  <div>
+    <table>
+      // A printout repeats this row, so each page of a long report says whose it is.
+      <thead>
+        <tr>
+          <th scope="col">"{report.student.name}'s work"</th>
+          <th scope="col" class="number">"Score"</th>
+          <th scope="col" class="number">"Out of"</th>
+          <th scope="col">"Note"</th>
+        </tr>
+      </thead>
+      for at, category in report.categories {
+        grade = report.grades.categories[at]
+        dropped = grade.dropped()
+        <tbody>
+          <tr class="heading">
+            <th scope="rowgroup" colspan="4">
+              <p><b>"{category.name} "</b> {describe_settings(category)}</p>
+              <p>{describe_grade(category, grade)}</p>
+            </th>
+          </tr>
+          for work in category.assignments {
+            mark = report.student.mark(work.id)
+            <tr>
+              <th scope="row">{work.name}</th>
+              <td class="number">
+                {mark.points().map(short) else if mark is :missing { "0" } else { "–" }}
+              </td>
+              <td class="number">{short(work.possible)}</td>
+              <td>
+                {describe_mark(mark, category.late_penalty)}
+                if dropped.has(work) { " Dropped, so it doesn't count." }
+              </td>
+            </tr>
+          }
+        </tbody>
+      }
+    </table>
+    <p class="method">
+      "A category's percentage is its points earned out of its points possible. "
+      "Where it allows drops, the scores whose removal helps the most are dropped. "
+      "Missing work is a zero unless it's dropped, but excused and ungraded work never is. "
+      "The course grade averages the categories that count, with their weights scaled to make 100%."
+    </p>
+  </div>
+}
+
+fn describe_settings(category: Category) -> Text {
+  drops = if category.drops == 0 { "no drops" } else { category.drops.with_noun("drop", "drops") }
+  "(weight {short(category.weight)}%, {drops} allowed)"
+}
+
+fn describe_grade(category: Category, grade: CategoryGrade) -> Text {
+  if category.assignments.is_empty() { return "No assignments yet, so it's left out of the grade." }
+  percent =
+    grading.percent_of(grade.total) else return "Nothing counts yet, so it's left out of the grade."
+  (earned, possible) = (Amount.units(grade.total.earned), Amount.units(grade.total.possible))
+  points = "{short(earned)} of {short(possible)} points, {percent}%"
+  if category.weight == 0 {
+    "{points}. With no weight, it's left out of the grade."
+  } else {
+    points
+  }
+}
+
+fn describe_mark(mark: Mark, penalty: WholePercent) -> Text {
+  match mark {
+    :scored(_) => ""
+    :ungraded => "Not graded yet."
+    :excused => "Excused, so it doesn't count."
+    :missing => "Missing."
+    :late(none) => "Late, and not graded yet."
+    :late(some(points)) if mark.earned(penalty) is some(left) and left < points =>
+      "Late: {short(points)} before the {penalty}% penalty, {short(left)} after."
+    :late(some(_)) => "Late, with nothing taken off."
+  }
+}
