@@ -101,3 +101,5 @@ pub fn open_report(tab: BrowserTab, name: Str) {
 
 // Whose reports the preview shows.
 pub fn reported(tab: BrowserTab) -> List<Text> { tab.texts(css(".report h2")) }
+
+pub fn choose_reports(tab: BrowserTab, choice: Str) { tab.type("Reports for", choice) }

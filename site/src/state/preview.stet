@@ -1,17 +1,36 @@
 // Whether the progress reports are showing in place of the grid, and whose.
-import ../rules/progress
+import ../rules/progress { Group, Progress }
 import ./cursor
 import ./gradebook
 
+pub table Choice | label: Str {
+  selected       | "The selected student"
+  everyone       | "Everyone"
+  missing        | "Those with missing work"
+  below          | "Those below a letter"
+}
+
 pub var is_open = false
+pub var choice = Choice.selected
+pub var letter: Text = "C"
 
 // It's fixed as the preview opens. If another tab removes this student, the cursor goes on to a
 // classmate, whose report mustn't appear in front of a parent.
 var selected_id: Int? = none
 
-pub live reports = gradebook.book.students
-  .filter(it => it.id == @selected_id)
-  .map(it => progress.of(gradebook.book, it))
+live group: Group? = match @choice {
+  :selected => @selected_id.map(id => Group.only(id))
+  :everyone => :everyone
+  :missing => :with_missing_work
+  :below =>
+    gradebook.book.scale.letters.first_where(it => it.name == @letter).map(it => Group.below(it))
+}
+
+pub live reports: List<Progress> = if @group is some(it) {
+  progress.reports(gradebook.book, it)
+} else {
+  []
+}
 
 task close_when_the_class_changes {
   restart on gradebook.book.id
@@ -21,8 +40,13 @@ task close_when_the_class_changes {
 
 pub fn open() {
   @selected_id = cursor.student?.id
+  @choice = :selected
   @is_open = true
 }
+
+pub fn choose(chosen: Choice) { @choice = chosen }
+
+pub fn choose_letter(name: Str) { @letter = name }
 
 pub fn close() {
   @is_open = false

@@ -33,4 +33,6 @@ header {
   padding: 0.5rem 1rem;
   border-bottom: 1px solid var(--strong-rule);
 }
-h2 { margin-right: auto }
+h2 { margin-right: 0.5rem }
+select { width: auto }
+header span { margin-right: auto }

@@ -2,7 +2,8 @@
 import locale
 import time
 import widgets/dialog
-import ../state/preview
+import ../state/gradebook
+import ../state/preview { Choice }
 import ./progress_report { ProgressReport }
 
 pub view ReportPreview() {
@@ -18,17 +19,34 @@ pub view ReportPreview() {
   <dialog.Dialog class="preview" aria-label="Progress reports" on.close={preview.close()}>
     <header>
       <h2>"Progress reports"</h2>
+      <Choices/>
       <button on.click={preview.close()}>"Close"</button>
     </header>
     <div class="reports" role="region" aria-label="Reports" tabindex="0" autofocus>
       if preview.reports.is_empty() {
-        <p class="empty" role="status">"Nobody fits, so there's nothing to print."</p>
+        <p class="empty">"Nobody fits, so there's nothing to print."</p>
       }
       for report in preview.reports key report.student.id {
         <div class="paper"><ProgressReport report={report} date={@date}/></div>
       }
     </div>
   </dialog.Dialog>
+}
+
+view Choices() {
+  <select aria-label="Reports for" value={preview.choice} on.change={preview.choose(value)}>
+    for it in Choice.all { <option value={it.name}>{it.label}</option> }
+  </select>
+  if preview.choice == :below {
+    <select
+      aria-label="Below the letter"
+      value={preview.letter}
+      on.change={preview.choose_letter(value)}
+    >
+      for it in gradebook.book.scale.letters { <option value={it.name}>{it.name}</option> }
+    </select>
+  }
+  <span class="muted" role="status">{preview.reports.size.with_noun("report", "reports")}</span>
 }
 
 fn today() -> time.Date {

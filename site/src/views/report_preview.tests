@@ -1,6 +1,7 @@
 import test_tabs { css, open_tab }
 import ../helpers {
-  cell_at, current_cell, open_report, open_small_class, press_each, reported, row,
+  cell_at, choose_reports, current_cell, give, grades, open_report, open_small_class, press_each,
+  reported, row,
 }
 
 with test_tabs
@@ -50,4 +51,57 @@ test "a classmate doesn't take the place of a student whom another tab removes" 
   other.click("Edit Cy")
   other.click("Remove")
   expect reported(tab) == [] and tab.is_visible("Nobody fits, so there's nothing to print.")
+}
+
+test "reports are for everyone, or those with missing work, or those below a letter" {
+  tab = open_small_class()
+  tab.click("Progress report")
+  choose_reports(tab, "Everyone")
+  expect reported(tab) == ["Ada", "Ben", "Cy"] and tab.is_visible("3 reports")
+  choose_reports(tab, "Those with missing work")
+  expect reported(tab) == ["Ben"]
+  choose_reports(tab, "Those below a letter")
+  tab.type("Below the letter", "A")
+  expect reported(tab) == ["Ada", "Ben"]
+  tab.type("Below the letter", "B")
+  expect reported(tab) == ["Ben"]
+
+  // The next parent sees only their own child's.
+  tab.press("escape")
+  open_report(tab, "Ada")
+  expect reported(tab) == ["Ada"]
+}
+
+test "who fits follows another tab's marks, and a grade at the cutoff isn't below it" {
+  tab = open_small_class()
+  give(tab, 3, "E E E 60")
+  tab.click("Progress report")
+  choose_reports(tab, "Those below a letter")
+  tab.type("Below the letter", "D")
+  expect reported(tab) == [] and tab.is_visible("Nobody fits, so there's nothing to print.")
+  give(open_tab("/"), 1, "2 13 45 80 M")
+  expect reported(tab) == ["Ada"] and tab.texts(css(".course-grade b")) == ["58.2% F"]
+}
+
+test "reports have the grid's order, grades, letters and drops" {
+  tab = open_tab("/")
+  tab.click("More")
+  tab.click("Sort by grade, lowest first")
+  in_grid = grades(tab)
+  dropped = tab.texts(css("#sheet .mark")).map(it => it.ends_with("dropped"))
+  tab.click("Progress report")
+  choose_reports(tab, "Everyone")
+  expect in_grid.size == 20 and tab.texts(css(".course-grade b")) == in_grid
+  expect tab.texts(css(".report tbody tr:not(.heading)")).map(it => it.contains("Dropped"))
+    == dropped
+}
+
+test "a class with no students has no reports" {
+  tab = open_small_class()
+  tab.click("New class")
+  tab.type("Name", "Art")
+  for it in ["Create", "More", "Progress reports…"] { tab.click(it) }
+  expect tab.is_visible("Nobody fits, so there's nothing to print.")
+  tab.click("Close")
+  expect tab.is_visible("Set up this class")
 }
