@@ -103,3 +103,12 @@ pub fn open_report(tab: BrowserTab, name: Str) {
 pub fn reported(tab: BrowserTab) -> List<Text> { tab.texts(css(".report h2")) }
 
 pub fn choose_reports(tab: BrowserTab, choice: Str) { tab.type("Reports for", choice) }
+
+// The student's report has to be in the preview.
+pub fn write_comment(tab: BrowserTab, name: Str, text: Str) {
+  tab.click(css("button[aria-label$='comment for {name}']"))
+  tab.type("Comment", text)
+  tab.click("Save")
+}
+
+pub fn comments(tab: BrowserTab) -> List<Text> { tab.texts(css(".comment p")) }

@@ -1,5 +1,5 @@
 import test_tabs { BrowserTab, css }
-import ../helpers { open_small_class, row }
+import ../helpers { comments, open_report, open_small_class, row, write_comment }
 
 with test_tabs
 
@@ -54,6 +54,7 @@ test "a backup that breaks a rule is refused" {
     (`"id":6`, `"id":3`),  // A quiz and an exam
     (`"id":8`, `"id":3`),  // A student and a quiz
     (`"next_id":11`, `"next_id":10`),
+    (`"comment":""`, `"comment":"` + "x".repeat(501) + `"`),
   )
   choose_file(tab, tab.downloads()[0].text().replace(sound, broken))
   expect tab.is_visible("That file isn't a backup from this gradebook.")
@@ -81,4 +82,39 @@ test "a spreadsheet won't take a dropped assignment's name for a date" {
   tab.click("Download a spreadsheet")
   ada = tab.downloads()[0].text().lines()[1].replace(`"`, "")
   expect ada == "Ada,82.2,B,85.5,80.0,2,13,45,80,,'3-1"
+}
+
+test "a comment is in a backup, and not in the spreadsheet" {
+  tab = open_small_class()
+  open_files(tab)
+  for it in ["Download a spreadsheet", "Close"] { tab.click(it) }
+  open_report(tab, "Ben")
+  write_comment(tab, "Ben", "Much improved.\nEmail me <any time>.")
+  tab.click("Close")
+  open_files(tab)
+  for it in ["Download a spreadsheet", "Download a backup"] { tab.click(it) }
+  expect tab.downloads()[1].body == tab.downloads()[0].body
+  choose_file(tab, tab.downloads()[2].body)
+  open_report(tab, "Ben")
+  expect tab.has_text(css(".report"), "Biology (restored)")
+  tab.click("Edit the comment for Ben")
+  expect tab.value("Comment") == "Much improved.\nEmail me <any time>."
+}
+
+test "a class and a backup from before there were comments still open" {
+  older = `{"id":1,"name":"Art","categories":[{"id":1,"name":"Work","weight":100.00,"drops":0,`
+    + `"late_penalty":0,"assignments":[{"id":2,"name":"Sketch","possible":5.00}]}],`
+    + `"students":[{"id":3,"name":"Di","marks":[[2,{"scored":4.00}]]}],`
+    + `"scale":{"letters":[{"name":"A","cutoff":80.0}]},"next_id":4}`
+  tab = open_small_class()
+  if each(true, false) {
+    tab.store(:local, "gradebook", `{"books":[` + older + `],"next_id":2}`)
+    tab.reload()
+  } else {
+    open_files(tab)
+    choose_file(tab, older)
+  }
+
+  open_report(tab, "Di")
+  expect tab.texts(css(".course-grade b")) == ["80.0% A"] and comments(tab) == []
 }

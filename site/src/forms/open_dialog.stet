@@ -4,6 +4,7 @@ import ../views/help { Help }
 import ./assignment { AssignmentForm }
 import ./categories { CategoriesForm }
 import ./class { EditClass, NewClass }
+import ./comment { CommentForm }
 import ./files { FilesDialog }
 import ./find { Find }
 import ./scale { ScaleForm }
@@ -16,6 +17,9 @@ pub view OpenDialog() {
     :add_students => <AddStudents/>
     :edit_student(id) => if gradebook.book.student(id) is some(student) {
       <EditStudent key={id} student={student}/>
+    }
+    :comment(id) => if gradebook.book.student(id) is some(student) {
+      <CommentForm key={id} student={student}/>
     }
     :add_assignment => <AssignmentForm key="new" existing={none}/>
     :edit_assignment(id) => if gradebook.book.assignment(id) is some(work) {

@@ -2,7 +2,7 @@
 // since another tab may have removed it.
 import json { Json }
 import locale
-import ./course { Assignment, Category, Student }
+import ./course { Assignment, Category, Comment, Student }
 import ./grading
 import ./letters { Scale }
 import ./marks { Mark }
@@ -149,6 +149,15 @@ pub fn Book.rename_student(edit self, id: Int, name: Str) {
   }
 
   if edit @students.first_where(it => it.id == id) is some(student) { student.name = name }
+}
+
+pub fn Book.set_comment(edit self, id: Int, comment: Comment) {
+  claim @students.size == old @students.size and @categories == old @categories
+  claim every at, was in old @students {
+    identical(@students[at], if was.id == id { Student { ..was, comment } } else { was })
+  }
+
+  if edit @students.first_where(it => it.id == id) is some(student) { student.comment = comment }
 }
 
 pub fn Book.remove_student(edit self, id: Int) {

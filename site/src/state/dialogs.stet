@@ -5,6 +5,7 @@ import ./gradebook
 pub type Dialog =
   | add_students
   | edit_student(id: Int)
+  | comment(student_id: Int)
   | add_assignment
   | edit_assignment(id: Int)
   | categories
@@ -26,7 +27,7 @@ task close_when_the_class_changes {
 
 task close_when_its_subject_is_deleted {
   run while match @current {
-    some(:edit_student(id)) => gradebook.book.student(id) is none
+    some(:edit_student(id)) | some(:comment(id)) => gradebook.book.student(id) is none
     some(:edit_assignment(id)) => gradebook.book.assignment(id) is none
     else => false
   }

@@ -3,6 +3,9 @@ header { display: flex; align-items: end; justify-content: space-between; gap: 1
 h2, .course-grade b { display: block; font: 700 1.7rem / 1.2 var(--font-heading) }
 .course-grade { flex: none; text-align: right }
 .scale { margin: 0.5rem 0 0.9rem; color: var(--muted-foreground); font-size: 0.78rem }
+.comment { margin-bottom: 0.9rem; padding-left: 0.8rem; border-left: 3px solid }
+.comment h3 { font: 600 0.9rem var(--font-sans) }
+.comment p { font-size: 0.95rem; white-space: pre-wrap }
 .halves { display: grid; grid-template-columns: minmax(0, 5fr) minmax(0, 3fr); align-items: start; gap: 1.5rem }
 .forecasts { display: grid; gap: 0.9rem }
 

@@ -27,6 +27,9 @@ pub view ProgressReport(report: Progress, date: time.Date) {
       </p>
     </header>
     <p class="scale">"Letter scale: {describe_scale(report.scale)}"</p>
+    if not report.student.comment.is_empty() {
+      <section class="comment"><h3>"Teacher's comment"</h3><p>{report.student.comment}</p></section>
+    }
     <div class="halves">
       <ReportScores report={report}/>
       <Forecasts report={report}/>

@@ -36,3 +36,4 @@ header {
 h2 { margin-right: 0.5rem }
 select { width: auto }
 header span { margin-right: auto }
+.paper > button { margin-bottom: 0.6rem }

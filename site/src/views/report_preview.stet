@@ -1,7 +1,10 @@
 // The preview of progress reports, which covers the whole window.
+import icons { Icon }
 import locale
 import time
 import widgets/dialog
+import ../rules/course { Student }
+import ../state/dialogs
 import ../state/gradebook
 import ../state/preview { Choice }
 import ./progress_report { ProgressReport }
@@ -27,7 +30,10 @@ pub view ReportPreview() {
         <p class="empty">"Nobody fits, so there's nothing to print."</p>
       }
       for report in preview.reports key report.student.id {
-        <div class="paper"><ProgressReport report={report} date={@date}/></div>
+        <div class="paper">
+          <CommentButton student={report.student}/>
+          <ProgressReport report={report} date={@date}/>
+        </div>
       }
     </div>
   </dialog.Dialog>
@@ -47,6 +53,18 @@ view Choices() {
     </select>
   }
   <span class="muted" role="status">{preview.reports.size.with_noun("report", "reports")}</span>
+}
+
+view CommentButton(student: Student) {
+  label = if student.comment.is_empty() { "Add a comment" } else { "Edit the comment" }
+
+  <button
+    class="small"
+    aria-label="{label} for {student.name}"
+    on.click={dialogs.open(:comment(student.id))}
+  >
+    <Icon name={icons.pencil}/>{label}
+  </button>
 }
 
 fn today() -> time.Date {

@@ -1,0 +1,81 @@
+import test_tabs { css, open_tab }
+import ../helpers {
+  choose_reports, comments, open_report, open_small_class, reported, row, write_comment,
+}
+
+with test_tabs
+
+const written = "Much improved.\nEmail me <any time>."
+const shown = "Much improved. Email me <any time>."
+
+test "a comment is on one report, just as it's written, and typing it marks nothing" {
+  tab = open_small_class()
+  marks = [row(tab, 1), row(tab, 2), row(tab, 3)]
+  tab.click("Progress report")
+  choose_reports(tab, "Everyone")
+  write_comment(tab, "Ben", shown)
+  one_line = tab.bounding_box(css(".comment p")).height
+  write_comment(tab, "Ben", written)
+  expect comments(tab) == [shown]
+  expect tab.texts(css("[aria-label='Report for Ben'] .comment p")) == [shown]
+  expect tab.bounding_box(css(".comment p")).height > one_line * 1.9
+  expect tab.is_focused("Edit the comment for Ben")
+  tab.press("escape")
+  expect [row(tab, 1), row(tab, 2), row(tab, 3)] == marks
+}
+
+test "a comment stays with its student through a sort, a rename and a reload" {
+  tab = open_small_class()
+  open_report(tab, "Ben")
+  write_comment(tab, "Ben", written)
+  for it in ["Close", "More", "Sort by grade, lowest first", "Edit Ben"] { tab.click(it) }
+  tab.type("Name", "Benji")
+  tab.click("Save")
+  tab.reload()
+  open_report(tab, "Benji")
+  tab.click("Edit the comment for Benji")
+  expect tab.value("Comment") == written
+
+  tab.press("escape")
+  expect reported(tab) == ["Benji"] and comments(tab) == [shown]
+}
+
+test "500 characters can be saved, however many bytes they take, and 501 can't" {
+  set_time_limit(120s)
+  longest = "é".repeat(499) + "🙂"
+  tab = open_small_class()
+  tab.click("Progress report")
+  write_comment(tab, "Cy", longest)
+  tab.click("Edit the comment for Cy")
+  tab.press("x")
+  expect tab.texts(css("#comment-size")) == ["501 of 500 characters, which is too long to save"]
+  expect tab.is_disabled("Save")
+  tab.click("Cancel")
+  expect comments(tab) == [longest]
+}
+
+test "a blank comment is none" {
+  tab = open_small_class()
+  tab.click("Progress report")
+  write_comment(tab, "Cy", "Good.")
+  write_comment(tab, "Cy", each("", " \n "))
+  expect tab.count(css(".comment")) == 0 and tab.is_visible("Add a comment for Cy")
+}
+
+test "comments that are written in two tabs at once are both kept" {
+  tab = open_small_class()
+  open_report(tab, "Ben")
+  choose_reports(tab, "Everyone")
+  tab.click("Add a comment for Ben")
+  tab.type("Comment", "Mine.")
+  other = open_tab("/")
+  open_report(other, "Ada")
+  write_comment(other, "Ada", "Theirs.")
+  tab.click("Save")
+  expect comments(tab) == ["Theirs.", "Mine."]
+
+  tab.click("Edit the comment for Ada")
+  write_comment(other, "Ada", "Changed.")
+  tab.click("Save")
+  expect comments(tab) == ["Changed.", "Mine."]
+}
