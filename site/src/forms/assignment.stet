@@ -7,7 +7,7 @@ import ../state/dialogs
 import ../state/gradebook
 import ./follow { Follow }
 import ./form_dialog { FormDialog }
-import ./losing_marks { may_lose_marks }
+import ./losing_marks { Loss, may_lose_marks }
 
 // With no `existing` assignment, it adds one. That starts out like the one at the cursor.
 pub view AssignmentForm(existing: Assignment?) {
@@ -44,11 +44,10 @@ pub view AssignmentForm(existing: Assignment?) {
     run while @is_deleting
 
     work = existing else return
-    is_sure = await may_lose_marks(
-      "Delete {work.name}?",
-      "Delete assignment",
-      book => book.marks_in_column(work.id),
-    )
+    is_sure = await may_lose_marks("Delete {work.name}?", "Delete assignment", book => Loss {
+      marks: book.marks_in_column(work.id),
+    })
+
     @is_deleting = false
     if not is_sure { return }
     gradebook.change(book => book.remove_assignment(work.id))

@@ -1,6 +1,6 @@
 import test_tabs { css, open_tab }
 import ../helpers {
-  choose_reports, comments, open_report, open_small_class, reported, row, write_comment,
+  choose_reports, comments, names, open_report, open_small_class, reported, row, write_comment,
 }
 
 with test_tabs
@@ -78,4 +78,33 @@ test "comments that are written in two tabs at once are both kept" {
   write_comment(other, "Ada", "Changed.")
   tab.click("Save")
   expect comments(tab) == ["Changed.", "Mine."]
+}
+
+test "removing a student who has a comment asks first, and Undo brings both back" {
+  (name, detail) =
+    each(("Cy", "Your comment will go too."), ("Ben", "4 marks and your comment will go too."))
+  tab = open_small_class()
+  open_report(tab, name)
+  write_comment(tab, name, "Good.")
+  for it in ["Close", "Edit {name}", "Remove"] { tab.click(it) }
+  expect tab.is_visible("Remove {name}?") and tab.is_visible(detail)
+  tab.click("Remove student")
+  expect names(tab).size == 2
+  tab.click("Undo")
+  open_report(tab, name)
+  expect comments(tab) == ["Good."]
+}
+
+test "a yes doesn't cover a comment that another tab adds meanwhile" {
+  tab = open_small_class()
+  tab.press("up")
+  for it in ["Edit Ben", "Remove"] { tab.click(it) }
+  other = open_tab("/")
+  open_report(other, "Ben")
+  write_comment(other, "Ben", "Good.")
+  tab.click("Remove student")
+  expect tab.is_visible("4 marks and your comment will go too.") and comments(other) == ["Good."]
+  other.click("Edit the comment for Ben")
+  tab.click("Remove student")
+  expect reported(other) == [] and other.count(css("form")) == 0
 }

@@ -7,7 +7,7 @@ import ../state/dialogs
 import ../state/gradebook
 import ./follow { Follow }
 import ./form_dialog { FormDialog }
-import ./losing_marks { may_lose_marks }
+import ./losing_marks { Loss, may_lose_marks }
 
 pub view AddStudents() {
   var text = ""
@@ -40,11 +40,11 @@ pub view EditStudent(student: Student) {
   task remove {
     run while @is_removing
 
-    is_sure = await may_lose_marks(
-      "Remove {student.name}?",
-      "Remove student",
-      book => book.marks_in_row(student.id),
-    )
+    is_sure = await may_lose_marks("Remove {student.name}?", "Remove student", book => Loss {
+      marks: book.marks_in_row(student.id),
+      has_comment: book.student(student.id) is some(it) and not it.comment.is_empty(),
+    })
+
     @is_removing = false
     if not is_sure { return }
     gradebook.change(book => book.remove_student(student.id))
