@@ -1,6 +1,7 @@
 import test_tabs { css, open_tab }
 import ../helpers {
-  choose_reports, comments, names, open_report, open_small_class, reported, row, write_comment,
+  choose_reports, comments, names, open_report, open_small_class, press_each, reported, row,
+  write_comment,
 }
 
 with test_tabs
@@ -107,4 +108,54 @@ test "a yes doesn't cover a comment that another tab adds meanwhile" {
   other.click("Edit the comment for Ben")
   tab.click("Remove student")
   expect reported(other) == [] and other.count(css("form")) == 0
+}
+
+test "Undo takes a comment back from the grid, and says so" {
+  tab = open_small_class()
+  open_report(tab, "Ben")
+  write_comment(tab, "Ben", "Good.")
+  press_each(tab, "escape ctrl+z")
+  expect tab.is_visible("Took away a comment for Ben.")
+  tab.click("Progress report")
+  expect comments(tab) == []
+  press_each(tab, "escape ctrl+shift+z")
+  expect tab.is_visible("Brought back a comment for Ben.")
+}
+
+test "in the preview, Undo and Redo stop short of a mark" {
+  tab = open_small_class()
+  tab.press("m")
+  tab.click("Progress report")
+  write_comment(tab, "Cy", "Good.")
+  press_each(tab, "escape e ctrl+z")
+  tab.click("Progress report")
+  press_each(tab, "ctrl+z ctrl+z")
+  expect comments(tab) == [] and row(open_tab("/"), 3)[0] == "M"
+  press_each(tab, "ctrl+shift+z ctrl+shift+z")
+  expect comments(tab) == ["Good."] and row(open_tab("/"), 3)[0] == "M"
+
+  // The steps that it refused are still there.
+  press_each(tab, "escape ctrl+shift+z")
+  expect row(tab, 3)[0] == "E"
+  press_each(tab, "ctrl+z ctrl+z ctrl+z")
+  expect row(tab, 3)[0] == ""
+}
+
+test "nor do they change a comment that's out of sight" {
+  tab = open_small_class()
+  open_report(tab, "Ben")
+  write_comment(tab, "Ben", "Good.")
+  tab.press("escape")
+  open_report(tab, "Ada")
+  tab.press("ctrl+z")
+  choose_reports(tab, "Everyone")
+  expect comments(tab) == ["Good."]
+}
+
+test "the teacher is told if a comment can't be saved" {
+  tab = open_small_class()
+  open_report(tab, "Ben")
+  tab.set_storage_full(true)
+  write_comment(tab, "Ben", "Good.")
+  expect tab.is_visible("Your changes couldn't be saved on this device.")
 }

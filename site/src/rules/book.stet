@@ -116,6 +116,11 @@ pub fn Book.first_difference(self, other: Book) -> Place? {
   none
 }
 
+// The first student who's in both gradebooks, and has a different comment in the other.
+pub fn Book.first_changed_comment(self, other: Book) -> Student? {
+  @students.first_where(it => other.student(it.id) is some(twin) and twin.comment != it.comment)
+}
+
 // These two count every cell that isn't blank.
 pub fn Book.marks_in_row(self, student_id: Int) -> Size {
   claim if result == 0 {

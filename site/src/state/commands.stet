@@ -1,5 +1,6 @@
 // What the toolbar and the shortcuts do.
 import widgets/shortcuts { Command }
+import widgets/toasts
 import ./cursor
 import ./dialogs { Dialog }
 import ./gradebook
@@ -50,8 +51,8 @@ fn editors() -> List<Command<Action>> {
 
 pub fn run(chosen: Action) {
   match chosen {
-    :undo => show_change(() => gradebook.take_back())
-    :redo => show_change(() => gradebook.redo())
+    :undo => show_change(() => gradebook.take_back(preview.allows_step_to))
+    :redo => show_change(() => gradebook.redo(preview.allows_step_to))
     :sort(order) => sorting.sort_students(order)
     :open_class(id) => gradebook.open_class(id)
     :go_to_student(id) => cursor.go_to_student(id)
@@ -63,9 +64,14 @@ pub fn run(chosen: Action) {
   cursor.focus_grid()
 }
 
-// Takes the cursor to the mark that a step changes, which may be out of view.
+// Takes the cursor to the mark that a step changes, which may be out of view. A comment isn't in
+// the grid, so a change to one gets a message.
 fn show_change(step: fn()) {
   before = copy gradebook.book
   step()
   if gradebook.book.first_difference(before) is some(place) { cursor.go_to_place(place) }
+  if not preview.is_open and gradebook.book.first_changed_comment(before) is some(student) {
+    done = if student.comment.is_empty() { "Took away" } else { "Brought back" }
+    toasts.show("{done} a comment for {student.name}.")
+  }
 }

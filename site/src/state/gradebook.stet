@@ -49,16 +49,19 @@ pub fn change(make_change: fn(edit Book)) {
   save(changed)
 }
 
-pub fn take_back() {
+// These two leave the step where it is, unless the class that it would give is allowed.
+pub fn take_back(is_allowed: fn(Book) -> Bool) {
   @store.read_again()
   var earlier = copy @book
-  if @history.undo(edit earlier) { save(earlier) }
+  if not @history.undo(edit earlier) { return }
+  if is_allowed(earlier) { save(earlier) } else { @history.redo(edit earlier) }
 }
 
-pub fn redo() {
+pub fn redo(is_allowed: fn(Book) -> Bool) {
   @store.read_again()
   var later = copy @book
-  if @history.redo(edit later) { save(later) }
+  if not @history.redo(edit later) { return }
+  if is_allowed(later) { save(later) } else { @history.undo(edit later) }
 }
 
 fn save(version: Book) {

@@ -1,4 +1,5 @@
 // Whether the progress reports are showing in place of the grid, and whose.
+import ../rules/book { Book }
 import ../rules/progress { Group, Progress }
 import ./cursor
 import ./gradebook
@@ -47,6 +48,13 @@ pub fn open() {
 pub fn choose(chosen: Choice) { @choice = chosen }
 
 pub fn choose_letter(name: Str) { @letter = name }
+
+// While it's open, Undo and Redo may change only a comment that it shows, and never a mark.
+pub fn allows_step_to(version: Book) -> Bool {
+  if not @is_open { return true }
+  student = version.first_changed_comment(gradebook.book) else return false
+  @reports.any(it => it.student.id == student.id)
+}
 
 pub fn close() {
   @is_open = false

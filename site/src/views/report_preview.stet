@@ -3,7 +3,9 @@ import icons { Icon }
 import locale
 import time
 import widgets/dialog
+import widgets/shortcuts
 import ../rules/course { Student }
+import ../state/commands
 import ../state/dialogs
 import ../state/gradebook
 import ../state/preview { Choice }
@@ -11,6 +13,7 @@ import ./progress_report { ProgressReport }
 
 pub view ReportPreview() {
   var date = today()
+  var listener = shortcuts.Listener()
 
   task keep_the_date {
     loop {
@@ -19,7 +22,17 @@ pub view ReportPreview() {
     }
   }
 
-  <dialog.Dialog class="preview" aria-label="Progress reports" on.close={preview.close()}>
+  fn press(event: KeyEvent) {
+    steps = commands.all.filter(it => it.id is :undo | :redo)
+    if @listener.press(event, steps) is some(chosen) { commands.run(chosen) }
+  }
+
+  <dialog.Dialog
+    class="preview"
+    aria-label="Progress reports"
+    on.close={preview.close()}
+    on.keydown={press(event)}
+  >
     <header>
       <h2>"Progress reports"</h2>
       <Choices/>
