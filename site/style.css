@@ -57,3 +57,9 @@ dialog h2 { font: 700 1.4rem var(--font-heading) }
 .tag.missing { background: var(--destructive-fill); color: var(--destructive-foreground) }
 .tag.late { background: light-dark(#fbe3a6, #57430f); color: light-dark(#694500, #fbdc8e) }
 .tag.excused { background: light-dark(#dde8f5, #27384d); color: light-dark(#2b5280, #b5d1f3) }
+
+@media print {
+  html, body { background: white }
+  /* The hidden grid is wider than the paper, and the reports would shrink to make room for it. */
+  .previewing > :is(header, main, .alert) { display: none }
+}

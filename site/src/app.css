@@ -8,3 +8,7 @@ main { display: flex; flex: 1; min-height: 0 }
   main { flex-direction: column }
   .scores { flex: none; max-height: 72dvh }
 }
+
+@media print {
+  .previewing { display: block; height: auto; min-height: 0; background: none }
+}

@@ -36,6 +36,11 @@ pub view ReportPreview() {
     <header>
       <h2>"Progress reports"</h2>
       <Choices/>
+      if not preview.reports.is_empty() {
+        <button class="primary" on.click={Window.print()}>
+          <Icon name={icons.printer}/>"Print"
+        </button>
+      }
       <button on.click={preview.close()}>"Close"</button>
     </header>
     <div class="reports" role="region" aria-label="Reports" tabindex="0" autofocus>

@@ -1,4 +1,4 @@
-import test_tabs { css, open_tab }
+import test_tabs { css, open_tab, role }
 import ../helpers {
   cell_at, choose_reports, current_cell, give, grades, open_report, open_small_class, press_each,
   reported, row,
@@ -79,7 +79,9 @@ test "who fits follows another tab's marks, and a grade at the cutoff isn't belo
   choose_reports(tab, "Those below a letter")
   tab.type("Below the letter", "D")
   expect reported(tab) == [] and tab.is_visible("Nobody fits, so there's nothing to print.")
+  expect tab.count(role(:button, "Print")) == 0
   give(open_tab("/"), 1, "2 13 45 80 M")
+  expect tab.count(role(:button, "Print")) == 1
   expect reported(tab) == ["Ada"] and tab.texts(css(".course-grade b")) == ["58.2% F"]
 }
 
@@ -104,4 +106,24 @@ test "a class with no students has no reports" {
   expect tab.is_visible("Nobody fits, so there's nothing to print.")
   tab.click("Close")
   expect tab.is_visible("Set up this class")
+}
+
+test "a printout has no buttons, forms or messages" {
+  tab = open_small_class()
+  tab.set_storage_full(true)
+  press_each(tab, "4 5 tab")
+  for it in ["Progress report", "Print", "Add a comment for Cy"] { tab.click(it) }
+  unsaved = "Your changes couldn't be saved on this device."
+  expect tab.is_visible(unsaved)
+  tab.set_printing(true)
+  expect reported(tab) == ["Cy"] and not tab.is_visible(unsaved)
+  expect tab.texts(css("#sheet, button, select, form, .toast")) == []
+}
+
+test "the preview fits a phone" {
+  tab = open_tab("/")
+  tab.resize(360, 740)
+  tab.click("Progress report")
+  choose_reports(tab, "Those below a letter")
+  expect not tab.overflows_horizontally(css(".preview, .reports, .report"))
 }

@@ -1,0 +1,190 @@
+#!/usr/bin/env python3
+"""Prints the built site's reports to PDF in Chromium, and reads back what's on each page.
+
+The page tests can't, since their printouts aren't split into sheets.
+"""
+import base64
+import functools
+import http.server
+import json
+import os
+import re
+import shutil
+import subprocess
+import tempfile
+import threading
+import time
+import zlib
+
+LETTER = {"paperWidth": 8.5, "paperHeight": 11}
+A4 = {"paperWidth": 8.27, "paperHeight": 11.69}
+DOTS_A_PIXEL = 300 / 96
+
+
+class Tab:
+    """A tab of Chromium, which takes its DevTools messages on descriptors 3 and 4."""
+
+    def __init__(self, profile):
+        program = os.environ.get("CHROME_PATH") or shutil.which("chromium") or "google-chrome"
+        self.process = subprocess.Popen(
+            ["sh", "-c", 'exec "$@" 3<&0 4>&1 >/dev/null 2>&1', "sh", program, "--headless",
+             "--no-sandbox", "--remote-debugging-pipe", f"--user-data-dir={profile}"],
+            stdin=subprocess.PIPE, stdout=subprocess.PIPE)
+        self.sent, self.unread, self.session = 0, bytearray(), {}
+        target = self.call("Target.createTarget", url="about:blank")
+        self.session = self.call("Target.attachToTarget", flatten=True, **target)
+
+    def call(self, method, **params):
+        self.sent += 1
+        message = {"id": self.sent, "method": method, "params": params, **self.session}
+        self.process.stdin.write(json.dumps(message).encode() + b"\0")
+        self.process.stdin.flush()
+        while True:
+            while b"\0" not in self.unread:
+                chunk = self.process.stdout.read1(1 << 20)
+                assert chunk, "Chromium has stopped"
+                self.unread += chunk
+            line, self.unread = self.unread.split(b"\0", 1)
+            reply = json.loads(line)
+            if reply.get("id") == self.sent:
+                assert "result" in reply, reply
+                return reply["result"]
+
+    def run(self, script):
+        reply = self.call("Runtime.evaluate", expression=script, returnByValue=True)
+        assert "exceptionDetails" not in reply, reply
+        return reply["result"].get("value")
+
+    def wait_for(self, selector, count=1):
+        deadline = time.time() + 120
+        while self.run(f"document.querySelectorAll('{selector}').length") != count:
+            assert time.time() < deadline, f"there aren't {count} of {selector}"
+            time.sleep(0.1)
+
+    def preview_everyone(self, students):
+        """Returns the names in the grid."""
+        self.wait_for("#sheet tbody tr", students)
+        names = self.run("[...document.querySelectorAll('#sheet tbody th')].map(it => it.title)")
+        self.run("document.querySelector('aside > button').click()")
+        self.wait_for(".preview select")
+        self.run("""{
+            const choice = document.querySelector('.preview select')
+            choice.value = 'everyone'
+            choice.dispatchEvent(new Event('change', { bubbles: true }))
+        }""")
+        self.wait_for(".report", students)
+        return names
+
+    def close(self):
+        self.session = {}
+        self.call("Browser.close")
+        self.process.wait()
+
+
+def print_pages(tab, paper):
+    """The text on each page, without its spaces. This reads only the PDF that Chromium writes."""
+    reply = tab.call("Page.printToPDF", printBackground=True, generateTaggedPDF=False, **paper)
+    pdf = base64.b64decode(reply["data"])
+    assert set(re.findall(rb"/ca (\S+)", pdf)) == {b"1"}, "something is faded"
+    objects = dict(re.findall(rb"(\d+) 0 obj\n(.*?)\nendobj", pdf, re.S))
+
+    def stream(number):
+        return zlib.decompress(objects[number].split(b"stream\n", 1)[1]).decode("latin-1")
+
+    @functools.cache
+    def letters_of(font):
+        table = stream(re.search(rb"/ToUnicode (\d+)", objects[font])[1])
+        letters = {}
+        for line in table.split("endcodespacerange")[1].splitlines():
+            if row := re.findall(r"<(\w+)>", line):
+                text = bytes.fromhex(row[-1]).decode("utf-16-be")
+                for step, glyph in enumerate(range(int(row[0], 16), int(row[-2], 16) + 1)):
+                    letters[glyph] = text[:-1] + chr(ord(text[-1]) + step)
+        return letters
+
+    def text_of(page):
+        fonts = dict(re.findall(rb"/(F\d+) (\d+) 0 R", page))
+        drawing = stream(re.search(rb"/Contents (\d+)", page)[1])
+        assert f"\n{DOTS_A_PIXEL} 0 0 {DOTS_A_PIXEL} " in drawing, "the page was shrunk to fit"
+        text = ""
+        steps = r"(\S+ \S+ \S+) rg|/(F\d+) \S+ Tf|<(\w+)> Tj|(\S+) (\S+) re\nf"
+        for color, font, glyphs, width, height in re.findall(steps, drawing):
+            if color:
+                ink = color
+            elif font:
+                letters = letters_of(fonts[font.encode()])
+            elif glyphs:
+                assert ink == "0 0 0", f"some text isn't black, but {ink}"
+                text += "".join(letters[int(it, 16)] for it in re.findall("....", glyphs))
+            elif min(float(width), float(height)) > 5:
+                assert ink == "1 1 1", f"a background isn't white, but {ink}"
+        return squeezed(text.replace("ﬁ", "fi").replace("ﬂ", "fl"))
+
+    return [text_of(it) for it in objects.values() if it.startswith(b"<</Type /Page\n")]
+
+
+def squeezed(text):
+    return "".join(text.split())
+
+
+def found_in(page, texts):
+    return [it for it in texts if squeezed(it) in page]
+
+
+def check_the_sample(tab):
+    names = tab.preview_everyone(20)
+    for paper in LETTER, A4:
+        pages = print_pages(tab, paper)
+        assert [found_in(page, names) for page in pages] == [[name] for name in names], pages
+        extras = ["Class average", "Print", "Close", "Add a comment", "Everyone", "20 reports"]
+        assert not found_in("".join(pages), extras)
+        for page, texts in [
+            (pages[7], ["75.2% C", "Fruit flies 88.7% B+", "zero: 82%", "late: 63%"]),
+            (pages[16], ["Genetics 65.4% D", "Field notes 63.3% D", "Both together 69.3% D+"]),
+        ]:
+            assert found_in(page, texts) == texts, page
+
+
+def check_long_reports(tab, count):
+    works = [{"id": 100 + at, "name": f"Work {at:03}", "possible": 20} for at in range(100)]
+    categories = [
+        {"id": 1 + at, "name": f"Part {at}", "weight": 25, "drops": 3, "assignments": works[at::4]}
+        for at in range(4)
+    ]
+    marks = [[it["id"], "missing"] for it in works[:30]]
+    marks += [[it["id"], {"scored": 17}] for it in works[30:95]]
+    students = [{"id": 200 + at, "name": f"Student {at:03}", "marks": marks} for at in range(count)]
+    book = dict(id=2, name="Big", categories=categories, students=students, next_id=200 + count)
+    tab.run(f"localStorage.gradebook = '{json.dumps({'books': [book], 'next_id': 3})}'")
+    tab.call("Page.navigate", url=tab.run("location.href"))
+
+    names = tab.preview_everyone(count)
+    reports = {}
+    for page in print_pages(tab, LETTER):
+        [name] = found_in(page, names)
+        reports[name] = reports.get(name, "") + page
+    assert list(reports) == names
+    scores = ["0"] * 30 + ["17"] * 65 + ["–"] * 5
+    texts = [f"{it['name']} {score} 20" for it, score in zip(works, scores)]
+    texts += ["All 30 together", "late or excused.", "scaled to make 100%."]
+    for report in reports.values():
+        assert found_in(report, texts) == texts, report
+
+
+def main():
+    files = functools.partial(http.server.SimpleHTTPRequestHandler, directory=os.environ["SITE"])
+    server = http.server.ThreadingHTTPServer(("127.0.0.1", 0), files)
+    threading.Thread(target=server.serve_forever, daemon=True).start()
+    with tempfile.TemporaryDirectory(ignore_cleanup_errors=True) as profile:
+        tab = Tab(profile)
+        try:
+            dark = {"name": "prefers-color-scheme", "value": "dark"}
+            tab.call("Emulation.setEmulatedMedia", features=[dark])
+            tab.call("Page.navigate", url=f"http://127.0.0.1:{server.server_port}/")
+            check_the_sample(tab)
+            check_long_reports(tab, int(os.environ.get("STUDENTS", 5)))
+        finally:
+            tab.close()
+
+
+main()
