@@ -24,6 +24,8 @@
     border: 1px solid var(--strong-rule);
     background: var(--paper);
   }
+  /* In a very large class, laying out every report takes seconds, and again for each comment. */
+  .paper:nth-child(n + 21) { content-visibility: auto; contain-intrinsic-height: auto 60rem }
 }
 
 header {
