@@ -184,7 +184,11 @@ pub spec fn has_weighted_score(categories: [Category], student: Student) -> Bool
 }
 
 // A student has a grade just when some work counts in a category that has weight.
-proof fn a_weighted_score_gives_a_grade(categories: [Category], student: Student, report: Report) {
+pub proof fn a_weighted_score_gives_a_grade(
+  categories: [Category],
+  student: Student,
+  report: Report,
+) {
   require is_report(categories, student, report)
   claim (report.percent is not none) == has_weighted_score(categories, student)
 

@@ -5,6 +5,7 @@
 import ./comparison { UsualRule }
 import ./course { Assignment, Category, Student }
 import ./grading { Report }
+import ./missing_work { Worth }
 import ./numbers { Percent, WholePercent }
 import ./outlook
 import ./summary
@@ -35,6 +36,26 @@ pub fn outlook_finishes(
   claim never panics
 
   (try outlook.outlook(categories, student)).needed(cutoff)
+}
+
+pub fn missing_list_finishes(categories: [Category], student: Student) -> (List<Worth>, Percent?) {
+  proved require is_within_limits(categories)
+  claim terminates
+  claim never panics
+
+  (missing_work.each_alone(categories, student), missing_work.all_together(categories, student))
+}
+
+pub fn second_score_finishes(
+  categories: [Category],
+  student: Student,
+  cutoff: Percent,
+) -> WholePercent? {
+  proved require is_within_limits(categories)
+  claim terminates
+  claim never panics
+
+  (try missing_work.outlook_if_handed_in(categories, student)).needed(cutoff)
 }
 
 pub fn comparison_finishes(category: Category, student: Student) -> UsualRule? {

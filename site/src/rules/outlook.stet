@@ -31,7 +31,11 @@ pub fn outlook(categories: [Category], student: Student) -> Outlook? {
       is_projected(categories, student, remaining, lower, grades[lower])
     }
 
-    report = grading.report(categories, finished(copy student, remaining, score))
+    done = finished(copy student, remaining, score)
+    prove done.mark(remaining[0].id) is :scored(_) | :late(some(_))
+    prove grading.has_weighted_score(categories, done)
+    report = grading.report(categories, done)
+    prove report.percent is not none
     grades.push(report.percent else panic("the remaining work has weight, and is now graded"))
   }
 
