@@ -28,6 +28,12 @@ pub type Book {
   claim every pub method except [set_mark, remove_student, remove_assignment] {
     every place: Place { keeps_cell(old self, self, place) }
   }
+  // Nor does any lose a comment, or give it to another student.
+  claim every pub method except [set_comment, remove_student] {
+    every was in old @students {
+      any now in @students { now.id == was.id and now.comment == was.comment }
+    }
+  }
   // Only the changes to a category alter the weights, the drops or the late penalties.
   claim every pub method except [add_category, put_category, remove_empty_category] {
     have_same_settings(old @categories, @categories)

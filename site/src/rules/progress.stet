@@ -18,10 +18,28 @@ pub data Progress {
 
 // They're in the grid's order.
 pub fn reports(book: Book, group: Group) -> List<Progress> {
+  spec chosen = book.students.filter(it => group.includes(book.categories, it))
+  claim result.size == chosen.size and every at, it in result { identical(it.student, chosen[at]) }
+
+  // The grid gets its grades and drops from this same call, and its letters from this scale.
+  claim every it in result {
+    it.grades == grading.report(book.categories, it.student)
+      and it.scale == book.scale
+      and it.categories == book.categories
+  }
+
   book.students.filter(it => group.includes(book.categories, it)).map(it => report_on(book, it))
 }
 
 fn Group.includes(self, categories: [Category], student: Student) -> Bool {
+  claim if self is :with_missing_work {
+    result == any category in categories {
+      any work in category.assignments { student.mark(work.id) is :missing }
+    }
+  }
+
+  claim if self is :below(_) and result { grading.has_weighted_score(categories, student) }
+
   match self {
     :only(id) => student.id == id
     :everyone => true
@@ -39,4 +57,24 @@ fn report_on(book: Book, student: Student) -> Progress {
     student,
     grades: grading.report(book.categories, student),
   }
+}
+
+// Whoever else is in the class, and whatever their names, marks and comments, a student gets the
+// same report.
+pub proof fn a_report_ignores_the_other_students(
+  one: Book,
+  other: Book,
+  group: Group,
+  other_group: Group,
+) {
+  require one.name == other.name and one.categories == other.categories and one.scale == other.scale
+  claim every mine in reports(one, group) {
+    every twin in reports(other, other_group) {
+      if identical(mine.student, twin.student) { mine == twin }
+    }
+  }
+}
+
+pub proof fn choosing_one_student_shows_no_other(book: Book, id: Int) {
+  claim every it in reports(book, :only(id)) { it.student.id == id }
 }

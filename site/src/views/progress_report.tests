@@ -1,5 +1,5 @@
 import test_tabs { BrowserTab, css, open_blank_tab, open_tab, wait }
-import ../helpers { add_labs, change_setting, give, open_report, open_small_class }
+import ../helpers { add_labs, change_setting, give, open_report, open_small_class, write_comment }
 
 with test_tabs
 
@@ -85,4 +85,24 @@ test "the date is the teacher's own, and changes at midnight" {
   expect tab.has_text(css(".report header"), "February 28, 2027")
   wait(1h)
   expect tab.has_text(css(".report header"), "March 1, 2027")
+}
+
+test "a report stays the same whatever becomes of the other students" {
+  tab = open_small_class()
+  open_report(tab, "Ben")
+  before = tab.screen()
+  other = open_tab("/")
+  always(
+    () => tab.screen() == before,
+    () => {
+      give(other, 1, "M M M 5 5L")
+      other.click("Progress report")
+      write_comment(other, "Ada", "See me.")
+      for it in ["Close", "Edit Ada"] { other.click(it) }
+      other.type("Name", "Ben")
+      for it in ["Save", "Edit Ben", "Remove", "Remove student"] { other.click(it) }
+    },
+  )
+  give(other, 1, "5")
+  expect tab.screen() != before
 }
