@@ -69,11 +69,7 @@ fn grade_with_full_marks(
 fn with_full_marks(take student: Student, works: [Assignment]) -> Student {
   claim has_full_marks(old student, works, result)
 
-  for at, work in works {
-    invariant has_full_marks(old student, works[..at], student)
-
-    student.set_mark(work.id, :late(work.possible))
-  }
+  for work in works { student.set_mark(work.id, :late(work.possible)) }
 
   student
 }
@@ -81,11 +77,7 @@ fn with_full_marks(take student: Student, works: [Assignment]) -> Student {
 pub fn handed_in(take student: Student, works: [Assignment]) -> Student {
   claim is_handed_in(old student, works, result)
 
-  for at, work in works {
-    invariant is_handed_in(old student, works[..at], student)
-
-    student.set_mark(work.id, :late(none))
-  }
+  for work in works { student.set_mark(work.id, :late(none)) }
 
   student
 }

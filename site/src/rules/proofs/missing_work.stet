@@ -68,6 +68,8 @@ proof fn full_marks_give_their_worth(
     }
   } by {
     raised_throughout_is_no_lower(categories, done, was, later, final)
+
+    // The other way round is what makes the two grades equal.
     raised_throughout_is_no_lower(categories, later, final, done, was)
   }
 }
@@ -117,7 +119,5 @@ proof fn full_marks_make_it_all_up(
         }
       }
     }
-  } by {
-    if now.mark(work.id) is :missing { prove works.has(work) }
   }
 }
