@@ -6,7 +6,7 @@
     display: flex;
     flex-direction: column;
     gap: 0;
-    width: 100vw;
+    width: 100%;
     max-width: none;
     height: 100dvh;
     max-height: none;
