@@ -5,7 +5,7 @@ A keyboard gradebook that tells missing work from excused work, and drops whiche
 It's one web page, with no server, and saves its classes in the browser. It's written in Stet, whose pages are experimental, and it has been tried only in Chromium.
 
     stet run --watch    # serves it at http://127.0.0.1:8080, with Node 22.15 or later
-    stet test
+    stet test           # with --scripts, also prints the reports to PDF, by Python and Chromium
     stet prove
     stet release        # writes the site to site/dist
 
@@ -50,7 +50,7 @@ It opens on a sample class, so just start typing. **New class** starts your own.
 | / | Finds a student, an assignment or a command |
 | ? | Shows the help |
 
-Dropped scores are struck through. The panel beside the grid shows the selected student's grade, the score that they need for the next letter, and a slider to try others. Click an assignment's heading to edit it. The **⋯** menu has the letter scale, sorting, a CSV export and backups.
+Dropped scores are struck through. The panel beside the grid shows the selected student's grade, the score that they need for the next letter, what their missing work is worth, and a slider to try other scores. Its **Progress report** button opens the preview, where you write comments and print. Click an assignment's heading to edit it. The **⋯** menu has the reports, the letter scale, sorting, a CSV export and backups.
 
 ## The rules, and what's proved
 
@@ -76,17 +76,35 @@ The first two are in [outlook.stet](site/src/rules/outlook.stet), and the others
 
 These are about the course as it stands. They don't cover a new or edited assignment, new settings, or a mark that's already given and is then changed, except that raising one never loses the letter.
 
+### What missing work is worth
+
+These are in [missing_work.stet](site/src/rules/missing_work.stet) and promises.stet, and are also about the course as it stands.
+
+- **The list has all of the missing work and nothing else, with the highest grade first.** The order of ties, and saying that a grade wouldn't change, are only tested.
+- **Handing in one assignment, or all of them, late and for full marks gives exactly the grade that's listed.** Extra credit, forgiven lateness or any other raised score gives no less.
+- **Scoring at least the second score needed, on each missing and each remaining assignment, reaches the cutoff,** whether or not the missing work's lateness is forgiven. A whole percent less on each, with that work late, falls short. So do full marks, if it's "out of reach".
+- **There's a second forecast just when some missing work is in a category that has weight.** Leaving it out at the top letter is only tested.
+
+### What goes into a report
+
+These are in [progress.stet](site/src/rules/progress.stet), and are about the data that a report is drawn from. Drawing it, and that the preview changes no mark, are only tested.
+
+- **It's the same whoever else is in the class,** whatever their names, marks and comments.
+- **Its grade and drops come from the calculation that the grid uses,** and its scale is the class's.
+- **Reports keep the grid's order, and choosing one student gives nobody else's.** "Those with missing work" is just those, and a student with no grade is never below a letter. Who else is in each choice is only tested.
+
 ### Changes to a class
 
 These are in [book.stet](site/src/rules/book.stet) and [shelf.stet](site/src/rules/shelf.stet). No other code can change a part of a class, except by way of their methods.
 
 - **Setting a mark changes that cell and no other.**
 - **No other change alters or loses a mark,** apart from those of a student or an assignment that's deleted. That covers adding, editing or moving an assignment, a category's settings, a sort, and any method that's written later. A new student or assignment starts ungraded.
+- **Setting a comment changes that student's comment and nothing else of any student's.** No other change alters or loses one, apart from removing its student.
 - **Only a change to the categories alters the weights, drops or late penalties.**
 - **Only editing or deleting an assignment alters its name, its points or its category.**
 - **No two students, assignments or categories in a class share an id,** and nor do two classes. Saved classes and backups are checked for this at run time, as they're read, and are refused if they break it.
 - **Saving, adding or deleting a class leaves the others as they were,** and the method that deletes one is never called until the teacher has answered yes.
-- **No student or assignment is deleted without first passing the check that asks about their marks,** and a count of no marks means that every one of their cells is blank. That the check asks, and the number that it gives, are only tested.
+- **No student or assignment is deleted without first passing the check that asks about their marks,** and a count of no marks means that every one of their cells is blank. That the check asks, the number that it gives, and its look at the comment are only tested.
 
 Which cell, student or class a key or a form passes to those methods is only tested. So is what's then saved, since no claim stops code from replacing a whole class, as Undo does, or all of them.
 
@@ -99,11 +117,13 @@ These are in [marking.stet](site/src/rules/marking.stet). Finding the cells, rea
 
 ### Ending, and overflow
 
-**Working out a grade, its drops, the score needed, the averages and the comparison with dropping the lowest always ends, and never overflows or panics** ([limits.stet](site/src/rules/limits.stet)). That's proved for up to 100 million students, categories, and assignments in a category, which is far more than a browser can store. How long it takes isn't proved. The other proofs are about calls that return, and other arithmetic, such as counting out ids, is checked at run time.
+**Working out a grade, its drops, both scores needed, what missing work is worth, the averages and the comparison with dropping the lowest always ends, and never overflows or panics** ([limits.stet](site/src/rules/limits.stet)). That's proved for up to 100 million students, categories, and assignments in a category, which is far more than a browser can store. How long it takes isn't proved. The other proofs are about calls that return, and other arithmetic, such as counting out ids, is checked at run time.
 
 ### Only tested
 
 Everything else is only tested: reading what's typed or pasted, the keys, the forms, Undo, the browser's storage, the warning about unreadable classes, two tabs at once, the order that a sort gives, the answer of the comparison with dropping the lowest, the export, and all that the page draws, including the words in the box with the score needed. The tests can't really switch tabs or windows, so they send the event that a browser would. It hasn't been tried with a screen reader.
+
+[test/print.py](test/print.py) prints reports to PDF from dark mode, and reads back each page. [slow/print_150.sh](slow/print_150.sh) does that for 150 students and 100 assignments, which takes over a minute.
 
 ## Where the spec was silent
 
@@ -115,6 +135,11 @@ Everything else is only tested: reading what's typed or pasted, the keys, the fo
 - A category's grade is rounded up to a billionth, and the course grade to the nearest tenth of a percent. The letter goes by what's shown, so 89.95% is 90.0%.
 - Points go up to 10,000, with two decimals.
 - The remaining work is whatever has been added and is still ungraded. The score needed is the same percentage on each of those, and allows for the drops that it would change.
+- The second score needed is before the late penalty, as it would be typed. The slider leaves missing work at zero.
+- The preview always opens on the selected student. If another tab removes that student it shows nobody, and if it deletes the class the preview closes. Brief messages are hidden meanwhile, since they can name a student.
+- "Those with missing work" counts work that's dropped or has no weight. "Below B" means below its cutoff, so that includes a B-.
+- A comment's characters are Unicode code points, so a line break is one, and some emoji are several. One that's all blank is no comment.
+- In the preview, Ctrl+Z and Ctrl+Shift+Z undo or redo only a comment on one of the reports that it has. From the grid, a message says whose comment changed.
 - Sorting happens once, so rows don't move while scores are typed.
 - A selected block is let go whenever rows or columns are added, deleted or moved.
 - Any character that isn't a command or a space begins an entry, so a slip is refused in its cell.
@@ -128,7 +153,7 @@ In site/src, `rules/` has the grading and its proofs, with no vars or views. `st
 
 It uses Stet's look, icons, dialogs, toasts, menus, tooltips, shortcuts, combobox, file button and undo. These parts were left:
 
-- **extra/data_table's table and grid.** They edit only the fields of a row's type, and here the columns are made as the page runs. So the markup is this page's own, on that package's `cells` and `clipboard_text`, which do the moving, selecting and pasting.
+- **extra/data_table's table and grid.** They edit only the fields of a row's type, and here the columns are made as the page runs. So the markup is this page's own, on that package's `cells` and `clipboard_text`, which do the moving, selecting and pasting. A report's table is a plain one, since it's for paper, and has nothing to sort or select.
 - **The shortcuts' palette,** whose prompt is always "Search commands". Find is mostly for names, so it uses the combobox.
 - **extra/panes,** since the student's panel has one width, and on a phone it scrolls with the page.
 - **extra/sortable,** which draws lists. The roster is a table's rows, and is sorted from the menu.
