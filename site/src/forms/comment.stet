@@ -6,17 +6,21 @@ import ./follow { Follow }
 import ./form_dialog { FormDialog }
 
 pub view CommentForm(student: Student) {
-  live saved: Text = student.comment
+  live saved: Text = student.comment else ""
   var text = @saved
-  live comment = Comment.of(if unicode.trim(@text).is_empty() { "" } else { @text })
+  live comment = Comment.of(@text)
+
+  fn save() {
+    typed = @comment else return
+    kept = if unicode.trim(typed).is_empty() { none } else { some(typed) }
+    gradebook.change(book => book.set_comment(student.id, kept))
+  }
 
   <FormDialog
     title="Comment for {student.name}"
     accept="Save"
     can_accept={@comment is not none}
-    on.accept={
-      if @comment is some(it) { gradebook.change(book => book.set_comment(student.id, it)) }
-    }
+    on.accept={save()}
   >
     // It has no maxlength, which would cut the end off a paste without a word.
     <textarea

@@ -54,7 +54,7 @@ test "a backup that breaks a rule is refused" {
     (`"id":6`, `"id":3`),  // A quiz and an exam
     (`"id":8`, `"id":3`),  // A student and a quiz
     (`"next_id":11`, `"next_id":10`),
-    (`"comment":""`, `"comment":"` + "x".repeat(501) + `"`),
+    (`"name":"Cy"`, `"name":"Cy","comment":"` + "x".repeat(501) + `"`),
   )
   choose_file(tab, tab.downloads()[0].text().replace(sound, broken))
   expect tab.is_visible("That file isn't a backup from this gradebook.")

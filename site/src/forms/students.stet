@@ -42,7 +42,7 @@ pub view EditStudent(student: Student) {
 
     is_sure = await may_lose_marks("Remove {student.name}?", "Remove student", book => Loss {
       marks: book.marks_in_row(student.id),
-      has_comment: book.student(student.id) is some(it) and not it.comment.is_empty(),
+      has_comment: book.student(student.id)?.comment is not none,
     })
 
     @is_removing = false

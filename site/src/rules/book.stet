@@ -162,7 +162,7 @@ pub fn Book.rename_student(edit self, id: Int, name: Str) {
   if edit @students.first_where(it => it.id == id) is some(student) { student.name = name }
 }
 
-pub fn Book.set_comment(edit self, id: Int, comment: Comment) {
+pub fn Book.set_comment(edit self, id: Int, comment: Comment?) {
   claim @students.size == old @students.size and @categories == old @categories
   claim every at, was in old @students {
     identical(@students[at], if was.id == id { Student { ..was, comment } } else { was })

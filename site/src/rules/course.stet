@@ -20,11 +20,17 @@ pub Category is Json
 
 pub const longest_comment = 500
 
-// What the teacher has written for a student's report. It's empty if there's nothing.
+// What the teacher has written for a student's report.
 pub type Comment = Text where it.char_count() <= longest_comment
 
 // `marks` goes by the assignment's id, and has no entry for work that's ungraded.
-pub data Student { key id: Int, name: Text, marks: Map<Int, Mark> = Map(), comment: Comment = "" }
+pub data Student {
+  key id: Int,
+  name: Text,
+  marks: Map<Int, Mark> = Map(),
+  comment: Comment? = none,
+}
+
 pub Student is Json
 
 pub fn Student.mark(self, assignment_id: Int) -> Mark { @marks.get(assignment_id) else :ungraded }

@@ -71,7 +71,7 @@ fn show_change(step: fn()) {
   step()
   if gradebook.book.first_difference(before) is some(place) { cursor.go_to_place(place) }
   if not preview.is_open and gradebook.book.first_changed_comment(before) is some(student) {
-    done = if student.comment.is_empty() { "Took away" } else { "Brought back" }
+    done = if student.comment is none { "Took away" } else { "Brought back" }
     toasts.show("{done} a comment for {student.name}.")
   }
 }

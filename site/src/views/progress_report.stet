@@ -27,8 +27,8 @@ pub view ProgressReport(report: Progress, date: time.Date) {
       </p>
     </header>
     <p class="scale">"Letter scale: {describe_scale(report.scale)}"</p>
-    if not report.student.comment.is_empty() {
-      <section class="comment"><h3>"Teacher's comment"</h3><p>{report.student.comment}</p></section>
+    if report.student.comment is some(comment) {
+      <section class="comment"><h3>"Teacher's comment"</h3><p>{comment}</p></section>
     }
     <div class="halves">
       <ReportScores report={report}/>

@@ -74,7 +74,7 @@ view Choices() {
 }
 
 view CommentButton(student: Student) {
-  label = if student.comment.is_empty() { "Add a comment" } else { "Edit the comment" }
+  label = if student.comment is none { "Add a comment" } else { "Edit the comment" }
 
   <button
     class="small"
