@@ -9,6 +9,10 @@ It's one web page, with no server, and saves its classes in the browser. It's wr
     stet prove
     stet release        # writes the site to site/dist
 
+## A question for the owner
+
+**Should work that's handed in ever count for less than its M did?** With missing work at 50%, a score of 30% counts as 30%, so entering it can lower the grade. So can full marks, under a late penalty of over 50%. The setting is only for an M, so I didn't make it a floor under scores. SPEC.md's "raising a score never lowers the grade" still holds, where raising an M means giving it at least the points that it counted as.
+
 ## Rules that the owner has settled
 
 - **A pasted plain score leaves late work late,** as typing does, and a pasted blank leaves its cell alone. Any other pasted mark replaces the cell. So copied cells don't always come back as they were. The message counts the cells that weren't blank, and the plain scores that stayed late.
@@ -22,8 +26,12 @@ It's one web page, with no server, and saves its classes in the browser. It's wr
 
 ### Missing work
 
+- **Each category says what missing work counts as,** a whole percentage from 0 to 100, in Weights and drops. It's 0 in a new category, in the sample, and in older classes and backups. It's saved with the class and in backups, and Undo takes back a change.
+- **An M counts as that percentage of the assignment's points,** with any part of a hundredth going to the student, and no late penalty. It may be dropped. It's still missing work, so it shows, copies and exports as M, and is listed as missing.
+- **Changing that setting changes no mark, and raising it never lowers a grade.** Excused and ungraded work gets nothing from it, and at 0 an M is a zero.
+- **Where it isn't 0, the category's heading gives it,** in the grid and on a report. The line under the grid and the report give the points that an M counts as, and nothing calls work a zero when it isn't one.
 - **The panel lists each missing assignment, dropped or not, with the grade and letter if it alone were handed in for full marks.** It counts as late, and the drops are chosen afresh. The highest comes first, with ties in the grid's order. It says where the grade wouldn't change, and with two or more it gives the grade for all together.
-- **Below the top letter, missing work in a category that has weight brings a second score needed.** That's the lowest whole percentage, on each missing and each remaining assignment, that reaches the next letter, or else what full marks would make. The first is labeled as leaving missing work at zero. Nobody with such work is told "No work remains".
+- **Below the top letter, missing work in a category that has weight brings a second score needed.** That's the lowest whole percentage, on each missing and each remaining assignment, that reaches the next letter, or else what full marks would make. The first is labeled "With missing work left at zero", or "With missing work not handed in" if the student has an M in a category where the setting isn't 0. Nobody with such work is told "No work remains".
 - **Doing just what one of these forecasts says gives the grade, or reaches the letter, that it shows.** Scoring higher, or having the lateness forgiven, never gives less.
 
 ### Progress reports
@@ -128,14 +136,14 @@ Everything else is only tested: reading what's typed or pasted, the keys, the fo
 ## Where the spec was silent
 
 - A category's grade is its points earned over its points possible, so larger assignments count for more.
-- Missing work is a zero, which may be dropped. A score is dropped only if that helps.
+- A score is dropped only if that helps.
 - Late work loses a percentage of its score. Each category sets that, and it starts at 0. Late work that has no score yet is ungraded, and typing its score leaves it late.
-- L on one cell of missing or excused work says that it has now been handed in, so missing work loses its zero until it's scored. L again leaves it on time and ungraded, and doesn't bring back the M or the E. Undo does.
+- L on one cell of missing or excused work says that it has now been handed in, so missing work is left out until it's scored. L again leaves it on time and ungraded, and doesn't bring back the M or the E. Undo does.
 - Weights are scaled to make 100%, among the categories that have something graded for that student.
 - A category's grade is rounded up to a billionth, and the course grade to the nearest tenth of a percent. The letter goes by what's shown, so 89.95% is 90.0%.
 - Points go up to 10,000, with two decimals.
 - The remaining work is whatever has been added and is still ungraded. The score needed is the same percentage on each of those, and allows for the drops that it would change.
-- The second score needed is before the late penalty, as it would be typed. The slider leaves missing work at zero.
+- The second score needed is before the late penalty, as it would be typed. The slider leaves missing work as it is.
 - The preview always opens on the selected student. If another tab removes that student it shows nobody, and if it deletes the class the preview closes. Brief messages are hidden meanwhile, since they can name a student.
 - "Those with missing work" counts work that's dropped or has no weight. "Below B" means below its cutoff, so that includes a B-.
 - A comment's characters are Unicode code points, so a line break is one, and some emoji are several. One that's all blank is no comment.
