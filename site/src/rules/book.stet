@@ -34,7 +34,7 @@ pub type Book {
       any now in @students { now.id == was.id and now.comment == was.comment }
     }
   }
-  // Only the changes to a category alter the weights, the drops or the late penalties.
+  // Only the changes to a category alter its settings, such as its weight or its drops.
   claim every pub method except [add_category, put_category, remove_empty_category] {
     have_same_settings(old @categories, @categories)
   }

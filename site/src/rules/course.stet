@@ -6,13 +6,15 @@ import ./numbers { Possible, Weight, WholePercent }
 pub data Assignment { key id: Int, name: Text, possible: Possible }
 pub Assignment is Json
 
-// `drops` is how many of its scores a student may be forgiven.
+// `drops` is how many of its scores a student may be forgiven. `missing_percent` is how much of its
+// points a missing assignment counts as.
 pub data Category {
   key id: Int,
   name: Text,
   weight: Weight,
   drops: Size = 0,
   late_penalty: WholePercent = 0,
+  missing_percent: WholePercent = 0,
   assignments: List<Assignment> = [],
 }
 

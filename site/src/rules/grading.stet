@@ -87,15 +87,15 @@ pub fn percent_of(total: Total) -> Percent? {
 }
 
 pub fn counts(category: Category, student: Student, work: Assignment) -> Bool {
-  student.mark(work.id).earned(category.late_penalty) is not none
+  student.mark(work.id).earned(category, work) is not none
 }
 
 pub fn score(category: Category, student: Student, work: Assignment) -> Score {
   require counts(category, student, work)
-  claim result.earned == student.mark(work.id).earned(category.late_penalty)
+  claim result.earned == student.mark(work.id).earned(category, work)
   claim result.possible == work.possible
 
-  earned = student.mark(work.id).earned(category.late_penalty) else never
+  earned = student.mark(work.id).earned(category, work) else never
   Score { earned, possible: work.possible }
 }
 

@@ -13,6 +13,19 @@ test "missing work is a zero, and excused or ungraded work isn't" {
   expect report(course, student([:scored(8), each(:excused, :ungraded, :late(none))])).percent == 80
 }
 
+test "missing work can count for more, and no other mark gets anything from that" {
+  course = [category(100, [10, 10], missing_percent: 50)]
+  expect report(course, student([:scored(8), :missing])).percent == 65
+  expect report(course, student([:scored(8), each(:excused, :ungraded, :late(none))])).percent == 80
+  expect report(course, student([:scored(8), each(:scored(0), :late(0))])).percent == 40
+}
+
+test "missing work is dropped only when that helps" {
+  course = [category(100, [10, 10], drops: 1, missing_percent: 50)]
+  expect report(course, student([:missing, :scored(8)])).dropped().map(work => work.id) == [0]
+  expect report(course, student([:missing, :scored(3)])).dropped().map(work => work.id) == [1]
+}
+
 test "a category with nothing graded gives up its weight" {
   course = [category(25, [10]), category(75, [100], first_id: 1)]
   expect report(course, student([:scored(7), :excused])).percent == 70

@@ -10,6 +10,7 @@ pub fn category(
   first_id: Int = 0,
   drops: Size = 0,
   late_penalty: WholePercent = 0,
+  missing_percent: WholePercent = 0,
 ) -> Category {
   assignments = List.filled_by(sizes.size, at => Assignment {
     id: first_id + at,
@@ -17,7 +18,15 @@ pub fn category(
     possible: sizes[at],
   })
 
-  Category { id: 1000 + first_id, name: "Category", weight, drops, late_penalty, assignments }
+  Category {
+    id: 1000 + first_id,
+    name: "Category",
+    weight,
+    drops,
+    late_penalty,
+    missing_percent,
+    assignments,
+  }
 }
 
 // The marks are for the assignments with ids 0, 1, 2 and so on.

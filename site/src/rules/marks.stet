@@ -2,27 +2,35 @@
 import decimal
 import json { Json }
 import unicode
-import ./numbers { Amount, Points, WholePercent, short }
+import ./course { Assignment, Category }
+import ./numbers { Amount, Points, points_for, short }
 
 // Work that's `late(none)` has been handed in, and is waiting for its score.
 pub type Mark = ungraded | excused | missing | scored(Points) | late(Points?)
 pub Mark is Json
 
-// The points that a mark counts for, or none if it's left out of the grade. `penalty` is the
-// percentage of its score that late work loses, and a part of a hundredth goes to the student.
-pub fn Mark.earned(self, penalty: WholePercent) -> Points? {
+// The points that a mark counts for, or none if it's left out of the grade. Late work loses a
+// percentage of its score, and missing work gets one of the points possible. Either way, a part of
+// a hundredth goes to the student.
+pub fn Mark.earned(self, category: Category, work: Assignment) -> Points? {
   claim (result is none) == (self is :ungraded | :excused | :late(none))
-  claim if self is :missing { result == 0 }
+  claim if self is :missing and category.missing_percent == 0 { result == 0 }
+  claim if self is :missing and result is some(given) {
+    0 <= given.units * 100 - work.possible.units * category.missing_percent < 100
+      and given <= work.possible
+  }
+
   claim if self is :scored(points) { result == points }
   claim if self is :late(some(points)) and result is some(left) {
-    0 <= left.units * 100 - points.units * (100 - penalty) < 100 and left <= points
+    0 <= left.units * 100 - points.units * (100 - category.late_penalty) < 100 and left <= points
   }
 
   match self {
     :ungraded | :excused | :late(none) => none
-    :missing => 0
+    :missing => points_for(category.missing_percent, work.possible)
     :scored(points) => points
-    :late(some(points)) => Amount.units((points.units * (100 - penalty)).ceil_div(100))
+    :late(some(points)) =>
+      Amount.units((points.units * (100 - category.late_penalty)).ceil_div(100))
   }
 }
 
@@ -38,7 +46,7 @@ pub fn Mark.points(self) -> Points? {
   }
 }
 
-// Whether the work is still to get a score. Missing work isn't, since it has its zero.
+// Whether the work is still to get a score. Missing work isn't, since it already counts.
 pub fn Mark.is_remaining(self) -> Bool { self is :ungraded | :late(none) }
 
 // Gives the work a score. If it was late, it still is.

@@ -1,3 +1,5 @@
+import ./helpers { category }
+
 test "scores and letters are read as a teacher would type them" {
   expect parse("8") == :scored(8)
   expect parse(" 8.25 ") == :scored(8.25)
@@ -18,9 +20,15 @@ test "anything else is refused" {
 test "a mark reads back from its text" (mark: Mark) { expect parse(mark.text()) == mark }
 
 test "a late penalty comes off the score, and only off late work" {
-  expect Mark.late(45).earned(10) == 40.5
-  expect Mark.late(0.05).earned(10) == 0.05
-  expect Mark.scored(45).earned(10) == 45
+  exams = category(100, [50], late_penalty: 10)
+  expect Mark.late(45).earned(exams, exams.assignments[0]) == 40.5
+  expect Mark.late(0.05).earned(exams, exams.assignments[0]) == 0.05
+  expect Mark.scored(45).earned(exams, exams.assignments[0]) == 45
+}
+
+test "missing work gets its percentage, rounded up, with no late penalty" {
+  exams = category(100, [100, 7.5, 0.01, 10_000], late_penalty: 10, missing_percent: 33)
+  expect exams.assignments.map(work => Mark.missing.earned(exams, work)) == [33, 2.48, 0.01, 3300]
 }
 
 test "a new score leaves late work late" {

@@ -15,6 +15,13 @@ pub const most_hundredths = 1_000_000
 // A grade as it's shown. Extra credit can take it past 100.
 pub type Percent = Decimal(1)
 
+// A percentage of an assignment's points, rounded up to a score that could be entered.
+pub fn points_for(score: WholePercent, possible: Possible) -> Points {
+  claim 0 <= result.units * 100 - possible.units * score < 100
+
+  Amount.units((possible.units * score).ceil_div(100))
+}
+
 // Writes an amount without needless zeros, as in "8" or "8.5".
 pub fn short(amount: Amount) -> Text {
   text = "{amount}"

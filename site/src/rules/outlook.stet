@@ -4,7 +4,7 @@
 // dropped. So this grades the finished course once for every whole percentage.
 import ./course { Assignment, Category, Student }
 import ./grading { Report }
-import ./numbers { Amount, Percent, Points, Possible, WholePercent }
+import ./numbers { Percent, WholePercent, points_for }
 
 // `grades[n]` is the course grade after scoring n% on everything in `remaining`.
 pub data Outlook { remaining: List<Assignment>, grades: List<Percent> } where grades.size == 101
@@ -68,13 +68,6 @@ pub fn left_out(categories: [Category]) -> List<Category> {
   }
 
   categories.filter(it => it.weight > 0 and it.assignments.is_empty())
-}
-
-// A percentage of an assignment's points, rounded up to a score that could be entered.
-pub fn points_for(score: WholePercent, possible: Possible) -> Points {
-  claim 0 <= result.units * 100 - possible.units * score < 100
-
-  Amount.units((possible.units * score).ceil_div(100))
 }
 
 fn remaining_work(categories: [Category], student: Student) -> List<Assignment> {

@@ -7,8 +7,9 @@ const saved_earlier = `{"books":[{"id":1,"name":"Art","categories":[`
   + `"students":[{"id":5,"name":"Di","marks":[[4,{"late":9.00}]]}],`
   + `"scale":{"letters":[{"name":"A","cutoff":93.0}]},"next_id":6}],"next_id":2}`
 
-test "classes that an earlier version saved are read, and written back the same" {
+test "classes that an earlier version saved are read, and written back with missing work at 0" {
   saved = json.decode<Shelf>(saved_earlier)
   expect saved.books[0].mark(Place { student_id: 5, assignment_id: 4 }) == :late(9)
-  expect json.encode(saved) == saved_earlier
+  expect json.encode(saved)
+    == saved_earlier.replace(`"late_penalty":0,`, `"late_penalty":0,"missing_percent":0,`)
 }

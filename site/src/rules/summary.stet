@@ -19,7 +19,7 @@ pub fn assignment_average(category: Category, work: Assignment, students: [Stude
     invariant scores.sum(it => it.earned.units) == earned_by(students[..at], category, work)
     invariant scores.sum(it => it.possible.units) == scores.size * work.possible.units
 
-    earned = student.mark(work.id).earned(category.late_penalty) else continue
+    earned = student.mark(work.id).earned(category, work) else continue
     scores.push(Score { earned, possible: work.possible })
   }
 
@@ -45,5 +45,5 @@ spec fn count_graded(students: [Student], work: Assignment) -> Int {
 }
 
 spec fn earned_by(students: [Student], category: Category, work: Assignment) -> Int {
-  students.sum(it => it.mark(work.id).earned(category.late_penalty)?.units else 0)
+  students.sum(it => it.mark(work.id).earned(category, work)?.units else 0)
 }

@@ -3,7 +3,7 @@
 import ../rules/course { Category, Student }
 import ../rules/letters { Letter, Scale }
 import ../rules/missing_work
-import ../rules/numbers { Percent, WholePercent, short }
+import ../rules/numbers { Percent, WholePercent, points_for, short }
 import ../rules/outlook { Outlook }
 import ./cautions { LeftOut }
 import ./figures { LetterBadge }
@@ -99,7 +99,7 @@ view Needed(score: WholePercent, ahead: Outlook, missing: Missing, is_partial: B
       <li>
         <span>"{work.name} "</span>
         <b>
-          {short(outlook.points_for(score, work.possible))}<small>"/{short(work.possible)}"</small>
+          {short(points_for(score, work.possible))}<small>"/{short(work.possible)}"</small>
         </b>
       </li>
     }

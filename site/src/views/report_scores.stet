@@ -1,8 +1,8 @@
 // A report's table of categories and assignments, with words in place of the grid's letters.
-import ../rules/course { Category }
+import ../rules/course { Assignment, Category }
 import ../rules/grading { CategoryGrade }
 import ../rules/marks { Mark }
-import ../rules/numbers { Amount, WholePercent, short }
+import ../rules/numbers { Amount, short }
 import ../rules/progress { Progress }
 
 pub view ReportScores(report: Progress) {
@@ -36,7 +36,7 @@ pub view ReportScores(report: Progress) {
               </td>
               <td class="number">{short(work.possible)}</td>
               <td>
-                {describe_mark(mark, category.late_penalty)}
+                {describe_mark(category, work, mark)}
                 if dropped.has(work) { " Dropped, so it doesn't count." }
               </td>
             </tr>
@@ -71,14 +71,15 @@ fn describe_grade(category: Category, grade: CategoryGrade) -> Text {
   }
 }
 
-fn describe_mark(mark: Mark, penalty: WholePercent) -> Text {
+fn describe_mark(category: Category, work: Assignment, mark: Mark) -> Text {
+  penalty = category.late_penalty
   match mark {
     :scored(_) => ""
     :ungraded => "Not graded yet."
     :excused => "Excused, so it doesn't count."
     :missing => "Missing."
     :late(none) => "Late, and not graded yet."
-    :late(some(points)) if mark.earned(penalty) is some(left) and left < points =>
+    :late(some(points)) if mark.earned(category, work) is some(left) and left < points =>
       "Late: {short(points)} before the {penalty}% penalty, {short(left)} after."
     :late(some(_)) => "Late, with nothing taken off."
   }

@@ -12,10 +12,7 @@ spec fn does_as_well(
   before: Student,
   after: Student,
 ) -> Bool {
-  match (
-    before.mark(work.id).earned(category.late_penalty),
-    after.mark(work.id).earned(category.late_penalty),
-  ) {
+  match (before.mark(work.id).earned(category, work), after.mark(work.id).earned(category, work)) {
     (some(was), some(now)) => was <= now
     (some(was), none) => was == 0
     (none, now) => now is none
@@ -193,7 +190,7 @@ proof fn filling_in_projects(
           twin.id == work.id
             and outlook.remains(categories, now, twin)
             and done.mark(work.id)
-              == now.mark(work.id).with_points(outlook.points_for(score, twin.possible))
+              == now.mark(work.id).with_points(numbers.points_for(score, twin.possible))
         }
       } else {
         done.mark(work.id) == now.mark(work.id)
