@@ -94,6 +94,11 @@ pub fn change_setting(tab: BrowserTab, label: Str, text: Str) {
   tab.click("Save")
 }
 
+// Quizzes are category 1, and Exams are category 2.
+pub fn count_missing_as(tab: BrowserTab, category: Int, percent: Int) {
+  change_setting(tab, "Missing counts as in category {category}", "{percent}")
+}
+
 pub fn open_report(tab: BrowserTab, name: Str) {
   tab.click(css("th", text: name))
   tab.click("Progress report")

@@ -1,4 +1,4 @@
-// Setting each category's weight, drops and late penalty.
+// Setting each category's weight, drops and late penalty, and what its missing work counts as.
 import icons { Icon }
 import ../rules/course { Category }
 import ../rules/numbers { Amount, Weight, WholePercent, short }
@@ -19,6 +19,7 @@ data Row {
   weight: TypedWeight? = none,
   drops: Size? = 0,
   late_penalty: WholePercent? = 0,
+  missing_percent: WholePercent? = 0,
   has_work: Bool = false,
 }
 
@@ -29,6 +30,7 @@ fn row_for(category: Category) -> Row {
     weight: F64(category.weight),
     drops: category.drops,
     late_penalty: category.late_penalty,
+    missing_percent: category.missing_percent,
     has_work: not category.assignments.is_empty(),
   }
 }
@@ -40,6 +42,7 @@ fn Row.category(self) -> Category? {
     weight: try exact(try @weight),
     drops: try @drops,
     late_penalty: try @late_penalty,
+    missing_percent: try @missing_percent,
   }
 }
 
@@ -87,9 +90,11 @@ pub view CategoriesForm() {
     }
     <div class="rows" tabindex="-1">
       <div class="fields headings" aria-hidden="true">
-        <span>"Category"</span> <span>"Weight, %"</span> <span>"Scores to drop"</span> <span>
-          "Late penalty, %"
-        </span>
+        <span>"Category"</span>
+        <span>"Weight, %"</span>
+        <span>"Scores to drop"</span>
+        <span>"Late penalty, %"</span>
+        <span>"Missing counts as, %"</span>
       </div>
       for at, row in @rows {
         <Fields
@@ -106,6 +111,7 @@ pub view CategoriesForm() {
     <p class="muted">
       "Each student gets the drops that help them most, and always keeps one score. "
       "Late work loses that percentage of its score. "
+      "Missing work counts as that percentage of its points, until it's handed in. "
       "To delete a category, move or delete its assignments first."
     </p>
   </FormDialog>
@@ -137,6 +143,12 @@ view Fields(edit row: Row, number: Int, is_only: Bool, on.remove) {
       inputmode="numeric"
       value={edit @row.late_penalty}
     />
+    <input
+      aria-label="Missing counts as in category {number}"
+      required
+      inputmode="numeric"
+      value={edit @row.missing_percent}
+    />
     <button
       type="button"
       class="ghost icon"
@@ -153,6 +165,7 @@ view Fields(edit row: Row, number: Int, is_only: Bool, on.remove) {
     <Follow field={edit @row.weight} saved={saved.weight}/>
     <Follow field={edit @row.drops} saved={saved.drops}/>
     <Follow field={edit @row.late_penalty} saved={saved.late_penalty}/>
+    <Follow field={edit @row.missing_percent} saved={saved.missing_percent}/>
     <Follow field={edit @row.has_work} saved={saved.has_work}/>
   }
 }

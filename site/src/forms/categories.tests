@@ -1,5 +1,5 @@
-import test_tabs { css, open_blank_tab, open_tab }
-import ../helpers { grades, open_small_class, row }
+import test_tabs { BrowserTab, css, open_blank_tab, open_tab }
+import ../helpers { add_labs, count_missing_as, give, grades, open_small_class, press_each, row }
 
 with test_tabs
 
@@ -100,4 +100,86 @@ test "a weight may have the decimal mark of the teacher's language" {
   tab.type("Weight of category 1", "12,5")
   tab.click("Save")
   expect tab.texts(css(".band"))[0] == "Quizzes 12.5% · drop 1"
+}
+
+fn missing_percents(tab: BrowserTab) -> List<Text> {
+  tab.click("Weights and drops")
+  count = tab.count(css("input[aria-label^='Missing counts as']"))
+  values = List.filled_by(count, at => tab.value("Missing counts as in category {at + 1}"))
+  tab.click("Cancel")
+  values
+}
+
+test "missing work counts as 0 in the sample, and in a new category" {
+  expect missing_percents(open_tab("/")) == ["0", "0", "0", "0"]
+  tab = open_small_class()
+  count_missing_as(tab, 2, 100)
+  add_labs(tab)
+  expect missing_percents(tab) == ["0", "100", "0"]
+}
+
+test "an M counts as its category's percentage, until Undo takes that back" {
+  tab = open_small_class()
+  give(tab, 1, "2 13 45 80 M")
+  expect grades(tab)[0] == "58.2% F"
+  count_missing_as(tab, 2, 50)
+  expect grades(tab)[0] == "73.2% C" and row(tab, 1) == ["2", "13 dropped", "45", "80", "M"]
+  expect tab.texts(css("#breakdown li:last-child p")) == ["130 of 200 points"]
+  expect tab.texts(css("tfoot td")).last() == "50.0%"
+  tab.click("Undo")
+  expect grades(tab)[0] == "58.2% F" and missing_percents(tab) == ["0", "0"]
+}
+
+test "what an M counts as can move the drop" {
+  tab = open_small_class()
+  give(tab, 3, "M 12 40 80")
+  expect grades(tab)[2] == "77.7% C" and row(tab, 3)[..3] == ["M dropped", "12", "40"]
+  count_missing_as(tab, 1, 40)
+  expect grades(tab)[2] == "78.5% C" and row(tab, 3)[..3] == ["M", "12 dropped", "40"]
+  expect tab.texts(css("#breakdown p"))[0] == "42 of 55 points, after dropping Cells"
+}
+
+test "ungraded, excused and unscored late work gets nothing from it" {
+  tab = open_small_class()
+  count_missing_as(tab, 2, 50)
+  expect grades(tab) == ["82.2% B", "69.8% D", "–"]
+  give(tab, 2, "M E 40 70L E")
+  give(tab, 1, "2 13 45 80 M")
+  expect grades(tab) == ["73.2% C", "69.8% D", "–"]
+  press_each(tab, "end l")
+  expect grades(tab)[0] == "82.2% B"
+}
+
+test "each category has its own percentage, which is there after a reload" {
+  tab = open_small_class()
+  count_missing_as(tab, 1, 40)
+  count_missing_as(tab, 2, 50)
+  give(tab, 3, "M M M M M")
+  tab.reload()
+  expect grades(tab)[2] == "46.0% F" and missing_percents(tab) == ["40", "50"]
+}
+
+test "missing work can only count as a whole percentage" {
+  tab = open_small_class()
+  tab.click("Weights and drops")
+  tab.type("Missing counts as in category 1", "50")
+  tab.type("Missing counts as in category 2", each("", "-1", "101", "12.5", "half"))
+  tab.click("Save")
+  tab.click("Cancel")
+  expect missing_percents(tab) == ["0", "0"] and tab.is_disabled("Undo")
+}
+
+test "on a phone, each field has room, and is under its heading" {
+  tab = open_tab("/")
+  tab.resize(each(320, 390), 740)
+  tab.click("Weights and drops")
+  expect not tab.overflows_horizontally(css("dialog"))
+  expect tab.bounding_box("Name of category 3").width > 150.0
+  field = tab.bounding_box("Missing counts as in category 3")
+  expect field.width > 44.0 and field.x == tab.bounding_box(css(".headings :last-child")).x
+  tab.type("Missing counts as in category 3", "50")
+  tab.click("Save")
+
+  // A phone's grid has only the letters.
+  expect grades(tab)[7] == "B-"
 }

@@ -1,5 +1,7 @@
 import test_tabs { BrowserTab, css }
-import ../helpers { comments, open_report, open_small_class, row, write_comment }
+import ../helpers {
+  comments, count_missing_as, give, grades, open_report, open_small_class, row, write_comment,
+}
 
 with test_tabs
 
@@ -54,6 +56,7 @@ test "a backup that breaks a rule is refused" {
     (`"id":6`, `"id":3`),  // A quiz and an exam
     (`"id":8`, `"id":3`),  // A student and a quiz
     (`"next_id":11`, `"next_id":10`),
+    (`"missing_percent":0`, `"missing_percent":101`),
     (`"name":"Cy"`, `"name":"Cy","comment":"` + "x".repeat(501) + `"`),
   )
   choose_file(tab, tab.downloads()[0].text().replace(sound, broken))
@@ -101,20 +104,49 @@ test "a comment is in a backup, and not in the spreadsheet" {
   expect tab.value("Comment") == "Much improved.\nEmail me <any time>."
 }
 
+fn open_older(tab: BrowserTab, class: Str, is_backup: Bool) {
+  if is_backup {
+    open_files(tab)
+    choose_file(tab, class)
+  } else {
+    tab.store(:local, "gradebook", `{"books":[` + class + `],"next_id":2}`)
+    tab.reload()
+  }
+}
+
 test "a class and a backup from before there were comments still open" {
   older = `{"id":1,"name":"Art","categories":[{"id":1,"name":"Work","weight":100.00,"drops":0,`
     + `"late_penalty":0,"assignments":[{"id":2,"name":"Sketch","possible":5.00}]}],`
     + `"students":[{"id":3,"name":"Di","marks":[[2,{"scored":4.00}]]}],`
     + `"scale":{"letters":[{"name":"A","cutoff":80.0}]},"next_id":4}`
   tab = open_small_class()
-  if each(true, false) {
-    tab.store(:local, "gradebook", `{"books":[` + older + `],"next_id":2}`)
-    tab.reload()
-  } else {
-    open_files(tab)
-    choose_file(tab, older)
-  }
-
+  open_older(tab, older, is_backup: each(false, true))
   open_report(tab, "Di")
   expect tab.texts(css(".course-grade b")) == ["80.0% A"] and comments(tab) == []
+}
+
+test "what missing work counts as is in the exported grades and in a backup, and the M stays" {
+  tab = open_small_class()
+  give(tab, 1, "2 13 45 80 M")
+  count_missing_as(tab, 2, 50)
+  open_files(tab)
+  for it in ["Download a spreadsheet", "Download a backup"] { tab.click(it) }
+  expect tab.downloads()[0].text().lines()[1] == "Ada,73.2,C,85.5,65.0,2,13,45,80,M,Cells"
+  choose_file(tab, tab.downloads()[1].body)
+  expect tab.is_visible("Biology (restored)") and grades(tab)[0] == "73.2% C"
+  tab.click("Weights and drops")
+  expect tab.value("Missing counts as in category 2") == "50"
+}
+
+test "missing work is still a zero in a class or a backup from before it could count for more" {
+  older = `{"id":1,"name":"Art","categories":[{"id":1,"name":"Work","weight":100.00,"drops":0,`
+    + `"late_penalty":10,"assignments":[{"id":2,"name":"Sketch","possible":5.00},`
+    + `{"id":3,"name":"Clay","possible":5.00}]}],`
+    + `"students":[{"id":4,"name":"Di","marks":[[2,{"scored":4.00}],[3,"missing"]]}],`
+    + `"scale":{"letters":[{"name":"A","cutoff":80.0}]},"next_id":5}`
+  tab = open_small_class()
+  open_older(tab, older, is_backup: each(false, true))
+  expect grades(tab) == ["40.0% F"]
+  tab.click("Weights and drops")
+  expect tab.value("Missing counts as in category 1") == "0"
 }

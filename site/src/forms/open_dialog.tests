@@ -6,19 +6,20 @@ with test_tabs
 
 type Form = categories | assignment | student | class | scale
 
-table Field    | form: Form  | label: Str                     | typed: Str {
-  category     | :categories | "Name of category 1"           | "Checks"
-  weight       | :categories | "Weight of category 1"         | "12.25"
-  other_weight | :categories | "Weight of category 2"         | "33.75"
-  drops        | :categories | "Scores to drop in category 1" | "2"
-  penalty      | :categories | "Late penalty in category 1"   | "25"
-  assignment   | :assignment | "Name"                         | "Plants"
-  possible     | :assignment | "Points possible"              | "7.25"
-  moved        | :assignment | "Category"                     | "2"
-  student      | :student    | "Name"                         | "Cyrus"
-  class        | :class      | "Name"                         | "Botany"
-  cutoff       | :scale      | "Lowest A"                     | "92.5"
-  other_cutoff | :scale      | "Lowest D"                     | "55.5"
+table Field    | form: Form  | label: Str                        | typed: Str {
+  category     | :categories | "Name of category 1"              | "Checks"
+  weight       | :categories | "Weight of category 1"            | "12.25"
+  other_weight | :categories | "Weight of category 2"            | "33.75"
+  drops        | :categories | "Scores to drop in category 1"    | "2"
+  penalty      | :categories | "Late penalty in category 1"      | "25"
+  missing      | :categories | "Missing counts as in category 1" | "50"
+  assignment   | :assignment | "Name"                            | "Plants"
+  possible     | :assignment | "Points possible"                 | "7.25"
+  moved        | :assignment | "Category"                        | "2"
+  student      | :student    | "Name"                            | "Cyrus"
+  class        | :class      | "Name"                            | "Botany"
+  cutoff       | :scale      | "Lowest A"                        | "92.5"
+  other_cutoff | :scale      | "Lowest D"                        | "55.5"
 }
 
 fn open(tab: BrowserTab, form: Form) {
