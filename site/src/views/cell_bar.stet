@@ -67,6 +67,8 @@ fn describe_mark(category: Category, work: Assignment, mark: Mark) -> Text {
   match mark {
     :ungraded => "Not graded yet. Type a score {out_of}, then Enter."
     :excused => "Excused, so it doesn't count."
+    :missing if mark.earned(category, work) is some(given) and given > 0 =>
+      "Missing, which counts as {short(given)} {out_of}."
     :missing => "Missing, which is 0 {out_of}."
     :scored(points) => "{short(points)} {out_of}."
     :late(none) => "Handed in late. It won't count until it has a score."

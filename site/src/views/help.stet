@@ -35,7 +35,11 @@ pub view Help() {
 }
 
 view Explanation() {
-  <p><b>"Missing work is a zero. "</b> "Excused and ungraded work is left out altogether."</p>
+  <p>
+    <b>"Missing work counts as a percentage of its points. "</b>
+    "Each category sets that, in Weights and drops. "
+    "Excused and ungraded work is left out altogether."
+  </p>
   <p>
     <b>"A category goes by points. "</b>
     "The course grade weighs the categories that have something graded, and is rounded to a tenth."

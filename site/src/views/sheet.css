@@ -75,6 +75,9 @@ thead :is(.student, .grade, .work) { border-bottom-color: var(--strong-rule) }
   overflow: hidden;
   text-overflow: ellipsis;
 }
+/* This has a line of its own, since a narrow category would cut it off the end of the first. */
+.band small { display: block; color: inherit; font-size: 0.7rem }
+.band div:has(small) { min-width: 10rem; padding-block: 0.15rem; line-height: 1.15; text-align: left }
 
 .work { height: 3.5rem; min-width: var(--work-width); max-width: var(--work-width); font-size: 0.75rem; font-weight: 500; line-height: 1.2; white-space: normal }
 .work button { display: grid; align-content: center; gap: 0; width: 100%; height: 3.4rem; padding: 0 0.2rem; border-radius: 0; text-align: center; cursor: pointer }

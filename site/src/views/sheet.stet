@@ -58,6 +58,9 @@ view Headings() {
               <b>"{category.name} "</b>
               "{short(category.weight)}%"
               if category.drops > 0 { " · drop {category.drops}" }
+              if category.missing_percent > 0 {
+                <small>" Missing counts as {category.missing_percent}%"</small>
+              }
             </span>
           </div>
         </th>

@@ -1,5 +1,7 @@
 import test_tabs { css, open_tab }
-import ../helpers { grades, names, open_small_class, press_each, row }
+import ../helpers {
+  cell_at, count_missing_as, give, grades, names, open_small_class, press_each, row,
+}
 
 with test_tabs
 
@@ -43,4 +45,49 @@ test "the cursor is scrolled clear of the frozen edges" {
   for _ in 0..12 { press_each(tab, "up left") }
   (cell, corner) = (tab.bounding_box(css(".mark.current")), tab.bounding_box(css("thead .grade")))
   expect cell.x >= corner.x + corner.width and cell.y >= corner.y + corner.height
+}
+
+test "a category's heading says what missing work counts as, unless that's 0" {
+  tab = open_small_class()
+  count_missing_as(tab, 2, 50)
+  expect tab.texts(css(".band")) == ["Quizzes 40% · drop 1", "Exams 60% Missing counts as 50%"]
+  count_missing_as(tab, 1, 1)
+  count_missing_as(tab, 2, 0)
+  expect tab.texts(css(".band")) == ["Quizzes 40% · drop 1 Missing counts as 1%", "Exams 60%"]
+}
+
+test "a narrow category's heading has room to say so, and still clears the cursor" {
+  tab = open_tab("/")
+  tab.resize(1000, 500)
+  count_missing_as(tab, 4, 100)
+  tab.press("ctrl+end")
+  expect not tab.overflows_horizontally(css(".band:last-child span"))
+  for _ in 0..12 { tab.press("up") }
+  corner = tab.bounding_box(css("thead .grade"))
+  expect tab.bounding_box(css(".mark.current")).y >= corner.y + corner.height
+}
+
+test "the line under the grid gives the points that an M counts as, and it's still copied as M" {
+  tab = open_small_class()
+  give(tab, 1, "2 13 45 80 M")
+  count_missing_as(tab, 2, 50)
+  tab.click(cell_at(1, 5))
+  expect tab.texts(css("#cell-note span")) == ["Missing, which counts as 50 out of 100."]
+  tab.press("ctrl+c")
+  expect tab.copied() == "M\r\n"
+  count_missing_as(tab, 2, 33)
+  tab.click("Edit Final")
+  tab.type("Points possible", "7.5")
+  tab.click("Save")
+  expect tab.texts(css("#cell-note span")) == ["Missing, which counts as 2.48 out of 7.5."]
+  tab.click(cell_at(2, 1))
+  expect tab.texts(css("#cell-note span")) == ["Missing, which is 0 out of 5. It's dropped."]
+}
+
+test "the help doesn't call missing work a zero" {
+  tab = open_small_class()
+  count_missing_as(tab, 2, 50)
+  tab.click("Help")
+  expect tab.has_text(css("dialog"), "Missing work counts as a percentage of its points.")
+  expect not tab.has_text(css("dialog"), "zero")
 }
