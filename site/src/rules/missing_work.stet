@@ -46,6 +46,20 @@ pub fn has_weight(categories: [Category], student: Student) -> Bool {
   )
 }
 
+// Whether any missing work counts for more than zero, even if it's dropped or has no weight.
+pub fn has_credit(categories: [Category], student: Student) -> Bool {
+  claim result == any category in categories {
+    any work in category.assignments {
+      mark = student.mark(work.id)
+      mark is :missing and mark.earned(category, work) != 0
+    }
+  }
+
+  categories.any(
+    it => it.missing_percent > 0 and it.assignments.any(work => student.mark(work.id) is :missing)
+  )
+}
+
 // That includes work that's dropped, or has no weight.
 pub fn missing(categories: [Category], student: Student) -> List<Assignment> {
   claim every work in result { is_missing(categories, student, work) }

@@ -9,10 +9,16 @@ import ./cautions { LeftOut }
 import ./figures { LetterBadge }
 
 // What an answer does with the missing work.
-table Missing | label: Str                          | scored: Str {
-  has_none    | ""                                  | "remaining"
-  at_zero     | "With missing work left at zero:"   | "remaining"
-  handed_in   | "With missing work handed in late:" | "missing and remaining"
+table Missing | label: Str                         | scored: Str {
+  has_none    | ""                                 | "remaining"
+  at_zero     | "With missing work left at zero"   | "remaining"
+  with_credit | "With missing work not handed in"  | "remaining"
+  handed_in   | "With missing work handed in late" | "missing and remaining"
+}
+
+fn left_as_it_is(categories: [Category], student: Student) -> Missing {
+  if not missing_work.has_weight(categories, student) { return :has_none }
+  if missing_work.has_credit(categories, student) { :with_credit } else { :at_zero }
 }
 
 pub view Goal(
@@ -30,13 +36,13 @@ pub view Goal(
   }
 
   is_partial = not outlook.left_out(categories).is_empty()
-  missing: Missing = if missing_work.has_weight(categories, student) { :at_zero } else { :has_none }
+  missing = left_as_it_is(categories, student)
 
   <section class="goal" ...>
     match (ahead, scale.next(grade), scale.reached(grade)) {
       (none, _, _) => {
-        if missing == :at_zero {
-          <p>"With missing work left at zero, nothing that counts is waiting for a score."</p>
+        if missing != :has_none {
+          <p>"{missing.label}, nothing that counts is waiting for a score."</p>
         } else if is_partial {
           <p>"Nothing that counts is waiting for a score yet."</p>
         } else {
@@ -68,7 +74,7 @@ pub view Goal(
 // A forecast is partial if it leaves out a category, and then it mustn't sound final.
 view Target(verb: Str, letter: Letter, ahead: Outlook, missing: Missing, is_partial: Bool) {
   <h3>"To {verb} " <LetterBadge name={letter.name}/> <small>" at {letter.cutoff}%"</small></h3>
-  if missing != :has_none { <p>{missing.label}</p> }
+  if missing != :has_none { <p>"{missing.label}:"</p> }
   if ahead.needed(letter.cutoff) is some(score) {
     <Needed score={score} ahead={ahead} missing={missing} is_partial={is_partial}/>
   } else {

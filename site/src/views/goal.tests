@@ -1,6 +1,7 @@
 import test_tabs { BrowserTab, css }
 import ../helpers {
-  add_labs, cell_at, change_setting, enroll, give, grades, open_class, open_small_class, press_each,
+  add_labs, cell_at, change_setting, count_missing_as, enroll, give, grades, open_class,
+  open_small_class, press_each,
 }
 import ../rules/book { Book }
 import ../rules/course { Category }
@@ -11,6 +12,7 @@ with test_tabs
 fn goal(tab: BrowserTab) -> List<Text> { tab.texts(css("#goal h3, #goal p, #goal li")) }
 
 const at_zero = "With missing work left at zero:"
+const not_handed_in = "With missing work not handed in:"
 const handed_in = "With missing work handed in late:"
 const only_missing = "With missing work left at zero, nothing that counts is waiting for a score."
 
@@ -290,4 +292,48 @@ test "missing work that has no weight brings no second score needed" {
     "Final 77/100",
     "Keeping the D takes 57%.",
   ]
+}
+
+test "missing work that counts for something isn't said to be left at zero" {
+  tab = open_small_class()
+  give(tab, 3, "M 12 40 80")
+  count_missing_as(tab, 1, 40)
+  expect goal(tab)[..4]
+    == ["To reach B at 80.0%", not_handed_in, "85% on the last assignment", "Final 85/100"]
+  give(tab, 3, "M 12 40 80 85")
+  expect grades(tab)[2] == "80.0% B"
+  give(tab, 3, "M 12 40 80 84")
+  expect grades(tab)[2] == "79.7% C"
+}
+
+test "the second score needed takes the place of what the M counted as" {
+  tab = open_small_class()
+  give(tab, 1, "2 13 45 80 M")
+  count_missing_as(tab, 2, 50)
+  expect goal(tab) == [
+    "With missing work not handed in, nothing that counts is waiting for a score.",
+    "To reach B at 80.0%",
+    handed_in,
+    "81% on the missing assignment",
+    "Final 81/100",
+  ]
+  press_each(tab, "end 8 1 l tab")
+  expect grades(tab)[0] == "80.1% B"
+  press_each(tab, "8 0 l tab")
+  expect grades(tab)[0] == "79.8% C"
+}
+
+test "the label goes by the student's own Ms, even those that are dropped or have no weight" {
+  tab = open_small_class()
+  count_missing_as(tab, 2, 50)
+  tab.click(css("th", text: "Ben"))
+  expect goal(tab)[..3] == ["To reach C at 70.0%", at_zero, "64% on the last assignment"]
+  give(tab, 2, "M E 40 M")
+  expect goal(tab)[1] == not_handed_in
+  count_missing_as(tab, 2, 0)
+  expect goal(tab)[1] == at_zero
+  count_missing_as(tab, 1, 1)
+  expect goal(tab)[1] == not_handed_in
+  change_setting(tab, "Weight of category 1", "0")
+  expect goal(tab)[1] == not_handed_in
 }

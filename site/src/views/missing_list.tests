@@ -1,5 +1,7 @@
 import test_tabs { BrowserTab, css }
-import ../helpers { add_labs, change_setting, give, grades, open_small_class, row }
+import ../helpers {
+  add_labs, change_setting, count_missing_as, give, grades, open_small_class, row,
+}
 
 with test_tabs
 
@@ -60,4 +62,17 @@ test "the list names a category that it leaves out" {
   tab.press("up")
   expect tab.texts(css(".missing-list p"))
     == ["Labs (25%) has no assignments yet, so it's left out."]
+}
+
+test "work that counts for something is still listed, even if handing it in would cost" {
+  tab = open_small_class()
+  give(tab, 1, "2 13 45 80 M")
+  count_missing_as(tab, 2, 50)
+  expect grades(tab)[0] == "73.2% C" and listed(tab) == ["Final 85.2% B"]
+  change_setting(tab, "Late penalty in category 2", "50")
+  expect listed(tab) == ["Final wouldn't change the grade 73.2% C"]
+  change_setting(tab, "Late penalty in category 2", "70")
+  expect grades(tab)[0] == "73.2% C" and listed(tab) == ["Final would lower the grade 67.2% D"]
+  give(tab, 1, "2 13 45 80 100L")
+  expect grades(tab)[0] == "67.2% D"
 }
