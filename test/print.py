@@ -61,6 +61,18 @@ class Tab:
             assert time.time() < deadline, f"there aren't {count} of {selector}"
             time.sleep(0.1)
 
+    def count_missing_as(self, percent, categories):
+        self.wait_for("#sheet")
+        self.run("""[...document.querySelectorAll('header button')]
+            .find(it => it.textContent.includes('Weights and drops')).click()""")
+        self.wait_for("dialog form")
+        for number in categories:
+            label = f"Missing counts as in category {number}"
+            self.run(f"document.querySelector('[aria-label=\"{label}\"]').select()")
+            self.call("Input.insertText", text=str(percent))
+        self.run("document.querySelector('dialog form').requestSubmit()")
+        self.wait_for(".band small", len(categories))
+
     def preview_everyone(self, students):
         """Returns the names in the grid."""
         self.wait_for("#sheet tbody tr", students)
@@ -145,6 +157,18 @@ def check_the_sample(tab):
             assert found_in(page, texts) == texts, page
 
 
+def check_the_sample_with_half_marks(tab, categories):
+    tab.call("Page.navigate", url=tab.run("location.href"))
+    tab.wait_for(".report", 0)
+    tab.count_missing_as(50, categories)
+    names = tab.preview_everyone(20)
+    for paper in LETTER, A4:
+        pages = print_pages(tab, paper)
+        assert [found_in(page, names) for page in pages] == [[name] for name in names], pages
+        texts = ["82.7% B-", "65 of 100 points", "counts as 30.", "Fruit flies 88.7% B+"]
+        assert found_in(pages[7], texts + ["zero"]) == texts, pages[7]
+
+
 def check_long_reports(tab, count):
     works = [{"id": 100 + at, "name": f"Work {at:03}", "possible": 20} for at in range(100)]
     categories = [
@@ -182,6 +206,8 @@ def main():
             tab.call("Emulation.setEmulatedMedia", features=[dark])
             tab.call("Page.navigate", url=f"http://127.0.0.1:{server.server_port}/")
             check_the_sample(tab)
+            check_the_sample_with_half_marks(tab, categories=[3])
+            check_the_sample_with_half_marks(tab, categories=[1, 2, 3, 4])
             check_long_reports(tab, int(os.environ.get("STUDENTS", 5)))
         finally:
             tab.close()

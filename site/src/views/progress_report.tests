@@ -1,5 +1,8 @@
 import test_tabs { BrowserTab, css, open_blank_tab, open_tab, wait }
-import ../helpers { add_labs, change_setting, give, open_report, open_small_class, write_comment }
+import ../helpers {
+  add_labs, change_setting, choose_reports, count_missing_as, give, open_report, open_small_class,
+  reported, write_comment,
+}
 
 with test_tabs
 
@@ -105,4 +108,44 @@ test "a report stays the same whatever becomes of the other students" {
   )
   give(other, 1, "5")
   expect tab.screen() != before
+}
+
+test "a report says what missing work counts as, and doesn't call it a zero" {
+  tab = open_small_class()
+  give(tab, 1, "2 13 45 80 M")
+  count_missing_as(tab, 2, 50)
+  open_report(tab, "Ada")
+  expect rows(tab)[0] == "Quizzes (weight 40%, 1 drop allowed) 47 of 55 points, 85.5%"
+  expect rows(tab)[4..] == [
+    "Exams (weight 60%, no drops allowed, missing work counts as 50%) 130 of 200 points, 65.0%",
+    "Midterm 80 100",
+    "Final 50 100 Missing, which counts as 50.",
+  ]
+  expect tab.texts(css(".course-grade b")) == ["73.2% C"]
+  expect forecasts(tab) == ["Final 85.2% B", "To reach B at 80.0%", "81%"]
+  expect not tab.has_text(css(".report"), "zero")
+  choose_reports(tab, "Those with missing work")
+  expect reported(tab) == ["Ada", "Ben"]
+  count_missing_as(open_tab("/"), 2, 0)
+  expect tab.texts(css(".method")).all(it => it.contains("Missing work is a zero"))
+}
+
+test "each M on a report goes by its own category, and doesn't count if it's dropped" {
+  tab = open_small_class()
+  give(tab, 2, "M E 40 M")
+  count_missing_as(tab, 1, 33)
+  open_report(tab, "Ben")
+  expect rows(tab)[1]
+    == "Pop 1.65 5 Missing, which would count as 1.65. Dropped, so it doesn't count."
+  expect rows(tab)[5] == "Midterm 0 100 Missing."
+}
+
+test "in the sample, half marks for a missing lab take Zoë to a B-" {
+  tab = open_tab("/")
+  count_missing_as(tab, 3, 50)
+  open_report(tab, "Zoë Fontaine")
+  expect tab.texts(css(".course-grade b")) == ["82.7% B-"]
+  expect rows(tab)
+    .has("Labs (weight 25%, no drops allowed, missing work counts as 50%) 65 of 100 points, 65.0%")
+  expect forecasts(tab)[0] == "Fruit flies 88.7% B+"
 }

@@ -32,11 +32,11 @@ pub view ReportScores(report: Progress) {
             <tr>
               <th scope="row">{work.name}</th>
               <td class="number">
-                {mark.points().map(short) else if mark is :missing { "0" } else { "–" }}
+                {(mark.points() else mark.earned(category, work)).map(short) else "–"}
               </td>
               <td class="number">{short(work.possible)}</td>
               <td>
-                {describe_mark(category, work, mark)}
+                {describe_mark(category, work, mark, dropped.has(work))}
                 if dropped.has(work) { " Dropped, so it doesn't count." }
               </td>
             </tr>
@@ -47,7 +47,12 @@ pub view ReportScores(report: Progress) {
     <p class="method">
       "A category's percentage is its points earned out of its points possible. "
       "Where it allows drops, the scores whose removal helps the most are dropped. "
-      "Missing work is a zero unless it's dropped, but excused and ungraded work never is. "
+      if report.categories.all(it => it.missing_percent == 0) {
+        "Missing work is a zero unless it's dropped, but excused and ungraded work never is. "
+      } else {
+        "Missing work counts as the score shown unless it's dropped, "
+        "but excused and ungraded work is left out. "
+      }
       "The course grade averages the categories that count, with their weights scaled to make 100%."
     </p>
   </div>
@@ -55,7 +60,9 @@ pub view ReportScores(report: Progress) {
 
 fn describe_settings(category: Category) -> Text {
   drops = if category.drops == 0 { "no drops" } else { category.drops.with_noun("drop", "drops") }
-  "(weight {short(category.weight)}%, {drops} allowed)"
+  var text = "weight {short(category.weight)}%, {drops} allowed"
+  if category.missing_percent > 0 { text += ", missing work counts as {category.missing_percent}%" }
+  "({text})"
 }
 
 fn describe_grade(category: Category, grade: CategoryGrade) -> Text {
@@ -71,12 +78,14 @@ fn describe_grade(category: Category, grade: CategoryGrade) -> Text {
   }
 }
 
-fn describe_mark(category: Category, work: Assignment, mark: Mark) -> Text {
+fn describe_mark(category: Category, work: Assignment, mark: Mark, is_dropped: Bool) -> Text {
   penalty = category.late_penalty
   match mark {
     :scored(_) => ""
     :ungraded => "Not graded yet."
     :excused => "Excused, so it doesn't count."
+    :missing if mark.earned(category, work) is some(given) and given > 0 =>
+      "Missing, which {if is_dropped { "would count" } else { "counts" }} as {short(given)}."
     :missing => "Missing."
     :late(none) => "Late, and not graded yet."
     :late(some(points)) if mark.earned(category, work) is some(left) and left < points =>
