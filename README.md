@@ -141,7 +141,7 @@ Everything else is only tested: reading what's typed or pasted, the keys, the fo
 - L on one cell of missing or excused work says that it has now been handed in, so missing work is left out until it's scored. L again leaves it on time and ungraded, and doesn't bring back the M or the E. Undo does.
 - Weights are scaled to make 100%, among the categories that have something graded for that student.
 - A category's grade is rounded up to a billionth, and the course grade to the nearest tenth of a percent. The letter goes by what's shown, so 89.95% is 90.0%.
-- Points go up to 10,000, with two decimals.
+- Points go up to 10,000, with two decimals. They're typed with no comma for thousands, since "1,000" could be either of two numbers.
 - The remaining work is whatever has been added and is still ungraded. The score needed is the same percentage on each of those, and allows for the drops that it would change.
 - The second score needed is before the late penalty, as it would be typed. The slider leaves missing work as it is.
 - The preview always opens on the selected student. If another tab removes that student it shows nobody, and if it deletes the class the preview closes. Brief messages are hidden meanwhile, since they can name a student.

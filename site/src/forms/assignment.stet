@@ -1,7 +1,7 @@
 // Adding, changing and deleting an assignment.
 import widgets/toasts
 import ../rules/course { Assignment }
-import ../rules/numbers { Possible }
+import ../rules/numbers { Amount, Possible }
 import ../state/cursor
 import ../state/dialogs
 import ../state/gradebook
@@ -9,10 +9,16 @@ import ./follow { Follow }
 import ./form_dialog { FormDialog }
 import ./losing_marks { Loss, may_lose_marks }
 
+// It's a float, since a field that's tied to a Possible would show 5 as "5.00".
+type TypedPossible = F64
+  where exact(it) is not none, "Enter from 0.01 to 10000 points, with up to two decimals."
+
+fn exact(typed: F64) -> Possible? { Possible.of(try Amount.read("{typed}")) }
+
 // With no `existing` assignment, it adds one. That starts out like the one at the cursor.
 pub view AssignmentForm(existing: Assignment?) {
   var name = existing?.name else ""
-  var possible: Possible? = (existing else cursor.work)?.possible else 10
+  var possible: TypedPossible? = F64((existing else cursor.work)?.possible else 10)
   var category_id: Int? = category_like(existing else cursor.work)
   var is_deleting = false
 
@@ -23,7 +29,8 @@ pub view AssignmentForm(existing: Assignment?) {
   }
 
   fn save() {
-    (some(points), some(category)) = (@possible, @category_id) else return
+    (some(typed), some(category)) = (@possible, @category_id) else return
+    points = exact(typed) else never
     var id = existing?.id
     gradebook.change(book => {
       if id is some(known) {
@@ -78,7 +85,7 @@ pub view AssignmentForm(existing: Assignment?) {
     </label>
     if existing is some(work) {
       <Follow field={edit @name} saved={work.name}/>
-      <Follow field={edit @possible} saved={some(work.possible)}/>
+      <Follow field={edit @possible} saved={some(F64(work.possible))}/>
       <Follow field={edit @category_id} saved={category_like(work)}/>
     }
   </FormDialog>

@@ -1,4 +1,4 @@
-import test_tabs { BrowserTab, css }
+import test_tabs { BrowserTab, css, open_blank_tab }
 import ../helpers { grades, open_small_class, press_each, row }
 
 with test_tabs
@@ -66,4 +66,43 @@ test "deleting an assignment asks first, unless it has no marks" {
   tab.click("Edit Final")
   tab.click("Delete")
   expect headings(tab) == ["Pop", "Cells", "Genes", "Midterm"] and tab.count(css("dialog")) == 0
+}
+
+test "points are shown without needless zeros" {
+  (typed, shown) = each(("7.50", "7.5"), ("0.01", "0.01"), ("100.0", "100"), ("10000", "10000"))
+  tab = open_small_class()
+  tab.click("Edit Pop")
+  expect tab.value("Points possible") == "5"
+  tab.type("Points possible", typed)
+  tab.click("Save")
+  expect tab.texts(css(".work small"))[0] == "/{shown}"
+  tab.click(each("Edit Pop", "Add assignment"))
+  expect tab.value("Points possible") == shown
+}
+
+test "points that are too many, too fine or could be misread aren't saved" {
+  tab = open_small_class()
+  tab.click("Edit Pop")
+  tab.type("Points possible", each("7.555", "1,000", "1,5", "10000.01"))
+  tab.click("Save")
+  expect tab.is_visible("Edit assignment") and tab.texts(css(".work small"))[0] == "/5"
+}
+
+test "points may have the decimal mark of the teacher's language" {
+  tab = open_blank_tab()
+  tab.set_language("fr")
+  tab.visit("/")
+  tab.click("Edit Cells")
+  tab.type("Points possible", "7,500")
+  tab.click("Save")
+  expect tab.is_visible("Edit assignment")
+  tab.type("Points possible", "7,5")
+  tab.click("Save")
+  expect tab.texts(css(".work small"))[1] == "/7.5"
+}
+
+test "every number of points comes back from its field exactly" {
+  for units in 1..=1_000_000 {
+    expect exact(F64(Amount.units(units))) == Amount.units(units)
+  }
 }
