@@ -1,4 +1,5 @@
 import ./helpers { category, student }
+import ./marks { Mark }
 
 test "a category goes by points, and the course by weights" {
   course = [category(25, [10, 40]), category(75, [100], first_id: 2)]
@@ -18,6 +19,12 @@ test "missing work can count for more, and no other mark gets anything from that
   expect report(course, student([:scored(8), :missing])).percent == 65
   expect report(course, student([:scored(8), each(:excused, :ungraded, :late(none))])).percent == 80
   expect report(course, student([:scored(8), each(:scored(0), :late(0))])).percent == 40
+}
+
+test "a score takes the place of what the M counted as, even if it's less" {
+  course = [category(100, [10], late_penalty: 20, missing_percent: 50)]
+  marks: List<Mark> = [:missing, :scored(3), :scored(5), :late(5), :late(6.25)]
+  expect marks.map(it => report(course, student([it])).percent) == [50, 30, 50, 40, 50]
 }
 
 test "missing work is dropped only when that helps" {

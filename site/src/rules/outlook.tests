@@ -73,3 +73,10 @@ test "a safe letter survives every kind of mark on the remaining work" {
     }
   }
 }
+
+test "the score needed is a real score, though an M would count for more" {
+  course = [category(100, [10, 10], missing_percent: 50)]
+  expect needed(course, [:scored(10)], 60) == 20
+  expect grade(course, [:scored(10), :scored(1.9)]) == 59.5
+  expect grade(course, [:scored(10), :missing]) == 75
+}

@@ -1,4 +1,5 @@
 // The rules in SPEC.md, each proved of `report`, which gives every grade that the page shows.
+import ./book
 import ./course { Assignment, Category, Student }
 import ./drops { Score }
 import ./grading { CategoryGrade, CourseGrade, Report, report }
@@ -12,10 +13,15 @@ part proofs/promises
 part proofs/score_needed
 
 // A score is raised by giving it more points, by forgiving its lateness, or by giving missing work
-// any score at all.
-spec fn is_same_or_raised(before: Mark, after: Mark) -> Bool {
+// a score that's worth at least what it counted as. Where that's zero, any score is.
+spec fn is_same_or_raised(category: Category, work: Assignment, before: Mark, after: Mark) -> Bool {
+  claim if category.missing_percent == 0 and before is :missing and after.points() is not none {
+    result
+  }
+
   match (before, after) {
-    (:missing, :scored(_) | :late(some(_))) => true
+    (:missing, :scored(_) | :late(some(_))) =>
+      (before.earned(category, work) else 0) <= (after.earned(category, work) else 0)
     (:scored(was), :scored(now)) => was <= now
     (:late(some(was)), :scored(now) | :late(some(now))) => was <= now
     else => before == after
@@ -31,7 +37,11 @@ pub proof fn raising_scores_never_lowers_the_grade(
   before: Student,
   after: Student,
 ) {
-  require every id: Int { is_same_or_raised(before.mark(id), after.mark(id)) }
+  require every category in categories {
+    every work in category.assignments {
+      is_same_or_raised(category, work, before.mark(work.id), after.mark(work.id))
+    }
+  }
 
   spec was = report(categories, before)
   spec now = report(categories, after)
@@ -92,6 +102,99 @@ pub proof fn drops_are_limited_and_leave_a_score(
   claim if graded > 0 { dropped < graded }
 }
 
+// These are about what missing work counts as.
+
+// Where the setting is 0, this says that an M is a zero.
+pub proof fn missing_work_counts_like_its_percentage_typed_in(
+  categories: [Category],
+  student: Student,
+  typed: Student,
+) {
+  require every category in categories {
+    every work in category.assignments {
+      if student.mark(work.id) is :missing {
+        typed.mark(work.id) is :scored(points)
+          and points.units == (work.possible.units * category.missing_percent).ceil_div(100)
+      } else {
+        typed.mark(work.id) == student.mark(work.id)
+      }
+    }
+  }
+
+  spec with_m = report(categories, student)
+  spec with_score = report(categories, typed)
+  claim with_m.percent == with_score.percent
+
+  // That's each category's points, grade and drops.
+  claim every category in categories {
+    grading.grade_category(category, student) == grading.grade_category(category, typed)
+  } by {
+    earning_the_same_gives_the_same_scores(category, student, typed)
+  }
+
+  prove every category in categories {
+    grading.scores_in(category, student) == grading.scores_in(category, typed)
+  } by {
+    earning_the_same_gives_the_same_scores(category, student, typed)
+  }
+
+  no_worse_is_no_lower(categories, student, with_m, categories, typed, with_score)
+  no_worse_is_no_lower(categories, typed, with_score, categories, student, with_m)
+}
+
+spec fn differ_only_in_the_setting(before: [Category], after: [Category]) -> Bool {
+  before.size == after.size and every at, was in before {
+    after[at] == Category { ..was, missing_percent: after[at].missing_percent }
+  }
+}
+
+pub proof fn raising_the_setting_never_lowers_the_grade(
+  before: [Category],
+  after: [Category],
+  student: Student,
+) {
+  require differ_only_in_the_setting(before, after)
+  require every at, category in before { category.missing_percent <= after[at].missing_percent }
+
+  spec was = report(before, student)
+  spec now = report(after, student)
+  claim is_no_lower(was.percent, now.percent)
+
+  prove every at, category in before { is_no_worse(category, student, after[at], student) } by {
+    another_setting_is_no_worse(category, after[at], student)
+  }
+
+  no_worse_is_no_lower(before, student, was, after, student, now)
+}
+
+// So excused, ungraded and scored work gets nothing from it.
+pub proof fn the_setting_changes_nothing_without_an_m(
+  before: [Category],
+  after: [Category],
+  student: Student,
+) {
+  require differ_only_in_the_setting(before, after)
+  require every at, category in before {
+    category.missing_percent == after[at].missing_percent
+      or every work in category.assignments { student.mark(work.id) is not :missing }
+  }
+
+  spec was = report(before, student)
+  spec now = report(after, student)
+  claim was.percent == now.percent
+
+  prove every at, category in before {
+    is_no_worse(category, student, after[at], student)
+      and is_no_worse(after[at], student, category, student)
+  } by {
+    another_setting_is_no_worse(category, after[at], student)
+    another_setting_is_no_worse(after[at], category, student)
+  }
+
+  no_worse_is_no_lower(before, student, was, after, student, now)
+  no_worse_is_no_lower(after, student, now, before, student, was)
+}
+
 // These are about the score needed. Each compares what a student is told now with the grade that
 // they get later, and none relies on how outlook.stet finds the remaining work or fills it in.
 
@@ -121,7 +224,7 @@ pub proof fn the_score_needed_is_enough(
       if awaits_a_score(now.mark(work.id)) {
         gets_at_least(score, work, now.mark(work.id), later.mark(work.id))
       } else {
-        is_same_or_raised(now.mark(work.id), later.mark(work.id))
+        is_same_or_raised(category, work, now.mark(work.id), later.mark(work.id))
       }
     }
   }
@@ -147,7 +250,8 @@ pub proof fn a_safe_letter_is_safe(
   require outlook.outlook(categories, now) == ahead and ahead.needed(cutoff) == 0
   require every category in categories {
     category.weight == 0 or every work in category.assignments {
-      awaits_a_score(now.mark(work.id)) or is_same_or_raised(now.mark(work.id), later.mark(work.id))
+      awaits_a_score(now.mark(work.id))
+        or is_same_or_raised(category, work, now.mark(work.id), later.mark(work.id))
     }
   }
 
@@ -158,13 +262,29 @@ pub proof fn a_safe_letter_is_safe(
   projection_is_a_floor(categories, now, ahead.remaining, 0, ahead.grades[0], later, final)
 }
 
-// The work gets at most that percentage of its points, and is still late if it was.
-spec fn gets_at_most(score: Int, work: Assignment, now: Mark, later: Mark) -> Bool {
+// The work gets at most that percentage of its points, and is still late if it was. It may go
+// missing, unless an M would count for more than that.
+spec fn gets_at_most(
+  score: Int,
+  category: Category,
+  work: Assignment,
+  now: Mark,
+  later: Mark,
+) -> Bool {
   match later {
     :scored(points) => now is not :late(_) and points.units * 100 <= score * work.possible.units
     :late(some(points)) => points.units * 100 <= score * work.possible.units
-    else => later is :missing
+    :missing => category.missing_percent * 100
+      <= score * if now is :late(_) { 100 - category.late_penalty } else { 100 }
+    else => false
   }
+}
+
+// An M that isn't a zero goes by its assignment's points, so no two may share an id. In a Book,
+// none do.
+spec fn has_one_worth_for_each_m(categories: [Category]) -> Bool {
+  book.assignments_differ(categories)
+    or every category in categories { category.missing_percent == 0 }
 }
 
 // Scoring a whole percent less than what's shown, or worse, on every assignment falls short. So do
@@ -179,10 +299,11 @@ pub proof fn less_than_the_score_needed_falls_short(
 ) {
   require outlook.outlook(categories, now) == ahead
   require if ahead.needed(cutoff) is some(needed) { score < needed }
+  require has_one_worth_for_each_m(categories)
   require every category in categories {
     category.weight == 0 or every work in category.assignments {
       if awaits_a_score(now.mark(work.id)) {
-        gets_at_most(score, work, now.mark(work.id), later.mark(work.id))
+        gets_at_most(score, category, work, now.mark(work.id), later.mark(work.id))
       } else {
         later.mark(work.id) == now.mark(work.id)
       }
@@ -224,7 +345,11 @@ pub proof fn one_assignment_is_worth_what_is_listed(
     final.percent == listed[at].grade
   }
 
-  claim if every id: Int { is_same_or_raised(mark_after(work, now, id), later.mark(id)) } {
+  claim if every category in categories {
+    every it in category.assignments {
+      is_same_or_raised(category, it, mark_after(work, now, it.id), later.mark(it.id))
+    }
+  } {
     is_no_lower(listed[at].grade, final.percent)
   }
 
@@ -254,7 +379,7 @@ pub proof fn all_together_are_worth_what_is_listed(
 
   claim if every category in categories {
     every work in category.assignments {
-      is_same_or_raised(made_up(work, now), later.mark(work.id))
+      is_same_or_raised(category, work, made_up(work, now), later.mark(work.id))
     }
   } {
     is_no_lower(listed, final.percent)
@@ -292,7 +417,7 @@ pub proof fn the_second_score_needed_is_enough(
       match now.mark(work.id) {
         :missing | :late(none) => gets_at_least(score, work, :late(none), later.mark(work.id))
         :ungraded => gets_at_least(score, work, :ungraded, later.mark(work.id))
-        else => is_same_or_raised(now.mark(work.id), later.mark(work.id))
+        else => is_same_or_raised(category, work, now.mark(work.id), later.mark(work.id))
       }
     }
   }
@@ -315,11 +440,13 @@ pub proof fn less_than_the_second_score_falls_short(
 ) {
   require missing_work.outlook_if_handed_in(categories, now) == ahead
   require if ahead.needed(cutoff) is some(needed) { score < needed }
+  require has_one_worth_for_each_m(categories)
   require every category in categories {
     category.weight == 0 or every work in category.assignments {
       match now.mark(work.id) {
-        :missing | :late(none) => gets_at_most(score, work, :late(none), later.mark(work.id))
-        :ungraded => gets_at_most(score, work, :ungraded, later.mark(work.id))
+        :missing | :late(none) =>
+          gets_at_most(score, category, work, :late(none), later.mark(work.id))
+        :ungraded => gets_at_most(score, category, work, :ungraded, later.mark(work.id))
         else => later.mark(work.id) == now.mark(work.id)
       }
     }

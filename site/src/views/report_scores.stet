@@ -61,7 +61,10 @@ pub view ReportScores(report: Progress) {
 fn describe_settings(category: Category) -> Text {
   drops = if category.drops == 0 { "no drops" } else { category.drops.with_noun("drop", "drops") }
   var text = "weight {short(category.weight)}%, {drops} allowed"
-  if category.missing_percent > 0 { text += ", missing work counts as {category.missing_percent}%" }
+  if category.missing_percent > 0 {
+    text += ", missing work counts as {category.missing_percent}%"
+  }
+
   "({text})"
 }
 

@@ -18,13 +18,44 @@ spec fn is_no_worse(a: Category, before: Student, b: Category, after: Student) -
 }
 
 proof fn raising_is_no_worse(category: Category, before: Student, after: Student) {
-  require every id: Int { is_same_or_raised(before.mark(id), after.mark(id)) }
+  require every work in category.assignments {
+    is_same_or_raised(category, work, before.mark(work.id), after.mark(work.id))
+  }
+
   claim is_no_worse(category, before, category, after)
 
   filter_same(
     category.assignments,
     work => grading.counts(category, before, work),
     work => grading.counts(category, after, work),
+  )
+}
+
+proof fn another_setting_is_no_worse(a: Category, b: Category, student: Student) {
+  require b == Category { ..a, missing_percent: b.missing_percent }
+  require a.missing_percent <= b.missing_percent
+    or every work in a.assignments { student.mark(work.id) is not :missing }
+  claim is_no_worse(a, student, b, student)
+
+  filter_same(
+    a.assignments,
+    work => grading.counts(a, student, work),
+    work => grading.counts(b, student, work),
+  )
+}
+
+proof fn earning_the_same_gives_the_same_scores(category: Category, one: Student, other: Student) {
+  require every work in category.assignments {
+    one.mark(work.id).earned(category, work) == other.mark(work.id).earned(category, work)
+  }
+
+  claim identical(grading.graded_work(category, one), grading.graded_work(category, other))
+  claim identical(grading.scores_in(category, one), grading.scores_in(category, other))
+
+  filter_same(
+    category.assignments,
+    work => grading.counts(category, one, work),
+    work => grading.counts(category, other, work),
   )
 }
 
