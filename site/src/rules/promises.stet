@@ -188,7 +188,6 @@ pub proof fn the_setting_changes_nothing_without_an_m(
       and is_no_worse(after[at], student, category, student)
   } by {
     another_setting_is_no_worse(category, after[at], student)
-    another_setting_is_no_worse(after[at], category, student)
   }
 
   no_worse_is_no_lower(before, student, was, after, student, now)
