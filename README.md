@@ -58,19 +58,29 @@ It opens on a sample class, so just start typing. **New class** starts your own.
 | / | Finds a student, an assignment or a command |
 | ? | Shows the help |
 
-Dropped scores are struck through. The panel beside the grid shows the selected student's grade, the score that they need for the next letter, what their missing work is worth, and a slider to try other scores. Its **Progress report** button opens the preview, where you write comments and print. Click an assignment's heading to edit it. The **⋯** menu has the reports, the letter scale, sorting, a CSV export and backups.
+Dropped scores are struck through. The panel beside the grid shows the selected student's grade, the score that they need for the next letter, what their missing work is worth, and a slider to try other scores. Its **Progress report** button opens the preview, where you write comments and print. Click an assignment's heading to edit it. **Weights and drops** has each category's late penalty too, and what its missing work counts as. The **⋯** menu has the reports, the letter scale, sorting, a CSV export and backups.
 
 ## The rules, and what's proved
 
 These are proved for any course and any marks. The first three are SPEC.md's, and are stated in [promises.stet](site/src/rules/promises.stet).
 
 - **Excused and ungraded work never counts as zero.** The course grade is just what it would be if that work had never been set.
-- **Raising a score never lowers the course grade.** Nor does forgiving lateness, or giving missing work a score.
+- **Raising a score never lowers the course grade.** Nor does forgiving lateness, or giving missing work a score that's worth at least what it counted as. Where missing work counts as 0, that's any score.
 - **A category never drops more scores than it allows, and keeps at least one if any are graded.**
 - **The drops are the best ones.** No other allowed choice gives a higher grade in that category ([drops.stet](site/src/rules/drops.stet)).
 - **The course grade is the weighted average** of the categories that have something graded, rounded as described below. A student has one just when some work counts in a category that has weight.
 - **A grade gets the highest letter that it has reached,** and the next letter is the nearest one above. Writing that letter's name, or F, is only tested.
 - **The class averages leave out excused and ungraded work,** and students who have no grade ([summary.stet](site/src/rules/summary.stet)).
+
+### What missing work counts as
+
+These are in promises.stet and [marks.stet](site/src/rules/marks.stet). The form, saving the setting, and the words about it are only tested.
+
+- **An M gives the same course grade, category grade and drops as typing that percentage of its points,** rounded up to a hundredth, as work that's on time. So at 0 it's a zero, and it's never worth more than the points possible.
+- **Raising the setting never lowers a course grade.**
+- **The setting makes no difference to the course grade of a student who has no M in that category,** so excused and ungraded work gets nothing from it.
+
+The rules in the other sections hold whatever the setting is. That includes that changing it changes no mark.
 
 ### The score needed
 
@@ -79,16 +89,16 @@ The first two are in [outlook.stet](site/src/rules/outlook.stet), and the others
 - **The remaining work is just the work that has no score yet,** isn't missing or excused, and is in a category that has weight.
 - **No letter counts as safe while a category that has weight has no assignments,** and just those categories are listed as left out.
 - **Scoring at least what's shown on each assignment reaches the cutoff,** by whatever differing amounts, and however the drops then move. That allows for work that's already marked late. It may not be enough if other work turns out late, or some is excused.
-- **Scoring a whole percent less, or worse, on each of them falls short.** So do full marks, if the letter is "out of reach". Extra credit, an excuse or forgiven lateness could still reach it.
+- **Scoring a whole percent less, or worse, on each of them falls short.** So do full marks, if the letter is "out of reach". Extra credit, an excuse or forgiven lateness could still reach it, and so could work that goes missing, if its M counts for more than that score.
 - **A letter that's called safe is kept,** whether the remaining work is scored, late, missing, excused or never graded.
 
-These are about the course as it stands. They don't cover a new or edited assignment, new settings, or a mark that's already given and is then changed, except that raising one never loses the letter.
+These are about the course as it stands. They don't cover a new or edited assignment, new settings, or a mark that's already given and is then changed, except that raising one never loses the letter. Handing in missing work for less than its M counted as can lose it.
 
 ### What missing work is worth
 
 These are in [missing_work.stet](site/src/rules/missing_work.stet) and promises.stet, and are also about the course as it stands.
 
-- **The list has all of the missing work and nothing else, with the highest grade first.** The order of ties, and saying that a grade wouldn't change, are only tested.
+- **The list has all of the missing work and nothing else, with the highest grade first.** The order of ties, and saying that a grade wouldn't change or would be lower, are only tested.
 - **Handing in one assignment, or all of them, late and for full marks gives exactly the grade that's listed.** Extra credit, forgiven lateness or any other raised score gives no less.
 - **Scoring at least the second score needed, on each missing and each remaining assignment, reaches the cutoff,** whether or not the missing work's lateness is forgiven. A whole percent less on each, with that work late, falls short. So do full marks, if it's "out of reach".
 - **There's a second forecast just when some missing work is in a category that has weight.** Leaving it out at the top letter is only tested.
@@ -108,7 +118,7 @@ These are in [book.stet](site/src/rules/book.stet) and [shelf.stet](site/src/rul
 - **Setting a mark changes that cell and no other.**
 - **No other change alters or loses a mark,** apart from those of a student or an assignment that's deleted. That covers adding, editing or moving an assignment, a category's settings, a sort, and any method that's written later. A new student or assignment starts ungraded.
 - **Setting a comment changes that student's comment and nothing else of any student's.** No other change alters or loses one, apart from removing its student.
-- **Only a change to the categories alters the weights, drops or late penalties.**
+- **Only a change to the categories alters the weights, drops, late penalties or what missing work counts as.**
 - **Only editing or deleting an assignment alters its name, its points or its category.**
 - **No two students, assignments or categories in a class share an id,** and nor do two classes. Saved classes and backups are checked for this at run time, as they're read, and are refused if they break it.
 - **Saving, adding or deleting a class leaves the others as they were,** and the method that deletes one is never called until the teacher has answered yes.
@@ -143,6 +153,8 @@ Everything else is only tested: reading what's typed or pasted, the keys, the fo
 - A category's grade is rounded up to a billionth, and the course grade to the nearest tenth of a percent. The letter goes by what's shown, so 89.95% is 90.0%.
 - Points go up to 10,000, with two decimals. They're typed with no comma for thousands, since "1,000" could be either of two numbers.
 - The remaining work is whatever has been added and is still ungraded. The score needed is the same percentage on each of those, and allows for the drops that it would change.
+- The list of missing work says where handing one in would lower the grade, as it can under a large late penalty.
+- "With missing work not handed in" goes by any M in a category where the setting isn't 0, even one that's dropped or has no weight. A report's footnote calls missing work a zero only while the setting is 0 in every category.
 - The second score needed is before the late penalty, as it would be typed. The slider leaves missing work as it is.
 - The preview always opens on the selected student. If another tab removes that student it shows nobody, and if it deletes the class the preview closes. Brief messages are hidden meanwhile, since they can name a student.
 - "Those with missing work" counts work that's dropped or has no weight. "Below B" means below its cutoff, so that includes a B-.
