@@ -65,7 +65,7 @@ Dropped scores are struck through. The panel beside the grid shows the selected 
 These are proved for any course and any marks. The first three are SPEC.md's, and are stated in [promises.stet](site/src/rules/promises.stet).
 
 - **Excused and ungraded work never counts as zero.** The course grade is just what it would be if that work had never been set.
-- **Raising a score never lowers the course grade.** Nor does forgiving lateness, or giving missing work a score that's worth at least what it counted as. Where missing work counts as 0, that's any score.
+- **Raising a score never lowers the course grade.** Nor does forgiving lateness, or giving missing work a score that, after any late penalty, is at least what its M counted as. Where missing work counts as 0, that's any score.
 - **A category never drops more scores than it allows, and keeps at least one if any are graded.**
 - **The drops are the best ones.** No other allowed choice gives a higher grade in that category ([drops.stet](site/src/rules/drops.stet)).
 - **The course grade is the weighted average** of the categories that have something graded, rounded as described below. A student has one just when some work counts in a category that has weight.
@@ -74,57 +74,60 @@ These are proved for any course and any marks. The first three are SPEC.md's, an
 
 ### What missing work counts as
 
-These are in promises.stet and [marks.stet](site/src/rules/marks.stet). The form, saving the setting, and the words about it are only tested.
+The setting here is a category's "Missing counts as, %". These are in promises.stet and [marks.stet](site/src/rules/marks.stet). The form, saving the setting, and the words about it are only tested.
 
 - **An M gives the same course grade, category grade and drops as typing that percentage of its points,** rounded up to a hundredth, as work that's on time. So at 0 it's a zero, and it's never worth more than the points possible.
 - **Raising the setting never lowers a course grade.**
 - **The setting makes no difference to the course grade of a student who has no M in that category,** so excused and ungraded work gets nothing from it.
 
-The rules in the other sections hold whatever the setting is. That includes that changing it changes no mark.
+Changing the setting changes no mark, and the other proved rules hold whatever it is.
 
-### The score needed
+### The forecasts
 
-The first two are in [outlook.stet](site/src/rules/outlook.stet), and the others are in promises.stet.
+These are in [outlook.stet](site/src/rules/outlook.stet), [missing_work.stet](site/src/rules/missing_work.stet) and promises.stet. They're about the numbers. Which letter the page aims for, and the words that it uses, are only tested.
+
+**The score needed** is one percentage, to be scored on each remaining assignment.
 
 - **The remaining work is just the work that has no score yet,** isn't missing or excused, and is in a category that has weight.
-- **No letter counts as safe while a category that has weight has no assignments,** and just those categories are listed as left out.
-- **Scoring at least what's shown on each assignment reaches the cutoff,** by whatever differing amounts, and however the drops then move. That allows for work that's already marked late. It may not be enough if other work turns out late, or some is excused.
-- **Scoring a whole percent less, or worse, on each of them falls short.** So do full marks, if the letter is "out of reach". Extra credit, an excuse or forgiven lateness could still reach it, and so could work that goes missing, if its M counts for more than that score.
+- **Scoring at least what's shown on each one reaches the letter,** however the drops then move. It allows for work that's already marked late.
+- **Scoring a whole percent less, or worse, on each one falls short.** So do full marks, if the letter is "out of reach".
 - **A letter that's called safe is kept,** whether the remaining work is scored, late, missing, excused or never graded.
+- **No letter is called safe while a category that has weight has no assignments,** and just those categories are listed as left out.
 
-These are about the course as it stands. They don't cover a new or edited assignment, new settings, or a mark that's already given and is then changed, except that raising one never loses the letter. Handing in missing work for less than its M counted as can lose it.
-
-### What missing work is worth
-
-These are in [missing_work.stet](site/src/rules/missing_work.stet) and promises.stet, and are also about the course as it stands.
+**The missing-work forecasts** say what handing that work in would do.
 
 - **The list has all of the missing work and nothing else, with the highest grade first.** The order of ties, and saying that a grade wouldn't change or would be lower, are only tested.
 - **Handing in one assignment, or all of them, late and for full marks gives exactly the grade that's listed.** Extra credit, forgiven lateness or any other raised score gives no less.
-- **Scoring at least the second score needed, on each missing and each remaining assignment, reaches the cutoff,** whether or not the missing work's lateness is forgiven. A whole percent less on each, with that work late, falls short. So do full marks, if it's "out of reach".
-- **There's a second forecast just when some missing work is in a category that has weight.** Leaving it out at the top letter is only tested.
+- **A second score needed is worked out just when some missing work is in a category that has weight.** Hiding it at the top letter is only tested.
+- **Scoring at least that second score on each missing and each remaining assignment reaches the letter,** whether or not the missing work counts as late. A whole percent less on each, with that work late, falls short. So do full marks, if it's "out of reach".
+
+**What no forecast promises:**
+
+- Either score needed may not be enough if more of the remaining work turns out late, or some work is excused.
+- Less may be enough with extra credit, an excuse or forgiven lateness, or if work goes missing and its M counts for more than the score would have.
+- A new or edited assignment, new settings or a changed mark can undo any forecast, though raising a score never loses a letter. Even a safe letter can be lost by handing in missing work for less than its M counted as.
 
 ### What goes into a report
 
-These are in [progress.stet](site/src/rules/progress.stet), and are about the data that a report is drawn from. Drawing it, and that the preview changes no mark, are only tested.
+These are in [progress.stet](site/src/rules/progress.stet), and are about the data that a report is drawn from. Drawing it, passing on the student or letter that the teacher chose, and that the preview changes no mark, are only tested.
 
 - **It's the same whoever else is in the class,** whatever their names, marks and comments.
-- **Its grade and drops come from the calculation that the grid uses,** and its scale is the class's.
-- **Reports keep the grid's order, and choosing one student gives nobody else's.** "Those with missing work" is just those, and a student with no grade is never below a letter. Who else is in each choice is only tested.
+- **Its grade and drops follow the rules above,** and its scale is the class's. That the grid shows the same ones is only tested.
+- **Reports keep the grid's order, and choosing one student gives nobody else's.** "Those with missing work" gives exactly the students who have an M. "Those below a letter" never gives one who has no grade, but the rest of that choice, and "Everyone", are only tested.
 
 ### Changes to a class
 
-These are in [book.stet](site/src/rules/book.stet) and [shelf.stet](site/src/rules/shelf.stet). No other code can change a part of a class, except by way of their methods.
+These are in [book.stet](site/src/rules/book.stet) and [shelf.stet](site/src/rules/shelf.stet). They're about each change to the data. Which cell, student or class a key or a form picks is only tested. So are Undo, Redo and what's saved in the browser, since these proofs don't stop code from replacing a whole class, as Undo does, or all of them.
 
 - **Setting a mark changes that cell and no other.**
-- **No other change alters or loses a mark,** apart from those of a student or an assignment that's deleted. That covers adding, editing or moving an assignment, a category's settings, a sort, and any method that's written later. A new student or assignment starts ungraded.
+- **No other change alters or loses a mark,** apart from those of a student or an assignment that's deleted. That covers adding, editing or moving an assignment, a category's settings, a sort, and any kind of change that's added later. A new student or assignment starts ungraded.
 - **Setting a comment changes that student's comment and nothing else of any student's.** No other change alters or loses one, apart from removing its student.
 - **Only a change to the categories alters the weights, drops, late penalties or what missing work counts as.**
 - **Only editing or deleting an assignment alters its name, its points or its category.**
 - **No two students, assignments or categories in a class share an id,** and nor do two classes. Saved classes and backups are checked for this at run time, as they're read, and are refused if they break it.
-- **Saving, adding or deleting a class leaves the others as they were,** and the method that deletes one is never called until the teacher has answered yes.
-- **No student or assignment is deleted without first passing the check that asks about their marks,** and a count of no marks means that every one of their cells is blank. That the check asks, the number that it gives, and its look at the comment are only tested.
-
-Which cell, student or class a key or a form passes to those methods is only tested. So is what's then saved, since no claim stops code from replacing a whole class, as Undo does, or all of them.
+- **Changing, adding or deleting a class leaves the others as they were.**
+- **A class is deleted only after the teacher has answered yes to a question.** That the question names that class is only tested.
+- **A student or an assignment is deleted only after a check for marks,** and a count of no marks means that all of their cells are blank. The rest of the check is only tested: that it looks at the right marks and the comment, asks first, and gives the right number.
 
 ### Marking many cells
 
