@@ -337,3 +337,15 @@ test "the label goes by the student's own Ms, even those that are dropped or hav
   change_setting(tab, "Weight of category 1", "0")
   expect goal(tab)[1] == not_handed_in
 }
+
+test "a safe letter isn't lost by handing in missing work" {
+  tab = open_small_class()
+  count_missing_as(tab, 2, 50)
+  tab.click(cell_at(1, 1))
+  tab.press("delete")
+  give(tab, 1, " 20 50 M 70")
+  expect grades(tab)[0] == "76.0% C"
+  expect goal(tab).has("The C is safe, even with zeros on what's left.")
+  give(tab, 1, " 20 50 20L 70")
+  expect grades(tab)[0] == "76.0% C"
+}
