@@ -337,7 +337,7 @@ spec fn categories_differ(categories: [Category]) -> Bool {
   }
 }
 
-pub spec fn assignments_differ(categories: [Category]) -> Bool {
+spec fn assignments_differ(categories: [Category]) -> Bool {
   every a, first in categories {
     every b, second in categories {
       every i, one in first.assignments {

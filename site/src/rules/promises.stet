@@ -1,5 +1,4 @@
 // The rules in SPEC.md, each proved of `report`, which gives every grade that the page shows.
-import ./book
 import ./course { Assignment, Category, Student }
 import ./drops { Score }
 import ./grading { CategoryGrade, CourseGrade, Report, report }
@@ -13,15 +12,10 @@ part proofs/promises
 part proofs/score_needed
 
 // A score is raised by giving it more points, by forgiving its lateness, or by giving missing work
-// a score that's worth at least what it counted as. Where that's zero, any score is.
-spec fn is_same_or_raised(category: Category, work: Assignment, before: Mark, after: Mark) -> Bool {
-  claim if category.missing_percent == 0 and before is :missing and after.points() is not none {
-    result
-  }
-
+// any score at all.
+spec fn is_same_or_raised(before: Mark, after: Mark) -> Bool {
   match (before, after) {
-    (:missing, :scored(_) | :late(some(_))) =>
-      (before.earned(category, work) else 0) <= (after.earned(category, work) else 0)
+    (:missing, :scored(_) | :late(some(_))) => true
     (:scored(was), :scored(now)) => was <= now
     (:late(some(was)), :scored(now) | :late(some(now))) => was <= now
     else => before == after
@@ -39,7 +33,7 @@ pub proof fn raising_scores_never_lowers_the_grade(
 ) {
   require every category in categories {
     every work in category.assignments {
-      is_same_or_raised(category, work, before.mark(work.id), after.mark(work.id))
+      is_same_or_raised(before.mark(work.id), after.mark(work.id))
     }
   }
 
@@ -223,7 +217,7 @@ pub proof fn the_score_needed_is_enough(
       if awaits_a_score(now.mark(work.id)) {
         gets_at_least(score, work, now.mark(work.id), later.mark(work.id))
       } else {
-        is_same_or_raised(category, work, now.mark(work.id), later.mark(work.id))
+        is_same_or_raised(now.mark(work.id), later.mark(work.id))
       }
     }
   }
@@ -249,8 +243,7 @@ pub proof fn a_safe_letter_is_safe(
   require outlook.outlook(categories, now) == ahead and ahead.needed(cutoff) == 0
   require every category in categories {
     category.weight == 0 or every work in category.assignments {
-      awaits_a_score(now.mark(work.id))
-        or is_same_or_raised(category, work, now.mark(work.id), later.mark(work.id))
+      awaits_a_score(now.mark(work.id)) or is_same_or_raised(now.mark(work.id), later.mark(work.id))
     }
   }
 
@@ -261,29 +254,14 @@ pub proof fn a_safe_letter_is_safe(
   projection_is_a_floor(categories, now, ahead.remaining, 0, ahead.grades[0], later, final)
 }
 
-// The work gets at most that percentage of its points, and is still late if it was. It may go
-// missing, unless an M would count for more than that.
-spec fn gets_at_most(
-  score: Int,
-  category: Category,
-  work: Assignment,
-  now: Mark,
-  later: Mark,
-) -> Bool {
+// The work gets at most that percentage of its points, and is still late if it was, or else it goes
+// missing.
+spec fn gets_at_most(score: Int, work: Assignment, now: Mark, later: Mark) -> Bool {
   match later {
     :scored(points) => now is not :late(_) and points.units * 100 <= score * work.possible.units
     :late(some(points)) => points.units * 100 <= score * work.possible.units
-    :missing => category.missing_percent * 100
-      <= score * if now is :late(_) { 100 - category.late_penalty } else { 100 }
-    else => false
+    else => later is :missing
   }
-}
-
-// An M that isn't a zero goes by its assignment's points, so no two may share an id. In a Book,
-// none do.
-spec fn has_one_worth_for_each_m(categories: [Category]) -> Bool {
-  book.assignments_differ(categories)
-    or every category in categories { category.missing_percent == 0 }
 }
 
 // Scoring a whole percent less than what's shown, or worse, on every assignment falls short. So do
@@ -298,11 +276,10 @@ pub proof fn less_than_the_score_needed_falls_short(
 ) {
   require outlook.outlook(categories, now) == ahead
   require if ahead.needed(cutoff) is some(needed) { score < needed }
-  require has_one_worth_for_each_m(categories)
   require every category in categories {
     category.weight == 0 or every work in category.assignments {
       if awaits_a_score(now.mark(work.id)) {
-        gets_at_most(score, category, work, now.mark(work.id), later.mark(work.id))
+        gets_at_most(score, work, now.mark(work.id), later.mark(work.id))
       } else {
         later.mark(work.id) == now.mark(work.id)
       }
@@ -346,7 +323,7 @@ pub proof fn one_assignment_is_worth_what_is_listed(
 
   claim if every category in categories {
     every it in category.assignments {
-      is_same_or_raised(category, it, mark_after(work, now, it.id), later.mark(it.id))
+      is_same_or_raised(mark_after(work, now, it.id), later.mark(it.id))
     }
   } {
     is_no_lower(listed[at].grade, final.percent)
@@ -378,7 +355,7 @@ pub proof fn all_together_are_worth_what_is_listed(
 
   claim if every category in categories {
     every work in category.assignments {
-      is_same_or_raised(category, work, made_up(work, now), later.mark(work.id))
+      is_same_or_raised(made_up(work, now), later.mark(work.id))
     }
   } {
     is_no_lower(listed, final.percent)
@@ -416,7 +393,7 @@ pub proof fn the_second_score_needed_is_enough(
       match now.mark(work.id) {
         :missing | :late(none) => gets_at_least(score, work, :late(none), later.mark(work.id))
         :ungraded => gets_at_least(score, work, :ungraded, later.mark(work.id))
-        else => is_same_or_raised(category, work, now.mark(work.id), later.mark(work.id))
+        else => is_same_or_raised(now.mark(work.id), later.mark(work.id))
       }
     }
   }
@@ -439,13 +416,11 @@ pub proof fn less_than_the_second_score_falls_short(
 ) {
   require missing_work.outlook_if_handed_in(categories, now) == ahead
   require if ahead.needed(cutoff) is some(needed) { score < needed }
-  require has_one_worth_for_each_m(categories)
   require every category in categories {
     category.weight == 0 or every work in category.assignments {
       match now.mark(work.id) {
-        :missing | :late(none) =>
-          gets_at_most(score, category, work, :late(none), later.mark(work.id))
-        :ungraded => gets_at_most(score, category, work, :ungraded, later.mark(work.id))
+        :missing | :late(none) => gets_at_most(score, work, :late(none), later.mark(work.id))
+        :ungraded => gets_at_most(score, work, :ungraded, later.mark(work.id))
         else => later.mark(work.id) == now.mark(work.id)
       }
     }

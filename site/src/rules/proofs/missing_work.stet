@@ -7,7 +7,7 @@ part of promises
 spec fn is_raised_throughout(categories: [Category], before: Student, after: Student) -> Bool {
   every category in categories {
     every work in category.assignments {
-      is_same_or_raised(category, work, before.mark(work.id), after.mark(work.id))
+      is_same_or_raised(before.mark(work.id), after.mark(work.id))
     }
   }
 }
@@ -83,7 +83,7 @@ spec fn is_all_made_up(
 ) -> Bool {
   beats = every category in categories {
     every work in category.assignments {
-      is_same_or_raised(category, work, made_up(work, now), later.mark(work.id))
+      is_same_or_raised(made_up(work, now), later.mark(work.id))
     }
   }
 

@@ -19,7 +19,7 @@ spec fn is_no_worse(a: Category, before: Student, b: Category, after: Student) -
 
 proof fn raising_is_no_worse(category: Category, before: Student, after: Student) {
   require every work in category.assignments {
-    is_same_or_raised(category, work, before.mark(work.id), after.mark(work.id))
+    is_same_or_raised(before.mark(work.id), after.mark(work.id))
   }
 
   claim is_no_worse(category, before, category, after)

@@ -206,7 +206,7 @@ spec fn keeps_up(categories: [Category], now: Student, score: Int, later: Studen
       if awaits_a_score(now.mark(work.id)) {
         score == 0 or gets_at_least(score, work, now.mark(work.id), later.mark(work.id))
       } else {
-        is_same_or_raised(category, work, now.mark(work.id), later.mark(work.id))
+        is_same_or_raised(now.mark(work.id), later.mark(work.id))
       }
     }
   }
@@ -250,18 +250,6 @@ proof fn projection_is_a_floor(
   }
 }
 
-proof fn going_missing_earns_no_more(
-  category: Category,
-  work: Assignment,
-  now: Mark,
-  score: WholePercent,
-) {
-  spec scored = now.with_points(numbers.points_for(score, work.possible))
-  claim if gets_at_most(score, category, work, now, :missing) {
-    (Mark.missing.earned(category, work) else 0) <= (scored.earned(category, work) else 0)
-  }
-}
-
 proof fn projection_is_a_ceiling(
   categories: [Category],
   now: Student,
@@ -276,11 +264,10 @@ proof fn projection_is_a_ceiling(
   }
 
   require outlook.is_projected(categories, now, remaining, score, projected)
-  require has_one_worth_for_each_m(categories)
   require every category in categories {
     category.weight == 0 or every work in category.assignments {
       if awaits_a_score(now.mark(work.id)) {
-        gets_at_most(score, category, work, now.mark(work.id), later.mark(work.id))
+        gets_at_most(score, work, now.mark(work.id), later.mark(work.id))
       } else {
         later.mark(work.id) == now.mark(work.id)
       }
@@ -305,8 +292,6 @@ proof fn projection_is_a_ceiling(
       every work in category.assignments {
         if category.weight > 0 { does_as_well(category, work, later, done) }
       }
-    } by {
-      going_missing_earns_no_more(category, work, now.mark(work.id), score)
     }
 
     doing_as_well_is_no_lower(categories, later, final, done, was)
