@@ -9,10 +9,6 @@ It's one web page, with no server, and saves its classes in the browser. It's wr
     stet prove
     stet release        # writes the site to site/dist
 
-## A question for the owner
-
-**Should work that's handed in ever count for less than its M did?** With missing work at 50%, a score of 30% counts as 30%, so entering it can lower the grade. So can full marks, under a late penalty of over 50%. The setting is only for an M, so I didn't make it a floor under scores. SPEC.md's "raising a score never lowers the grade" still holds, where raising an M means giving it at least the points that it counted as.
-
 ## Rules that the owner has settled
 
 - **A pasted plain score leaves late work late,** as typing does, and a pasted blank leaves its cell alone. Any other pasted mark replaces the cell. So copied cells don't always come back as they were. The message counts the cells that weren't blank, and the plain scores that stayed late.
@@ -28,10 +24,12 @@ It's one web page, with no server, and saves its classes in the browser. It's wr
 
 - **Each category says what missing work counts as,** a whole percentage from 0 to 100, in Weights and drops. It's 0 in a new category, in the sample, and in older classes and backups. It's saved with the class and in backups, and Undo takes back a change.
 - **An M counts as that percentage of the assignment's points,** with any part of a hundredth going to the student, and no late penalty. It may be dropped. It's still missing work, so it shows, copies and exports as M, and is listed as missing.
-- **Changing that setting changes no mark, and raising it never lowers a grade.** Excused and ungraded work gets nothing from it, and at 0 an M is a zero.
+- **The setting is a floor: after any late penalty, a score counts for at least what an M would there,** in saved classes too. So giving missing work any score, late or not, never lowers the course grade. Drops, averages, forecasts, reports and exported grades all go by the lifted score, but it shows, copies and exports as typed.
+- **Changing that setting changes no mark, and raising it never lowers a grade.** Excused and ungraded work gets nothing from it, and at 0 an M is a zero and no score is lifted.
 - **Where it isn't 0, the category's heading gives it,** in the grid and on a report. The line under the grid and the report give the points that an M counts as, and nothing calls work a zero when it isn't one.
 - **The panel lists each missing assignment, dropped or not, with the grade and letter if it alone were handed in for full marks.** It counts as late, and the drops are chosen afresh. The highest comes first, with ties in the grid's order. It says where the grade wouldn't change, and with two or more it gives the grade for all together.
 - **Below the top letter, missing work in a category that has weight brings a second score needed.** That's the lowest whole percentage, on each missing and each remaining assignment, that reaches the next letter, or else what full marks would make. The first is labeled "With missing work left at zero", or "With missing work not handed in" if the student has an M in a category where the setting isn't 0. Nobody with such work is told "No work remains".
+- **A letter is called safe only if it's kept whatever becomes of the remaining work.** That may be cautious where the work has a floor.
 - **Doing just what one of these forecasts says gives the grade, or reaches the letter, that it shows.** Scoring higher, or having the lateness forgiven, never gives less.
 
 ### Progress reports
@@ -65,7 +63,7 @@ Dropped scores are struck through. The panel beside the grid shows the selected 
 These are proved for any course and any marks. The first three are SPEC.md's, and are stated in [promises.stet](site/src/rules/promises.stet).
 
 - **Excused and ungraded work never counts as zero.** The course grade is just what it would be if that work had never been set.
-- **Raising a score never lowers the course grade.** Nor does forgiving lateness, or giving missing work a score that, after any late penalty, is at least what its M counted as. Where missing work counts as 0, that's any score.
+- **Raising a score never lowers the course grade.** Nor does forgiving lateness, or giving missing work any score, late or not, whatever the settings.
 - **A category never drops more scores than it allows, and keeps at least one if any are graded.**
 - **The drops are the best ones.** No other allowed choice gives a higher grade in that category ([drops.stet](site/src/rules/drops.stet)).
 - **The course grade is the weighted average** of the categories that have something graded, rounded as described below. A student has one just when some work counts in a category that has weight.
@@ -77,8 +75,8 @@ These are proved for any course and any marks. The first three are SPEC.md's, an
 The setting here is a category's "Missing counts as, %". These are in promises.stet and [marks.stet](site/src/rules/marks.stet). The form, saving the setting, and the words about it are only tested.
 
 - **An M gives the same course grade, category grade and drops as typing that percentage of its points,** rounded up to a hundredth, as work that's on time. So at 0 it's a zero, and it's never worth more than the points possible.
+- **A score counts as the greater of that and what's left after its late penalty.** So at 0 it's never lifted. Excused and ungraded work gets nothing.
 - **Raising the setting never lowers a course grade.**
-- **The setting makes no difference to the course grade of a student who has no M in that category,** so excused and ungraded work gets nothing from it.
 
 Changing the setting changes no mark, and the other proved rules hold whatever it is.
 
@@ -89,23 +87,23 @@ These are in [outlook.stet](site/src/rules/outlook.stet), [missing_work.stet](si
 **The score needed** is one percentage, to be scored on each remaining assignment.
 
 - **The remaining work is just the work that has no score yet,** isn't missing or excused, and is in a category that has weight.
-- **Scoring at least what's shown on each one reaches the letter,** however the drops then move. It allows for work that's already marked late.
-- **Scoring a whole percent less, or worse, on each one falls short.** So do full marks, if the letter is "out of reach".
-- **A letter that's called safe is kept,** whether the remaining work is scored, late, missing, excused or never graded.
+- **Scoring at least what's shown on each one reaches the letter,** however the drops then move. It allows for work that's already marked late. If it's 0%, the work may also be late or missing.
+- **Scoring a whole percent less, or worse, on each one falls short,** even if some of that work goes missing. So do full marks, if the letter is "out of reach".
+- **A letter that's called safe is kept,** whether the remaining work is scored, late, missing, excused or never graded. Where none of that work has a floor, a letter is safe just when zeros would keep it, apart from the next rule.
 - **No letter is called safe while a category that has weight has no assignments,** and just those categories are listed as left out.
 
 **The missing-work forecasts** say what handing that work in would do.
 
-- **The list has all of the missing work and nothing else, with the highest grade first.** The order of ties, and saying that a grade wouldn't change or would be lower, are only tested.
+- **The list has all of the missing work and nothing else, with the highest grade first.** The order of ties, and saying that a grade wouldn't change, are only tested.
 - **Handing in one assignment, or all of them, late and for full marks gives exactly the grade that's listed.** Extra credit, forgiven lateness or any other raised score gives no less.
 - **A second score needed is worked out just when some missing work is in a category that has weight.** Hiding it at the top letter is only tested.
-- **Scoring at least that second score on each missing and each remaining assignment reaches the letter,** whether or not the missing work counts as late. A whole percent less on each, with that work late, falls short. So do full marks, if it's "out of reach".
+- **Scoring at least that second score on each missing and each remaining assignment reaches the letter,** whether or not the missing work counts as late. A whole percent less on each, with that work late or still missing, falls short. So do full marks, if it's "out of reach".
 
 **What no forecast promises:**
 
 - Either score needed may not be enough if more of the remaining work turns out late, or some work is excused.
-- Less may be enough with extra credit, an excuse or forgiven lateness, or if work goes missing and its M counts for more than the score would have.
-- A new or edited assignment, new settings or a changed mark can undo any forecast, though raising a score never loses a letter. Even a safe letter can be lost by handing in missing work for less than its M counted as.
+- Less may be enough with extra credit, an excuse or forgiven lateness.
+- A new or edited assignment, new settings or a changed mark can undo any forecast, though raising a score, or giving one to an M, never loses a letter.
 
 ### What goes into a report
 
@@ -138,7 +136,7 @@ These are in [marking.stet](site/src/rules/marking.stet). Finding the cells, rea
 
 ### Ending, and overflow
 
-**Working out a grade, its drops, both scores needed, what missing work is worth, the averages and the comparison with dropping the lowest always ends, and never overflows or panics** ([limits.stet](site/src/rules/limits.stet)). That's proved for up to 100 million students, categories, and assignments in a category, which is far more than a browser can store. How long it takes isn't proved. The other proofs are about calls that return, and other arithmetic, such as counting out ids, is checked at run time.
+**Working out a grade, its drops, both scores needed, whether a letter is safe, what missing work is worth, the averages and the comparison with dropping the lowest always ends, and never overflows or panics** ([limits.stet](site/src/rules/limits.stet)). That's proved for up to 100 million students, categories, and assignments in a category, which is far more than a browser can store. How long it takes isn't proved. The other proofs are about calls that return, and other arithmetic, such as counting out ids, is checked at run time.
 
 ### Only tested
 
@@ -156,7 +154,7 @@ Everything else is only tested: reading what's typed or pasted, the keys, the fo
 - A category's grade is rounded up to a billionth, and the course grade to the nearest tenth of a percent. The letter goes by what's shown, so 89.95% is 90.0%.
 - Points go up to 10,000, with two decimals. They're typed with no comma for thousands, since "1,000" could be either of two numbers.
 - The remaining work is whatever has been added and is still ungraded. The score needed is the same percentage on each of those, and allows for the drops that it would change.
-- The list of missing work says where handing one in would lower the grade, as it can under a large late penalty.
+- A letter is safe if zeros would keep it with no floor in the categories that have work remaining, since a lifted zero can hold up a grade that an excuse wouldn't. If it takes those floors, the page says that keeping it takes 0%, "if none of what's left is excused or stays ungraded".
 - "With missing work not handed in" goes by any M in a category where the setting isn't 0, even one that's dropped or has no weight. A report's footnote calls missing work a zero only while the setting is 0 in every category.
 - The second score needed is before the late penalty, as it would be typed. The slider leaves missing work as it is.
 - The preview always opens on the selected student. If another tab removes that student it shows nobody, and if it deletes the class the preview closes. Brief messages are hidden meanwhile, since they can name a student.

@@ -139,6 +139,26 @@ test "what an M counts as can move the drop" {
   expect tab.texts(css("#breakdown p"))[0] == "42 of 55 points, after dropping Cells"
 }
 
+test "a lifted score can move the drop, and is still as it was typed" {
+  tab = open_small_class()
+  give(tab, 3, "0 12 40 80")
+  expect grades(tab)[2] == "77.7% C" and row(tab, 3)[..3] == ["0 dropped", "12", "40"]
+  count_missing_as(tab, 1, 50)
+  expect grades(tab)[2] == "78.9% C" and row(tab, 3)[..3] == ["0", "12 dropped", "40"]
+  expect tab.texts(css("#breakdown p"))[0] == "42.5 of 55 points, after dropping Cells"
+}
+
+test "a lifted score is in the class average, until the setting goes back to 0" {
+  tab = open_small_class()
+  count_missing_as(tab, 2, 50)
+  give(tab, 1, "2 13 45 80 30")
+  tab.reload()
+  expect grades(tab)[0] == "73.2% C" and row(tab, 1)[4] == "30"
+  expect tab.texts(css("tfoot td")).last() == "50.0%"
+  count_missing_as(tab, 2, 0)
+  expect grades(tab)[0] == "67.2% D" and row(tab, 1)[4] == "30"
+}
+
 test "ungraded, excused and unscored late work gets nothing from it" {
   tab = open_small_class()
   count_missing_as(tab, 2, 50)

@@ -1,6 +1,7 @@
 import test_tabs { BrowserTab, css }
 import ../helpers {
-  comments, count_missing_as, give, grades, open_report, open_small_class, row, write_comment,
+  comments, count_missing_as, give, grades, open_report, open_small_class, press_each, row,
+  write_comment,
 }
 
 with test_tabs
@@ -136,6 +137,17 @@ test "what missing work counts as is in the exported grades and in a backup, and
   expect tab.is_visible("Biology (restored)") and grades(tab)[0] == "73.2% C"
   tab.click("Weights and drops")
   expect tab.value("Missing counts as in category 2") == "50"
+}
+
+test "a lifted score is copied and exported as it was typed, beside the lifted grades" {
+  tab = open_small_class()
+  count_missing_as(tab, 2, 50)
+  give(tab, 1, "2 13 45 80 30")
+  press_each(tab, "end ctrl+c")
+  expect tab.copied() == "30\r\n"
+  open_files(tab)
+  tab.click("Download a spreadsheet")
+  expect tab.downloads()[0].text().lines()[1] == "Ada,73.2,C,85.5,65.0,2,13,45,80,30,Cells"
 }
 
 test "missing work is still a zero in a class or a backup from before it could count for more" {

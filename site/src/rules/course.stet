@@ -7,7 +7,7 @@ pub data Assignment { key id: Int, name: Text, possible: Possible }
 pub Assignment is Json
 
 // `drops` is how many of its scores a student may be forgiven. `missing_percent` is how much of its
-// points a missing assignment counts as.
+// points a missing assignment counts as, and the least that a score does.
 pub data Category {
   key id: Int,
   name: Text,

@@ -14,23 +14,23 @@ test "missing work is a zero, and excused or ungraded work isn't" {
   expect report(course, student([:scored(8), each(:excused, :ungraded, :late(none))])).percent == 80
 }
 
-test "missing work can count for more, and no other mark gets anything from that" {
+test "missing work and low scores can count for more, and excused or ungraded work can't" {
   course = [category(100, [10, 10], missing_percent: 50)]
   expect report(course, student([:scored(8), :missing])).percent == 65
   expect report(course, student([:scored(8), each(:excused, :ungraded, :late(none))])).percent == 80
-  expect report(course, student([:scored(8), each(:scored(0), :late(0))])).percent == 40
+  expect report(course, student([:scored(8), each(:scored(0), :late(0))])).percent == 65
 }
 
-test "a score takes the place of what the M counted as, even if it's less" {
+test "a score counts for at least what an M would, after its late penalty" {
   course = [category(100, [10], late_penalty: 20, missing_percent: 50)]
-  marks: List<Mark> = [:missing, :scored(3), :scored(5), :late(5), :late(6.25)]
-  expect marks.map(it => report(course, student([it])).percent) == [50, 30, 50, 40, 50]
+  marks: List<Mark> = [:missing, :scored(3), :scored(5), :late(5), :late(6.25), :late(7)]
+  expect marks.map(it => report(course, student([it])).percent) == [50, 50, 50, 50, 50, 56]
 }
 
 test "missing work is dropped only when that helps" {
   course = [category(100, [10, 10], drops: 1, missing_percent: 50)]
   expect report(course, student([:missing, :scored(8)])).dropped().map(work => work.id) == [0]
-  expect report(course, student([:missing, :scored(3)])).dropped().map(work => work.id) == [1]
+  expect report(course, student([:missing, :scored(3)])).dropped() == []
 }
 
 test "a category with nothing graded gives up its weight" {

@@ -7,7 +7,7 @@ import ./course { Assignment, Category, Student }
 import ./grading { Report }
 import ./missing_work { Worth }
 import ./numbers { Percent, WholePercent }
-import ./outlook
+import ./outlook { Outlook }
 import ./summary
 
 // A browser's storage has room for far fewer students, categories or assignments than this.
@@ -36,6 +36,19 @@ pub fn outlook_finishes(
   claim never panics
 
   (try outlook.outlook(categories, student)).needed(cutoff)
+}
+
+pub fn safe_letter_finishes(
+  categories: [Category],
+  student: Student,
+  ahead: Outlook,
+  cutoff: Percent,
+) -> Bool {
+  proved require is_within_limits(categories)
+  claim terminates
+  claim never panics
+
+  ahead.is_safe(cutoff, categories, student)
 }
 
 pub fn missing_list_finishes(categories: [Category], student: Student) -> (List<Worth>, Percent?) {

@@ -9,28 +9,38 @@ import ./numbers { Amount, Points, points_for, short }
 pub type Mark = ungraded | excused | missing | scored(Points) | late(Points?)
 pub Mark is Json
 
-// The points that a mark counts for, or none if it's left out of the grade. Late work loses a
-// percentage of its score, and missing work gets one of the points possible. Either way, a part of
-// a hundredth goes to the student.
+// The points that a mark counts for, or none if it's left out of the grade. Missing work gets a
+// percentage of the points possible, with a part of a hundredth going to the student. That's a
+// floor under every score, so handing work in never costs anything.
 pub fn Mark.earned(self, category: Category, work: Assignment) -> Points? {
+  spec least = (work.possible.units * category.missing_percent).ceil_div(100)
   claim (result is none) == (self is :ungraded | :excused | :late(none))
-  claim if self is :missing and category.missing_percent == 0 { result == 0 }
-  claim if self is :missing and result is some(given) {
-    0 <= given.units * 100 - work.possible.units * category.missing_percent < 100
-      and given <= work.possible
+  claim if self is :missing {
+    result is some(given) and given.units == least <= work.possible.units
   }
 
+  claim if @after_penalty(category) is some(left) { result?.units == max(left.units, least) }
+  claim if category.missing_percent == 0 {
+    result == if self is :missing { 0 } else { @after_penalty(category) }
+  }
+
+  floor = points_for(category.missing_percent, work.possible)
+  if self is :missing { floor } else { max(try @after_penalty(category), floor) }
+}
+
+// The score that's left after any late penalty. A part of a hundredth goes to the student.
+pub fn Mark.after_penalty(self, category: Category) -> Points? {
+  claim (result is none) == (@points() is none)
   claim if self is :scored(points) { result == points }
   claim if self is :late(some(points)) and result is some(left) {
     0 <= left.units * 100 - points.units * (100 - category.late_penalty) < 100 and left <= points
   }
 
   match self {
-    :ungraded | :excused | :late(none) => none
-    :missing => points_for(category.missing_percent, work.possible)
     :scored(points) => points
     :late(some(points)) =>
       Amount.units((points.units * (100 - category.late_penalty)).ceil_div(100))
+    else => none
   }
 }
 

@@ -53,12 +53,34 @@ pub fn Outlook.needed(self, target: Percent) -> WholePercent? {
 }
 
 // Whether the letter with this cutoff may be called safe.
-pub fn Outlook.is_safe(self, cutoff: Percent, categories: [Category]) -> Bool {
+pub fn Outlook.is_safe(self, cutoff: Percent, categories: [Category], student: Student) -> Bool {
   claim result
-    == (@needed(cutoff) == 0
+    == (@worst_case(categories, student) is some(grade)
+      and grade >= cutoff
       and every category in categories { category.weight == 0 or category.assignments.size > 0 })
 
-  @needed(cutoff) == 0 and left_out(categories).is_empty()
+  @worst_case(categories, student) is some(grade)
+    and grade >= cutoff
+    and left_out(categories).is_empty()
+}
+
+// Whatever becomes of the remaining work, the grade is at least this. Zeros aren't the worst where
+// they're lifted, since excusing that work may give less. So this leaves out its floors.
+pub fn Outlook.worst_case(self, categories: [Category], student: Student) -> Percent? {
+  spec bare = without_floors(categories, student)
+  claim if result is some(grade) { is_projected(bare, student, @remaining, 0, grade) }
+  claim if any work in @remaining { remains(categories, student, work) } { result is not none }
+
+  done = finished(copy student, @remaining, 0)
+  grading.report(without_floors(categories, student), done).percent
+}
+
+// A category in which no work remains keeps its floor.
+pub fn without_floors(categories: [Category], student: Student) -> List<Category> {
+  categories.map(category => {
+    is_open = category.assignments.any(work => student.mark(work.id).is_remaining())
+    Category { ..category, missing_percent: if is_open { 0 } else { category.missing_percent } }
+  })
 }
 
 // The categories that will count, but have no assignments yet for a forecast to go by.

@@ -74,9 +74,28 @@ test "a safe letter survives every kind of mark on the remaining work" {
   }
 }
 
-test "the score needed is a real score, though an M would count for more" {
+test "less than the score needed falls short, even if the work goes missing" {
   course = [category(100, [10, 10], missing_percent: 50)]
-  expect needed(course, [:scored(10)], 60) == 20
-  expect grade(course, [:scored(10), :scored(1.9)]) == 59.5
-  expect grade(course, [:scored(10), :missing]) == 75
+  expect needed(course, [:scored(10)], 75) == 0 and needed(course, [:scored(10)], 75.1) == 51
+  expect grade(course, [:scored(10), each(:scored(0), :scored(1.9), :scored(5), :missing)]) == 75
+}
+
+test "whatever the floors, no way for the remaining work to go loses a safe letter" {
+  floors: List<WholePercent> = [0, 50, 100]
+  course = [
+    category(40, [5, 20, 50], drops: each(0, 1), missing_percent: each(floors)),
+    category(60, [100, 100], first_id: 3, late_penalty: 70, missing_percent: each(floors)),
+  ]
+  outcomes: List<Mark> = [:ungraded, :excused, :missing, :late(5), :scored(0)]
+  (pop, midterm) = (each(Mark.scored(0), :scored(5)), each(Mark.excused, :missing, :scored(20)))
+  now = student([pop, :ungraded, :late(none), midterm])
+  ahead = outlook(course, now) else panic("some work remains")
+  for first in outcomes {
+    for second in outcomes {
+      for third in outcomes {
+        better = grade(course, [pop, first, second, midterm, third]) + 0.1
+        expect not ahead.is_safe(better, course, now)
+      }
+    }
+  }
 }

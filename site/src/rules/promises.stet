@@ -155,37 +155,10 @@ pub proof fn raising_the_setting_never_lowers_the_grade(
   claim is_no_lower(was.percent, now.percent)
 
   prove every at, category in before { is_no_worse(category, student, after[at], student) } by {
-    another_setting_is_no_worse(category, after[at], student)
+    a_higher_setting_is_no_worse(category, after[at], student)
   }
 
   no_worse_is_no_lower(before, student, was, after, student, now)
-}
-
-// So excused, ungraded and scored work gets nothing from it.
-pub proof fn the_setting_changes_nothing_without_an_m(
-  before: [Category],
-  after: [Category],
-  student: Student,
-) {
-  require differ_only_in_the_setting(before, after)
-  require every at, category in before {
-    category.missing_percent == after[at].missing_percent
-      or every work in category.assignments { student.mark(work.id) is not :missing }
-  }
-
-  spec was = report(before, student)
-  spec now = report(after, student)
-  claim was.percent == now.percent
-
-  prove every at, category in before {
-    is_no_worse(category, student, after[at], student)
-      and is_no_worse(after[at], student, category, student)
-  } by {
-    another_setting_is_no_worse(category, after[at], student)
-  }
-
-  no_worse_is_no_lower(before, student, was, after, student, now)
-  no_worse_is_no_lower(after, student, now, before, student, was)
 }
 
 // These are about the score needed. Each compares what a student is told now with the grade that
@@ -230,8 +203,36 @@ pub proof fn the_score_needed_is_enough(
   projection_is_a_floor(categories, now, ahead.remaining, score, ahead.grades[score], later, final)
 }
 
+// A score needed of 0% is enough so long as all of the remaining work counts, even if it's late or
+// missing.
+pub proof fn any_mark_that_counts_is_enough_for_zero(
+  categories: [Category],
+  now: Student,
+  ahead: Outlook,
+  later: Student,
+  cutoff: Percent,
+) {
+  require outlook.outlook(categories, now) == ahead and ahead.needed(cutoff) == 0
+  require every category in categories {
+    category.weight == 0 or every work in category.assignments {
+      if awaits_a_score(now.mark(work.id)) {
+        later.mark(work.id) is :missing | :scored(_) | :late(some(_))
+      } else {
+        is_same_or_raised(now.mark(work.id), later.mark(work.id))
+      }
+    }
+  }
+
+  spec final = report(categories, later)
+  claim final.percent is some(grade) and grade >= cutoff
+
+  prove outlook.remains(categories, now, ahead.remaining[0])
+  prove grading.has_weighted_score(categories, later)
+  projection_is_a_floor(categories, now, ahead.remaining, 0, ahead.grades[0], later, final)
+}
+
 // A letter that's called safe is kept, whether the remaining work is scored, late, missing, excused
-// or never graded.
+// or never graded. So is one that would be called safe, if no category were left out.
 pub proof fn a_safe_letter_is_safe(
   categories: [Category],
   now: Student,
@@ -240,18 +241,53 @@ pub proof fn a_safe_letter_is_safe(
   cutoff: Percent,
 ) {
   require report(categories, now).percent is not none
-  require outlook.outlook(categories, now) == ahead and ahead.needed(cutoff) == 0
+  require outlook.outlook(categories, now) == ahead
+  require ahead.is_safe(cutoff, categories, now)
+    or (ahead.worst_case(categories, now) is some(worst) and worst >= cutoff)
   require every category in categories {
     category.weight == 0 or every work in category.assignments {
       awaits_a_score(now.mark(work.id)) or is_same_or_raised(now.mark(work.id), later.mark(work.id))
     }
   }
 
+  // It would be kept even without the floors, and they can only add to the grade.
+  spec bare = outlook.without_floors(categories, now)
+  spec unlifted = report(bare, later)
   spec final = report(categories, later)
-  claim final.percent is some(grade) and grade >= cutoff
+  claim unlifted.percent is some(least)
+    and final.percent is some(grade)
+    and cutoff <= least <= grade
 
-  prove grading.has_weighted_score(categories, later)
-  projection_is_a_floor(categories, now, ahead.remaining, 0, ahead.grades[0], later, final)
+  prove grading.has_weighted_score(bare, later)
+  if ahead.worst_case(categories, now) is some(lowest) {
+    projection_is_a_floor(bare, now, ahead.remaining, 0, lowest, later, unlifted)
+  }
+
+  raising_the_setting_never_lowers_the_grade(bare, categories, later)
+}
+
+// There's no caution unless some of the remaining work has a floor. So with the setting at 0, a
+// letter is safe just when zeros would keep it, and no category is left out.
+pub proof fn zeros_are_the_worst_case_without_a_floor(
+  categories: [Category],
+  now: Student,
+  ahead: Outlook,
+) {
+  require outlook.outlook(categories, now) == ahead
+  require every category in categories {
+    category.missing_percent == 0
+      or every work in category.assignments { not awaits_a_score(now.mark(work.id)) }
+  }
+
+  spec worst = ahead.worst_case(categories, now)
+  claim worst == ahead.grades[0]
+
+  prove identical(outlook.without_floors(categories, now)[..], categories)
+  prove outlook.remains(categories, now, ahead.remaining[0])
+  if worst is some(grade) {
+    zeros_project_one_grade(categories, now, ahead.remaining, grade, ahead.grades[0])
+    zeros_project_one_grade(categories, now, ahead.remaining, ahead.grades[0], grade)
+  }
 }
 
 // The work gets at most that percentage of its points, and is still late if it was, or else it goes

@@ -72,7 +72,7 @@ fn describe_mark(category: Category, work: Assignment, mark: Mark) -> Text {
     :missing => "Missing, which is 0 {out_of}."
     :scored(points) => "{short(points)} {out_of}."
     :late(none) => "Handed in late. It won't count until it has a score."
-    :late(some(points)) if mark.earned(category, work) is some(left) and left < points =>
+    :late(some(points)) if mark.after_penalty(category) is some(left) and left < points =>
       "{short(points)} {out_of}, less {category.late_penalty}% for being late, is {short(left)}."
     :late(some(points)) => "{short(points)} {out_of}, and late, with nothing taken off."
   }

@@ -54,7 +54,9 @@ pub view Goal(
       }
       (some(it), some(next), current) => {
         <Target verb="reach" letter={next} ahead={it} missing={missing} is_partial={is_partial}/>
-        if current is some(letter) { <p class="aside">{keeping(letter, it, categories)}</p> }
+        if current is some(letter) {
+          <p class="aside">{keeping(letter, it, categories, student)}</p>
+        }
       }
       (some(it), none, some(top)) => {
         <Target verb="keep" letter={top} ahead={it} missing={missing} is_partial={is_partial}/>
@@ -112,12 +114,14 @@ view Needed(score: WholePercent, ahead: Outlook, missing: Missing, is_partial: B
   </ul>
 }
 
-fn keeping(letter: Letter, ahead: Outlook, categories: [Category]) -> Text {
-  if ahead.is_safe(letter.cutoff, categories) {
+fn keeping(letter: Letter, ahead: Outlook, categories: [Category], student: Student) -> Text {
+  if ahead.is_safe(letter.cutoff, categories, student) {
     return "The {letter.name} is safe, even with zeros on what's left."
   }
 
   match ahead.needed(letter.cutoff) {
+    some(0) if outlook.left_out(categories).is_empty() =>
+      "Keeping the {letter.name} takes 0%, if none of what's left is excused or stays ungraded."
     some(0) => "Keeping the {letter.name} takes 0% on the work added so far."
     some(score) => "Keeping the {letter.name} takes {score}%."
     none => "Even that wouldn't keep the {letter.name}."

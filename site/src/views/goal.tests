@@ -349,3 +349,16 @@ test "a safe letter isn't lost by handing in missing work" {
   give(tab, 1, " 20 50 20L 70")
   expect grades(tab)[0] == "76.0% C"
 }
+
+test "a letter that only lifted zeros would keep isn't called safe" {
+  tab = open_small_class()
+  count_missing_as(tab, 2, 100)
+  give(tab, 3, "3")
+  expect grades(tab)[2] == "60.0% D"
+  expect goal(tab).last()
+    == "Keeping the D takes 0%, if none of what's left is excused or stays ungraded."
+  give(tab, 3, "3 0 0 0 0")
+  expect grades(tab)[2] == "64.8% D"
+  give(tab, 3, "3 0 0 E E")
+  expect grades(tab)[2] == "12.0% F"
+}

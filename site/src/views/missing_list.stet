@@ -39,10 +39,6 @@ view Outcome(name: Str, grade: Percent?, was: Percent?, scale: Scale) {
   <span>
     "{name} "
     if grade == was { <small>"wouldn't change the grade "</small> }
-    // A late penalty can leave full marks worth less than the M was.
-    if (grade, was) is (some(after), some(before)) and after < before {
-      <small>"would lower the grade "</small>
-    }
   </span>
   if grade is some(it) { <b>"{it}% " <LetterBadge name={scale.name_for(it)}/></b> }
 }

@@ -64,17 +64,15 @@ test "the list names a category that it leaves out" {
     == ["Labs (25%) has no assignments yet, so it's left out."]
 }
 
-test "work that counts for something is still listed, even if handing it in would cost" {
+test "work that counts for something is still listed, and handing it in never costs" {
   tab = open_small_class()
   give(tab, 1, "2 13 45 80 M")
   count_missing_as(tab, 2, 50)
   expect grades(tab)[0] == "73.2% C" and listed(tab) == ["Final 85.2% B"]
-  change_setting(tab, "Late penalty in category 2", "50")
-  expect listed(tab) == ["Final wouldn't change the grade 73.2% C"]
-  change_setting(tab, "Late penalty in category 2", "70")
-  expect grades(tab)[0] == "73.2% C" and listed(tab) == ["Final would lower the grade 67.2% D"]
-  give(tab, 1, "2 13 45 80 100L")
-  expect grades(tab)[0] == "67.2% D"
+  change_setting(tab, "Late penalty in category 2", each("50", "70", "100"))
+  expect grades(tab)[0] == "73.2% C" and listed(tab) == ["Final wouldn't change the grade 73.2% C"]
+  give(tab, 1, "2 13 45 80 {each("90L", "100L")}")
+  expect grades(tab)[0] == "73.2% C"
 }
 
 test "scoring missing work doesn't lower the grade" {

@@ -91,7 +91,7 @@ fn describe_mark(category: Category, work: Assignment, mark: Mark, is_dropped: B
       "Missing, which {if is_dropped { "would count" } else { "counts" }} as {short(given)}."
     :missing => "Missing."
     :late(none) => "Late, and not graded yet."
-    :late(some(points)) if mark.earned(category, work) is some(left) and left < points =>
+    :late(some(points)) if mark.after_penalty(category) is some(left) and left < points =>
       "Late: {short(points)} before the {penalty}% penalty, {short(left)} after."
     :late(some(_)) => "Late, with nothing taken off."
   }

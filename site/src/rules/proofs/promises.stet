@@ -31,10 +31,9 @@ proof fn raising_is_no_worse(category: Category, before: Student, after: Student
   )
 }
 
-proof fn another_setting_is_no_worse(a: Category, b: Category, student: Student) {
+proof fn a_higher_setting_is_no_worse(a: Category, b: Category, student: Student) {
   require b == Category { ..a, missing_percent: b.missing_percent }
   require a.missing_percent <= b.missing_percent
-    or every work in a.assignments { student.mark(work.id) is not :missing }
   claim is_no_worse(a, student, b, student)
 
   filter_same(

@@ -199,12 +199,13 @@ proof fn filling_in_projects(
   }
 }
 
-// Any mark at all keeps up with a score of 0.
+// Any mark that counts keeps up with a score of 0. Where there's no floor, any mark at all does.
 spec fn keeps_up(categories: [Category], now: Student, score: Int, later: Student) -> Bool {
   every category in categories {
     category.weight == 0 or every work in category.assignments {
       if awaits_a_score(now.mark(work.id)) {
-        score == 0 or gets_at_least(score, work, now.mark(work.id), later.mark(work.id))
+        (score == 0 and (category.missing_percent == 0 or grading.counts(category, later, work)))
+          or gets_at_least(score, work, now.mark(work.id), later.mark(work.id))
       } else {
         is_same_or_raised(now.mark(work.id), later.mark(work.id))
       }
@@ -247,6 +248,35 @@ proof fn projection_is_a_floor(
     }
 
     doing_as_well_is_no_lower(categories, done, was, later, final)
+  }
+}
+
+proof fn zeros_project_one_grade(
+  categories: [Category],
+  now: Student,
+  remaining: [Assignment],
+  one: Percent,
+  other: Percent,
+) {
+  require every work: Assignment {
+    remaining.has(work) == outlook.remains(categories, now, work)
+  }
+
+  require outlook.is_projected(categories, now, remaining, 0, one)
+  require outlook.is_projected(categories, now, remaining, 0, other)
+  claim one <= other
+
+  prove every done: Student {
+    every was: Report {
+      if outlook.is_filled_in(now, remaining, 0, done)
+          and grading.is_report(categories, done, was)
+          and was.percent == other {
+        one <= other
+      }
+    }
+  } by {
+    filling_in_projects(categories, now, remaining, 0, done)
+    projection_is_a_floor(categories, now, remaining, 0, one, done, was)
   }
 }
 
