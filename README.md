@@ -26,7 +26,7 @@ It's one web page, with no server, and saves its classes in the browser. It's wr
 - **An M counts as that percentage of the assignment's points,** with any part of a hundredth going to the student, and no late penalty. It may be dropped. It's still missing work, so it shows, copies and exports as M, and is listed as missing.
 - **The setting is a floor: after any late penalty, a score counts for at least what an M would there,** in saved classes too. So giving missing work any score, late or not, never lowers the course grade. Drops, averages, forecasts, reports and exported grades all go by the lifted score, but it shows, copies and exports as typed.
 - **Changing that setting changes no mark, and raising it never lowers a grade.** Excused and ungraded work gets nothing from it, and at 0 an M is a zero and no score is lifted.
-- **Where it isn't 0, the category's heading gives it,** in the grid and on a report. The line under the grid and the report give the points that an M counts as, and nothing calls work a zero when it isn't one.
+- **Where it isn't 0, the category's heading gives it,** in the grid and on a report. The line under the grid and the report give the points that an M or a lifted score counts as, and nothing calls work a zero when it isn't one. The form and the help explain the floor.
 - **The panel lists each missing assignment, dropped or not, with the grade and letter if it alone were handed in for full marks.** It counts as late, and the drops are chosen afresh. The highest comes first, with ties in the grid's order. It says where the grade wouldn't change, and with two or more it gives the grade for all together.
 - **Below the top letter, missing work in a category that has weight brings a second score needed.** That's the lowest whole percentage, on each missing and each remaining assignment, that reaches the next letter, or else what full marks would make. The first is labeled "With missing work left at zero", or "With missing work not handed in" if the student has an M in a category where the setting isn't 0. Nobody with such work is told "No work remains".
 - **A letter is called safe only if it's kept whatever becomes of the remaining work.** That may be cautious where the work has a floor.
@@ -56,7 +56,7 @@ It opens on a sample class, so just start typing. **New class** starts your own.
 | / | Finds a student, an assignment or a command |
 | ? | Shows the help |
 
-Dropped scores are struck through. The panel beside the grid shows the selected student's grade, the score that they need for the next letter, what their missing work is worth, and a slider to try other scores. Its **Progress report** button opens the preview, where you write comments and print. Click an assignment's heading to edit it. **Weights and drops** has each category's late penalty too, and what its missing work counts as. The **⋯** menu has the reports, the letter scale, sorting, a CSV export and backups.
+Dropped scores are struck through. The panel beside the grid shows the selected student's grade, the score that they need for the next letter, what their missing work is worth, and a slider to try other scores. Its **Progress report** button opens the preview, where you write comments and print. Click an assignment's heading to edit it. **Weights and drops** has each category's late penalty too, and what its missing work counts as, which is the least that a score does too. The **⋯** menu has the reports, the letter scale, sorting, a CSV export and backups.
 
 ## The rules, and what's proved
 

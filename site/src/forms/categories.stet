@@ -111,7 +111,8 @@ pub view CategoriesForm() {
     <p class="muted">
       "Each student gets the drops that help them most, and always keeps one score. "
       "Late work loses that percentage of its score. "
-      "Missing work counts as that percentage of its points, until it's handed in. "
+      "Missing work counts as that percentage of its points. "
+      "That's a floor too: no score counts for less, even after a late penalty. "
       "To delete a category, move or delete its assignments first."
     </p>
   </FormDialog>

@@ -44,6 +44,12 @@ pub fn Mark.after_penalty(self, category: Category) -> Points? {
   }
 }
 
+// What a score counts as, if the floor lifts it.
+pub fn Mark.lifted_to(self, category: Category, work: Assignment) -> Points? {
+  counted = try @earned(category, work)
+  if counted > try @after_penalty(category) { counted } else { none }
+}
+
 // The score as the teacher gave it, before any penalty.
 pub fn Mark.points(self) -> Points? {
   claim every points: Points {

@@ -58,6 +58,10 @@ fn describe(category: Category, work: Assignment, student: Student) -> Text {
     text += " That's {short(points - work.possible)} over, which counts as extra credit."
   }
 
+  if mark.lifted_to(category, work) is some(floor) {
+    text += " It counts as {short(floor)}, the same as missing work."
+  }
+
   if grading.grade_category(category, student).dropped().has(work) { text += " It's dropped." }
   text
 }

@@ -38,6 +38,7 @@ view Explanation() {
   <p>
     <b>"Missing work counts as a percentage of its points. "</b>
     "Each category sets that, in Weights and drops. "
+    "It's a floor too: no score counts for less, even after a late penalty. "
     "Excused and ungraded work is left out altogether."
   </p>
   <p>

@@ -149,3 +149,19 @@ test "in the sample, half marks for a missing lab take Zoë to a B-" {
     .has("Labs (weight 25%, no drops allowed, missing work counts as 50%) 65 of 100 points, 65.0%")
   expect forecasts(tab)[0] == "Fruit flies 88.7% B+"
 }
+
+test "a report gives a lifted score as it was typed, and says what it counts as" {
+  tab = open_small_class()
+  give(tab, 1, "2 1 45 52L 30")
+  for category in [1, 2] { count_missing_as(tab, category, 50) }
+  open_report(tab, "Ada")
+  expect rows(tab)[1..] == [
+    "Pop 2 5 It counts as 2.5, the minimum.",
+    "Cells 1 20 It would count as 10, the minimum. Dropped, so it doesn't count.",
+    "Genes 45 50",
+    "Exams (weight 60%, no drops allowed, missing work counts as 50%) 100 of 200 points, 50.0%",
+    "Midterm 52 100 Late: 52 before the 10% penalty, 46.8 after. It counts as 50, the minimum.",
+    "Final 30 100 It counts as 50, the minimum.",
+  ]
+  expect tab.has_text(css(".method"), "no score counts for less than it would if missing.")
+}

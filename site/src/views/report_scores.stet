@@ -37,6 +37,9 @@ pub view ReportScores(report: Progress) {
               <td class="number">{short(work.possible)}</td>
               <td>
                 {describe_mark(category, work, mark, dropped.has(work))}
+                if mark.lifted_to(category, work) is some(floor) {
+                  " It {counts(dropped.has(work))} as {short(floor)}, the minimum."
+                }
                 if dropped.has(work) { " Dropped, so it doesn't count." }
               </td>
             </tr>
@@ -51,7 +54,8 @@ pub view ReportScores(report: Progress) {
         "Missing work is a zero unless it's dropped, but excused and ungraded work never is. "
       } else {
         "Missing work counts as the score shown unless it's dropped, "
-        "but excused and ungraded work is left out. "
+        "and no score counts for less than it would if missing. "
+        "Excused and ungraded work is left out. "
       }
       "The course grade averages the categories that count, with their weights scaled to make 100%."
     </p>
@@ -88,7 +92,7 @@ fn describe_mark(category: Category, work: Assignment, mark: Mark, is_dropped: B
     :ungraded => "Not graded yet."
     :excused => "Excused, so it doesn't count."
     :missing if mark.earned(category, work) is some(given) and given > 0 =>
-      "Missing, which {if is_dropped { "would count" } else { "counts" }} as {short(given)}."
+      "Missing, which {counts(is_dropped)} as {short(given)}."
     :missing => "Missing."
     :late(none) => "Late, and not graded yet."
     :late(some(points)) if mark.after_penalty(category) is some(left) and left < points =>
@@ -96,3 +100,5 @@ fn describe_mark(category: Category, work: Assignment, mark: Mark, is_dropped: B
     :late(some(_)) => "Late, with nothing taken off."
   }
 }
+
+fn counts(is_dropped: Bool) -> Str { if is_dropped { "would count" } else { "counts" } }

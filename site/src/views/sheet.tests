@@ -91,3 +91,28 @@ test "the help doesn't call missing work a zero" {
   expect tab.has_text(css("dialog"), "Missing work counts as a percentage of its points.")
   expect not tab.has_text(css("dialog"), "zero")
 }
+
+test "the line under the grid says what a lifted score counts as, and only if it's lifted" {
+  lifted = "It counts as 50, the same as missing work."
+  (final, note) = each(
+    ("30", "30 out of 100. {lifted}"),
+    ("52L", "52 out of 100, less 10% for being late, is 46.8. {lifted}"),
+    ("0L", "0 out of 100, and late, with nothing taken off. {lifted}"),
+    ("50", "50 out of 100."),
+    ("60L", "60 out of 100, less 10% for being late, is 54."),
+  )
+  tab = open_small_class()
+  count_missing_as(tab, 2, 50)
+  give(tab, 1, "2 13 45 80 {final}")
+  tab.press("end")
+  expect row(tab, 1)[4] == final and tab.texts(css("#cell-note span")) == [note]
+}
+
+test "the help and the form explain the floor" {
+  tab = open_small_class()
+  tab.click(each("Help", "Weights and drops"))
+  expect tab.has_text(
+    css("dialog"),
+    "floor too: no score counts for less, even after a late penalty.",
+  )
+}
