@@ -1,4 +1,4 @@
-import test_tabs { BrowserTab, css, open_blank_tab }
+import test_tabs { BrowserTab, css, open_blank_tab, open_tab }
 import ./helpers { cell_at, open_small_class, press_each, row }
 
 with test_tabs
@@ -75,4 +75,29 @@ test "leaving doesn't ask once that work is canceled or saved, or for an untouch
   tab.click("Weights and drops")
   tab.reload()
   expect tab.browser_messages() == []
+}
+
+// Only Chromium knows what's behind a button, and asking for a box moves the test there.
+fn open_sample(width: Int, height: Int, browser: Str = "tab") -> BrowserTab {
+  tab = open_tab("/", browser: browser)
+  tab.resize(width, height)
+  expect tab.bounding_box(css(".app")).width <= F64(width)
+  tab
+}
+
+// Each is a row's marks, without the drops.
+fn marks(tab: BrowserTab) -> List<List<Text>> {
+  List.filled_by(20, at => row(tab, at + 1).map(it => it.replace(" dropped", "")))
+}
+
+test "after a double click on Add, the scores go down the new column, and nowhere else" {
+  (width, height) = each((1366, 768), (1920, 950))
+  tab = open_sample(width, height)
+  var expected = marks(tab)
+  for at, edit line in expected { line.insert(5, ["9", "7", "6"].get(at) else "") }
+  tab.click("Add assignment")
+  tab.type("Name", "Plants")
+  tab.double_click("Add")
+  press_each(tab, "9 enter 7 enter 6 enter")
+  expect marks(tab) == expected
 }
