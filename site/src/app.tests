@@ -1,5 +1,5 @@
-import test_tabs { BrowserTab, css, open_blank_tab, open_tab }
-import ./helpers { cell_at, open_small_class, press_each, row }
+import test_tabs { BrowserTab, css, open_blank_tab, open_tab, role }
+import ./helpers { cell_at, current_cell, open_small_class, press_each, row }
 
 with test_tabs
 
@@ -100,4 +100,51 @@ test "after a double click on Add, the scores go down the new column, and nowher
   tab.double_click("Add")
   press_each(tab, "9 enter 7 enter 6 enter")
   expect marks(tab) == expected
+}
+
+// The last of each one's clicks closes a form, a question, a menu or the preview.
+fn ways_to_close() -> List<List<Text>> {
+  [
+    ["Weights and drops", "Save"],
+    ["Weights and drops", "Cancel"],
+    ["Edit Isla Donnelly", "Save"],
+    ["Edit Isla Donnelly", "Remove", "Remove student"],
+    ["Help", "Back to grading"],
+    ["Find a student or assignment", role(:option, "Noor Bashir")],
+    ["More", "Export and back up…", "Close"],
+    ["More", "Sort by grade, lowest first"],
+    [css("h1 button"), role(:menuitemradio)],
+    ["Progress report", "Close"],
+  ]
+}
+
+// What's saved, which cells the next key would act on, and whether it would reach them.
+fn grid_state(tab: BrowserTab) -> (Text?, (Int, Int)?, Int, Int, Bool) {
+  (
+    tab.stored(:local, "gradebook"),
+    current_cell(tab),
+    tab.count(css(".mark[aria-selected=true]")),
+    tab.count(css("#entry, dialog")),
+    tab.is_focused(css("#sheet")),
+  )
+}
+
+test "a double click that closes anything leaves the grid as one click does" {
+  set_time_limit(120s)
+  (width, height) = each((1366, 768), (900, 500), (390, 800))
+  clicks = each(ways_to_close())
+  (once, twice) = (open_sample(width, height), open_sample(width, height, browser: "other"))
+  for tab in [once, twice] {
+    tab.click(cell_at(7, 2))
+    press_each(tab, "shift+left")
+    for it in clicks[..clicks.size - 1] { tab.click(it) }
+  }
+
+  once.click(clicks[clicks.size - 1])
+  twice.double_click(clicks[clicks.size - 1])
+  expect grid_state(twice) == grid_state(once)
+
+  // A double click that begins on a cell still opens it.
+  twice.double_click(cell_at(3, 1))
+  expect twice.is_focused(css("#entry")) and current_cell(twice) == (3, 1)
 }
