@@ -15,6 +15,7 @@ It's one web page, with no server, and saves its classes in the browser. It's wr
 - **On more than one cell, L and the Late button pass over missing and excused work.** The other cells become late, or on time if they're all late already.
 - **While a category that has weight has no assignments, the boxes with the scores needed and the missing work name it and its weight,** and say that it's left out. The panel and the report then never say "safe", "the last assignment" or "No work remains", and "Out of reach" reads "Not in reach yet". The numbers are the same.
 - **What's typed in a cell stays open while the teacher is in another tab or window.** A click elsewhere on this page enters it.
+- **A double click that closes a form, a question, a menu or the preview leaves the grid as one click does.** A double click on a button never opens the cell behind it. One that begins on a cell still opens it for editing.
 - **Sorting by last name ignores a final Jr, Sr, II, III or IV,** spelled just so, with any comma before it or period after it, unless that's the whole name. The last name is then what comes before a comma, or else the last word. Other names can be written as "Last, First", such as "de la Cruz, Ana".
 - **Deleting a student or an assignment that has marks, or a student who has a comment, asks first.** The question names it, counts every cell that isn't blank, and says if a comment will go. It's asked again if another tab has raised that count or added a comment meanwhile. With nothing to lose, it doesn't ask. Undo brings either back.
 - **Saved classes that can't be read are offered as a download,** from a warning, exactly as they were stored. The warning stays, across changes and reloads, until it's dismissed. If it happens twice, each has its own download. Dismissing erases nothing, but only the browser's developer tools can then reach them.
@@ -140,7 +141,7 @@ These are in [marking.stet](site/src/rules/marking.stet). Finding the cells, rea
 
 ### Only tested
 
-Everything else is only tested: reading what's typed or pasted, the keys, the forms, Undo, the browser's storage, the warning about unreadable classes, two tabs at once, the order that a sort gives, the answer of the comparison with dropping the lowest, the export, and all that the page draws, including the words in the box with the score needed. The tests can't really switch tabs or windows, so they send the event that a browser would. It hasn't been tried with a screen reader.
+Everything else is only tested: reading what's typed or pasted, the keys, double clicks, the forms, Undo, the browser's storage, the warning about unreadable classes, two tabs at once, the order that a sort gives, the answer of the comparison with dropping the lowest, the export, and all that the page draws, including the words in the box with the score needed. The tests can't really switch tabs or windows, so they send the event that a browser would. It hasn't been tried with a screen reader.
 
 [test/print.py](test/print.py) prints reports to PDF from dark mode, and reads back each page. [slow/print_150.sh](slow/print_150.sh) does that for 150 students and 100 assignments, which takes over a minute.
 

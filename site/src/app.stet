@@ -7,6 +7,7 @@ import ./forms/losing_marks { may_lose_marks }
 import ./forms/open_dialog { OpenDialog }
 import ./rules/book { Book }
 import ./rules/shelf
+import ./state/clicks
 import ./state/clipboard
 import ./state/commands
 import ./state/cursor
@@ -38,6 +39,7 @@ task ask_before_scores_are_lost {
 
 view Page() {
   var listener = shortcuts.Listener()
+  live is_covered = dialogs.current is not none or preview.is_open
 
   fn press(event: KeyEvent) {
     // A dialog keeps its keys to itself, but only while it has the focus.
@@ -54,16 +56,14 @@ view Page() {
   <div
     class="app"
     class.previewing={preview.is_open}
-    on.paste={
-      if not event.in_text_field and dialogs.current is none and not preview.is_open {
-        clipboard.paste(event.text)
-      }
-    }
+    on.paste={if not event.in_text_field and not @is_covered { clipboard.paste(event.text) }}
+    // A stray press would take the focus from the grid.
+    on.mousedown={if clicks.is_stray(event) and not @is_covered { event.prevent_default() }}
     on.keydown={press(event)}
   >
     <Toolbar/>
     <UnreadWarning/>
-    <main>
+    <main on.mousedown={clicks.press_main(event)} on.mouseleave={clicks.leave_main()}>
       if gradebook.book.students.is_empty() or gradebook.assignments.is_empty() {
         <Setup/>
       } else {

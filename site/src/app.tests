@@ -148,3 +148,22 @@ test "a double click that closes anything leaves the grid as one click does" {
   twice.double_click(cell_at(3, 1))
   expect twice.is_focused(css("#entry")) and current_cell(twice) == (3, 1)
 }
+
+test "a double click outside a menu only closes it" {
+  tab = open_sample(1366, 768)
+  tab.click(cell_at(3, 2))
+  behind = tab.bounding_box(each(cell_at(3, 2), css("th", text: "Mei Chen"), "Edit Cells", "Clear"))
+  tab.click("More")
+  tab.point_at(css("body"), behind.x + 9.0, behind.y + 9.0)
+  tab.double_click(css("body"))
+  expect tab.count(role(:menu)) == 0 and grid_state(tab) == (none, (3, 2), 1, 0, false)
+}
+
+test "a double click in a form's field still selects a word" {
+  tab = open_sample(1366, 768)
+  tab.click("Edit Isla Donnelly")
+  tab.point_at("Name", 20.0, 15.0)
+  tab.double_click("Name")
+  tab.press("x")
+  expect tab.value("Name") == "x Donnelly"
+}

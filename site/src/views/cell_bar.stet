@@ -3,6 +3,7 @@ import ../rules/course { Assignment, Category, Student }
 import ../rules/grading
 import ../rules/marks { Mark }
 import ../rules/numbers { short }
+import ../state/clicks
 import ../state/cursor
 import ../state/entry
 import ../state/gradebook
@@ -43,7 +44,7 @@ view MarkButton(on.press, children: view()) {
     class="ghost small"
     tabindex="-1"
     on.click={
-      on.press()
+      if not clicks.is_stray(event) { on.press() }
       cursor.focus_grid()
     }
   >

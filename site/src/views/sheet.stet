@@ -5,6 +5,7 @@ import ../rules/grading { Report }
 import ../rules/marks { Mark }
 import ../rules/numbers { short }
 import ../rules/summary
+import ../state/clicks
 import ../state/cursor
 import ../state/dialogs
 import ../state/entry
@@ -83,7 +84,7 @@ view Headings() {
               tabindex="-1"
               aria-label="Edit {work.name}"
               data-tip="Edit {work.name}"
-              on.click={dialogs.open(:edit_assignment(work.id))}
+              on.click={if not clicks.is_stray(event) { dialogs.open(:edit_assignment(work.id)) }}
             >
               <span>{work.name}</span>
               <small>"/{short(work.possible)}"</small>
@@ -106,14 +107,15 @@ view StudentRow(line: Size, student: Student, report: Report) {
     none
   }
 
-  fn select() {
+  fn select(event: PointerEvent) {
+    if clicks.is_stray(event) { return }
     entry.keep_or_discard()
     cursor.go_to_student(student.id)
   }
 
   <tr class.current={@is_current}>
-    <th class="student" scope="row" title={student.name} on.mousedown={select()}>{student.name}</th>
-    <td class="grade" on.mousedown={select()}>
+    <th class="student" scope="row" title={student.name} on.mousedown={select(event)}>{student.name}</th>
+    <td class="grade" on.mousedown={select(event)}>
       <span class="percent">"{percent_text(report.percent)} "</span>
       if report.percent is some(percent) {
         <LetterBadge name={gradebook.book.scale.name_for(percent)}/>
@@ -145,7 +147,7 @@ view MarkCell(
   live draft = if is_current { entry.draft } else { none }
 
   fn point(event: PointerEvent) {
-    if event.button != 0 or @draft is not none { return }
+    if event.button != 0 or @draft is not none or clicks.is_stray(event) { return }
     entry.keep_or_discard()
     @was_current = cursor.cell == cell and not event.shift
     cursor.point_at(cell, event.shift)
@@ -162,7 +164,7 @@ view MarkCell(
     class.extra={mark.points() is some(points) and points > work.possible}
     on.mousedown={point(event)}
     on.mouseenter={if @is_dragging { cursor.point_at(cell, true) }}
-    on.dblclick={entry.edit_in_place()}
+    on.dblclick={if not clicks.is_stray(event) { entry.edit_in_place() }}
   >
     if @draft is some(draft) {
       <Editor draft={draft} work={work}/>
