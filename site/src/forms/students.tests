@@ -150,6 +150,24 @@ test "a Jr. or a III isn't taken for a last name, and is still shown" {
   expect names(tab) == ["Bo Kane", "Al King Jr.", "Di Lee", "Ed Moss, Jr.", "Cy Young III"]
 }
 
+fn sorted_by_last_name(added: [Text]) -> List<Text> {
+  tab = open_small_class()
+  tab.click("Add students")
+  tab.paste(css("textarea"), added.join("\n"))
+  for it in ["Add {added.size} students", "More", "Sort by last name"] { tab.click(it) }
+  expect names(tab)[..3] == ["Ada", "Ben", "Cy"]
+  names(tab)[3..]
+}
+
+test "Le comes before Le Blanc, and no other name comes between two students named Lopez" {
+  added: List<Text> = [
+    "Lopez Garcia, Ben", "Lopez, Zoe", "Le Blanc, Paul", "Maria Lopez", "Le, Minh", "Lopez, Ana",
+  ]
+  expect sorted_by_last_name(added) == [
+    "Le, Minh", "Le Blanc, Paul", "Lopez, Ana", "Maria Lopez", "Lopez, Zoe", "Lopez Garcia, Ben",
+  ]
+}
+
 test "the form is out of sight behind the question, and comes back as it was" {
   tab = open_small_class()
   tab.press("up")
