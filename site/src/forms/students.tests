@@ -1,3 +1,4 @@
+import random
 import test_tabs { css, open_tab }
 import ../helpers { current_cell, grades, names, open_class, open_small_class, press_each, row }
 import ../rules/book { Book }
@@ -166,6 +167,27 @@ test "Le comes before Le Blanc, and no other name comes between two students nam
   expect sorted_by_last_name(added) == [
     "Le, Minh", "Le Blanc, Paul", "Lopez, Ana", "Maria Lopez", "Lopez, Zoe", "Lopez Garcia, Ben",
   ]
+}
+
+fn ways_to_write(first: Str, last: Str) -> List<Text> {
+  var ways: List<Text> = ["{last}, {first}", "{last},{first}", "{last} , {first} III"]
+  if not last.has(' ') { ways += ["{first} {last}", "{first} {last}, Jr."] }
+  ways + ways.map(it => it.replace(last, last.upper_ascii()))
+}
+
+test "students sort by last name and then by the rest, however each name is written" {
+  var rng = random.new(each(1..=10))
+  var in_order = List<Text>()
+  for last in ["de la Cruz", "Le", "Le Blanc", "Lee", "Lopez", "Lopez Garcia", "Lopez-Ruiz"] {
+    for first in ["Ana", "Ana Sofia", "Anabel", "Émile", "Maria", "Zoe"] {
+      ways = ways_to_write(first, last)
+      in_order.push(ways[rng.below(ways.size)])
+    }
+  }
+
+  var shuffled = copy in_order
+  rng.shuffle(edit shuffled)
+  expect sorted_by_last_name(shuffled) == in_order
 }
 
 test "the form is out of sight behind the question, and comes back as it was" {
