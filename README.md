@@ -17,6 +17,7 @@ It's one web page, with no server, and saves its classes in the browser. It's wr
 - **What's typed in a cell stays open while the teacher is in another tab or window.** A click elsewhere on this page enters it.
 - **A double click that closes a form, a question, a menu or the preview leaves the grid as one click does.** A double click on a button never opens the cell behind it. One that begins on a cell still opens it for editing.
 - **Sorting by last name ignores a final Jr, Sr, II, III or IV,** spelled just so, with any comma before it or period after it, unless that's the whole name. The last name is then what comes before a comma, or else the last word. Other names can be written as "Last, First", such as "de la Cruz, Ana".
+- **A last name sorts before any longer one that begins with it.** Students who share one stay together, ordered by the rest of their names, whichever way those are written.
 - **Deleting a student or an assignment that has marks, or a student who has a comment, asks first.** The question names it, counts every cell that isn't blank, and says if a comment will go. It's asked again if another tab has raised that count or added a comment meanwhile. With nothing to lose, it doesn't ask. Undo brings either back.
 - **Saved classes that can't be read are offered as a download,** from a warning, exactly as they were stored. The warning stays, across changes and reloads, until it's dismissed. If it happens twice, each has its own download. Dismissing erases nothing, but only the browser's developer tools can then reach them.
 - **A score above the points possible is shown in magenta, in case it's a slip.** Typing one gives a brief message with the student, the score and the points possible, and the typing goes on. It counts as extra credit.
@@ -162,7 +163,7 @@ Everything else is only tested: reading what's typed or pasted, the keys, double
 - "Those with missing work" counts work that's dropped or has no weight. "Below B" means below its cutoff, so that includes a B-.
 - A comment's characters are Unicode code points, so a line break is one, and some emoji are several. One that's all blank is no comment.
 - In the preview, Ctrl+Z and Ctrl+Shift+Z undo or redo only a comment on one of the reports that it has. From the grid, a message says whose comment changed.
-- Sorting happens once, so rows don't move while scores are typed.
+- Sorting happens once, so rows don't move while scores are typed. Last names that differ only in capitals are the same, but López comes after every Lopez.
 - A selected block is let go whenever rows or columns are added, deleted or moved.
 - Any character that isn't a command or a space begins an entry, so a slip is refused in its cell.
 - An open form follows another tab's changes, except in the fields that the teacher has changed. It closes if its student, assignment or class is deleted.

@@ -7,10 +7,19 @@ pub fn read_names(text: Str) -> List<Text> {
   text.lines().map(line => unicode.words(line).join(" ")).filter(name => not name.is_empty())
 }
 
-// What a sort by last name compares.
-pub fn last_name_first(name: Str) -> Text {
+// What a sort by last name compares, one part at a time.
+pub data Name { last: Text, rest: Text }
+
+// The last name is what comes before a comma, or else the last word.
+pub fn split(name: Str) -> Name {
   plain = without_suffix(unicode.trim(name))
-  "{last_name(plain)} {plain}"
+  if plain.cut(',') is (before, some(after)) {
+    return Name { last: unicode.words(before).join(" "), rest: unicode.words(after).join(" ") }
+  }
+
+  var words = unicode.words(plain)
+  last = words.pop() else ""
+  Name { last, rest: words.join(" ") }
 }
 
 fn without_suffix(name: Str) -> Text {
@@ -26,12 +35,8 @@ fn without_suffix(name: Str) -> Text {
   name
 }
 
-// That's what comes before a comma, or else the last word.
-fn last_name(name: Str) -> Text {
-  if name.cut(',') is (before, some(_)) { before } else { unicode.words(name).last() else name }
-}
-
 expect read_names(" Ada\tByron \r\n\n  \nZoë Li") == ["Ada Byron", "Zoë Li"]
 
-expect [last_name("Ada K. Byron"), last_name("de la Cruz, Ana"), last_name("Cy")]
-  == ["Byron", "de la Cruz", "Cy"]
+expect split("Ada K. Byron") == Name { last: "Byron", rest: "Ada K." }
+expect split("de la Cruz, Ana") == Name { last: "de la Cruz", rest: "Ana" }
+expect split("Cy") == Name { last: "Cy", rest: "" }

@@ -3,7 +3,7 @@ test "a final suffix makes no difference to a sort, however it's set off" {
   before = each(" ", ", ", ",", " , ", "\u{a0}")
   for suffix in ["Jr", "Sr", "II", "III", "IV"] {
     for after in ["", ".", ".\u{a0}"] {
-      expect last_name_first("{name}{before}{suffix}{after}") == last_name_first(name)
+      expect split("{name}{before}{suffix}{after}") == split(name)
     }
   }
 }
@@ -20,5 +20,5 @@ test "nothing else is taken for a suffix, and nor is a whole name" {
     ("Jr King", "King"),
     ("Al King Jr. III", "Jr."),
   )
-  expect last_name_first(name).starts_with("{last} ")
+  expect split(name).last == last
 }

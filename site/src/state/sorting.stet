@@ -1,4 +1,5 @@
 // Sorting reorders the roster once, so that rows never move while scores are being typed.
+import unicode
 import ../rules/roster
 import ./cursor
 import ./gradebook
@@ -11,7 +12,11 @@ pub table Order | label: Str {
 
 pub fn sort_students(order: Order) {
   gradebook.change(book => match order {
-    :last_name => book.sort_by_name(roster.last_name_first)
+    // The second sort keeps the first one's order among those who share a last name.
+    :last_name => {
+      book.sort_by_name(name => roster.split(name).rest)
+      book.sort_by_name(name => unicode.lower(roster.split(name).last))
+    }
     :whole_name => book.sort_by_name(name => name)
     :grade => book.sort_by_grade()
   })
