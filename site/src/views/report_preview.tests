@@ -1,4 +1,4 @@
-import test_tabs { css, open_tab, role }
+import test_tabs { BrowserTab, css, open_tab, role }
 import ../helpers {
   cell_at, choose_reports, current_cell, give, grades, open_report, open_small_class, press_each,
   reported, row,
@@ -70,6 +70,45 @@ test "reports are for everyone, or those with missing work, or those below a let
   tab.press("escape")
   open_report(tab, "Ada")
   expect reported(tab) == ["Ada"]
+}
+
+fn use_plain_letters(tab: BrowserTab) {
+  for it in ["More", "Letter scale…", "Plain letters", "Save"] { tab.click(it) }
+}
+
+fn choose_below(tab: BrowserTab) {
+  for it in ["More", "Progress reports…"] { tab.click(it) }
+  choose_reports(tab, "Those below a letter")
+}
+
+test "C takes the place of a chosen letter that the scale no longer has" {
+  tab = open_tab("/")
+  choose_below(tab)
+  tab.type("Below the letter", "C-")
+  if each(true, false) {
+    tab.click("Close")
+    use_plain_letters(tab)
+    choose_below(tab)
+  } else {
+    use_plain_letters(open_tab("/"))
+  }
+
+  expect tab.value("Below the letter") == "C"
+  expect reported(tab) == ["Caleb Johnson", "Rafael Santos"]
+}
+
+test "so it does in another class that hasn't that letter" {
+  tab = open_tab("/")
+  tab.click("New class")
+  tab.type("Name", "Art")
+  tab.click("Create")
+  use_plain_letters(tab)
+  for it in ["Art", "Biology (sample)"] { tab.click(it) }
+  choose_below(tab)
+  tab.type("Below the letter", "C-")
+  for it in ["Close", "Biology (sample)", "Art"] { tab.click(it) }
+  choose_below(tab)
+  expect tab.value("Below the letter") == "C"
 }
 
 test "who fits follows another tab's marks, and a grade at the cutoff isn't below it" {
