@@ -101,4 +101,6 @@ fn describe_mark(category: Category, work: Assignment, mark: Mark, is_dropped: B
   }
 }
 
-fn counts(is_dropped: Bool) -> Str { if is_dropped { "would count" } else { "counts" } }
+fn counts(is_dropped: Bool) -> Str {
+  if is_dropped { "would count" } else { "counts" }
+}

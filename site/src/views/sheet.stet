@@ -114,7 +114,9 @@ view StudentRow(line: Size, student: Student, report: Report) {
   }
 
   <tr class.current={@is_current}>
-    <th class="student" scope="row" title={student.name} on.mousedown={select(event)}>{student.name}</th>
+    <th class="student" scope="row" title={student.name} on.mousedown={select(event)}>
+      {student.name}
+    </th>
     <td class="grade" on.mousedown={select(event)}>
       <span class="percent">"{percent_text(report.percent)} "</span>
       if report.percent is some(percent) {
