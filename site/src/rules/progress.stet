@@ -31,6 +31,21 @@ pub fn reports(book: Book, group: Group) -> List<Progress> {
   book.students.filter(it => group.includes(book.categories, it)).map(it => report_on(book, it))
 }
 
+// The letter for "Those below a letter". The one that was chosen may be from another scale.
+pub fn letter_for(scale: Scale, chosen: Str) -> Letter? {
+  // There's always a letter to be below, so a failing student is never passed over.
+  claim if result is some(it) { scale.letters.has(it) } else { scale.letters.is_empty() }
+  claim if any it in scale.letters { it.name == chosen } {
+    result?.name == chosen
+  } else if any it in scale.letters { it.name == "C" } {
+    result?.name == "C"
+  } else {
+    every it in scale.letters { result is some(lowest) and lowest.cutoff <= it.cutoff }
+  }
+
+  scale.letters.first_where(it => it.name == chosen)
+}
+
 fn Group.includes(self, categories: [Category], student: Student) -> Bool {
   claim if self is :with_missing_work {
     result == any category in categories {

@@ -1,5 +1,6 @@
 // Whether the progress reports are showing in place of the grid, and whose.
 import ../rules/book { Book }
+import ../rules/letters { Letter }
 import ../rules/progress { Group, Progress }
 import ./cursor
 import ./gradebook
@@ -13,7 +14,8 @@ pub table Choice | label: Str {
 
 pub var is_open = false
 pub var choice = Choice.selected
-pub var letter: Text = "C"
+var chosen_letter: Text = "C"
+pub live letter: Letter? = progress.letter_for(gradebook.book.scale, @chosen_letter)
 
 // It's fixed as the preview opens. If another tab removes this student, the cursor goes on to a
 // classmate, whose report mustn't appear in front of a parent.
@@ -23,8 +25,7 @@ live group: Group? = match @choice {
   :selected => @selected_id.map(id => Group.only(id))
   :everyone => :everyone
   :missing => :with_missing_work
-  :below =>
-    gradebook.book.scale.letters.first_where(it => it.name == @letter).map(it => Group.below(it))
+  :below => @letter.map(it => Group.below(it))
 }
 
 pub live reports: List<Progress> = if @group is some(it) {
@@ -47,7 +48,7 @@ pub fn open() {
 
 pub fn choose(chosen: Choice) { @choice = chosen }
 
-pub fn choose_letter(name: Str) { @letter = name }
+pub fn choose_letter(name: Str) { @chosen_letter = name }
 
 // While it's open, Undo and Redo may change only a comment that it shows, and never a mark.
 pub fn allows_step_to(version: Book) -> Bool {

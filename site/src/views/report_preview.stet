@@ -64,7 +64,7 @@ view Choices() {
   if preview.choice == :below {
     <select
       aria-label="Below the letter"
-      value={preview.letter}
+      value={preview.letter?.name else ""}
       on.change={preview.choose_letter(value)}
     >
       for it in gradebook.book.scale.letters { <option value={it.name}>{it.name}</option> }
