@@ -37,6 +37,7 @@ It's one web page, with no server, and saves its classes in the browser. It's wr
 ### Progress reports
 
 - **The panel, the ⋯ menu and Find open a preview,** for the selected student, everyone, those with missing work, or those below a letter. A student with no grade isn't below any. Reports come in the grid's order. If nobody fits, there's nothing to print.
+- **Whenever the chosen letter isn't in the open class's scale, "Those below a letter" uses C,** or the lowest letter if there's no C.
 - **The preview hides the grid, and no key or paste changes a mark meanwhile.** It follows another tab's changes, and Escape returns to the same cell.
 - **A report is for a parent who has never seen the page.** It has the date, the grade and the scale, each category, each assignment in words, the panel's forecasts and cautions, and the teacher's comment.
 - **A report never depends on another student's name, marks or comment.** Its grade, letter and drops are the grid's, and no report, forecast or comment changes a mark.
@@ -114,6 +115,7 @@ These are in [progress.stet](site/src/rules/progress.stet), and are about the da
 - **It's the same whoever else is in the class,** whatever their names, marks and comments.
 - **Its grade and drops follow the rules above,** and its scale is the class's. That the grid shows the same ones is only tested.
 - **Reports keep the grid's order, and choosing one student gives nobody else's.** "Those with missing work" gives exactly the students who have an M. "Those below a letter" never gives one who has no grade, but the rest of that choice, and "Everyone", are only tested.
+- **The letter to be below is one of the class's own,** if it has any: the one that was chosen, or else C, or else the lowest.
 
 ### Changes to a class
 
@@ -160,7 +162,7 @@ Everything else is only tested: reading what's typed or pasted, the keys, double
 - "With missing work not handed in" goes by any M in a category where the setting isn't 0, even one that's dropped or has no weight. A report's footnote calls missing work a zero only while the setting is 0 in every category.
 - The second score needed is before the late penalty, as it would be typed. The slider leaves missing work as it is.
 - The preview always opens on the selected student. If another tab removes that student it shows nobody, and if it deletes the class the preview closes. Brief messages are hidden meanwhile, since they can name a student.
-- "Those with missing work" counts work that's dropped or has no weight. "Below B" means below its cutoff, so that includes a B-.
+- "Those with missing work" counts work that's dropped or has no weight. "Below B" means below its cutoff, so that includes a B-. The chosen letter comes back in a scale that has it.
 - A comment's characters are Unicode code points, so a line break is one, and some emoji are several. One that's all blank is no comment.
 - In the preview, Ctrl+Z and Ctrl+Shift+Z undo or redo only a comment on one of the reports that it has. From the grid, a message says whose comment changed.
 - Sorting happens once, so rows don't move while scores are typed. Last names that differ only in capitals are the same, but López comes after every Lopez.

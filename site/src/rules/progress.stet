@@ -44,6 +44,8 @@ pub fn letter_for(scale: Scale, chosen: Str) -> Letter? {
   }
 
   scale.letters.first_where(it => it.name == chosen)
+    else scale.letters.first_where(it => it.name == "C")
+    else scale.letters.min_by(it => it.cutoff)
 }
 
 fn Group.includes(self, categories: [Category], student: Student) -> Bool {

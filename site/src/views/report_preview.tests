@@ -111,6 +111,15 @@ test "so it does in another class that hasn't that letter" {
   expect tab.value("Below the letter") == "C"
 }
 
+test "a scale that has no C uses its lowest letter" {
+  tab = open_small_class()
+  saved = tab.stored(:local, "gradebook") else panic("it was stored")
+  tab.store(:local, "gradebook", saved.replace(`"name":"C"`, `"name":"Pass"`))
+  give(tab, 3, "M")
+  choose_below(tab)
+  expect tab.value("Below the letter") == "D" and reported(tab) == ["Cy"]
+}
+
 test "who fits follows another tab's marks, and a grade at the cutoff isn't below it" {
   tab = open_small_class()
   give(tab, 3, "E E E 60")
