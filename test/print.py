@@ -5,92 +5,44 @@ The page tests can't, since their printouts aren't split into sheets.
 """
 import base64
 import functools
-import http.server
 import json
 import os
 import re
-import shutil
-import subprocess
-import tempfile
-import threading
-import time
 import zlib
+
+from chromium import open_site
 
 LETTER = {"paperWidth": 8.5, "paperHeight": 11}
 A4 = {"paperWidth": 8.27, "paperHeight": 11.69}
 DOTS_A_PIXEL = 300 / 96
 
 
-class Tab:
-    """A tab of Chromium, which takes its DevTools messages on descriptors 3 and 4."""
+def count_missing_as(tab, percent, categories):
+    tab.wait_for("#sheet")
+    tab.run("""[...document.querySelectorAll('header button')]
+        .find(it => it.textContent.includes('Weights and drops')).click()""")
+    tab.wait_for("dialog form")
+    for number in categories:
+        label = f"Missing counts as in category {number}"
+        tab.run(f"document.querySelector('[aria-label=\"{label}\"]').select()")
+        tab.call("Input.insertText", text=str(percent))
+    tab.run("document.querySelector('dialog form').requestSubmit()")
+    tab.wait_for(".band small", len(categories))
 
-    def __init__(self, profile):
-        program = os.environ.get("CHROME_PATH") or shutil.which("chromium") or "google-chrome"
-        self.process = subprocess.Popen(
-            ["sh", "-c", 'exec "$@" 3<&0 4>&1 >/dev/null 2>&1', "sh", program, "--headless",
-             "--no-sandbox", "--remote-debugging-pipe", f"--user-data-dir={profile}"],
-            stdin=subprocess.PIPE, stdout=subprocess.PIPE)
-        self.sent, self.unread, self.session = 0, bytearray(), {}
-        target = self.call("Target.createTarget", url="about:blank")
-        self.session = self.call("Target.attachToTarget", flatten=True, **target)
 
-    def call(self, method, **params):
-        self.sent += 1
-        message = {"id": self.sent, "method": method, "params": params, **self.session}
-        self.process.stdin.write(json.dumps(message).encode() + b"\0")
-        self.process.stdin.flush()
-        while True:
-            while b"\0" not in self.unread:
-                chunk = self.process.stdout.read1(1 << 20)
-                assert chunk, "Chromium has stopped"
-                self.unread += chunk
-            line, self.unread = self.unread.split(b"\0", 1)
-            reply = json.loads(line)
-            if reply.get("id") == self.sent:
-                assert "result" in reply, reply
-                return reply["result"]
-
-    def run(self, script):
-        reply = self.call("Runtime.evaluate", expression=script, returnByValue=True)
-        assert "exceptionDetails" not in reply, reply
-        return reply["result"].get("value")
-
-    def wait_for(self, selector, count=1):
-        deadline = time.time() + 120
-        while self.run(f"document.querySelectorAll('{selector}').length") != count:
-            assert time.time() < deadline, f"there aren't {count} of {selector}"
-            time.sleep(0.1)
-
-    def count_missing_as(self, percent, categories):
-        self.wait_for("#sheet")
-        self.run("""[...document.querySelectorAll('header button')]
-            .find(it => it.textContent.includes('Weights and drops')).click()""")
-        self.wait_for("dialog form")
-        for number in categories:
-            label = f"Missing counts as in category {number}"
-            self.run(f"document.querySelector('[aria-label=\"{label}\"]').select()")
-            self.call("Input.insertText", text=str(percent))
-        self.run("document.querySelector('dialog form').requestSubmit()")
-        self.wait_for(".band small", len(categories))
-
-    def preview_everyone(self, students):
-        """Returns the names in the grid."""
-        self.wait_for("#sheet tbody tr", students)
-        names = self.run("[...document.querySelectorAll('#sheet tbody th')].map(it => it.title)")
-        self.run("document.querySelector('aside > button').click()")
-        self.wait_for(".preview select")
-        self.run("""{
-            const choice = document.querySelector('.preview select')
-            choice.value = 'everyone'
-            choice.dispatchEvent(new Event('change', { bubbles: true }))
-        }""")
-        self.wait_for(".report", students)
-        return names
-
-    def close(self):
-        self.session = {}
-        self.call("Browser.close")
-        self.process.wait()
+def preview_everyone(tab, students):
+    """Returns the names in the grid."""
+    tab.wait_for("#sheet tbody tr", students)
+    names = tab.run("[...document.querySelectorAll('#sheet tbody th')].map(it => it.title)")
+    tab.run("document.querySelector('aside > button').click()")
+    tab.wait_for(".preview select")
+    tab.run("""{
+        const choice = document.querySelector('.preview select')
+        choice.value = 'everyone'
+        choice.dispatchEvent(new Event('change', { bubbles: true }))
+    }""")
+    tab.wait_for(".report", students)
+    return names
 
 
 def print_pages(tab, paper):
@@ -144,7 +96,7 @@ def found_in(page, texts):
 
 
 def check_the_sample(tab):
-    names = tab.preview_everyone(20)
+    names = preview_everyone(tab, 20)
     for paper in LETTER, A4:
         pages = print_pages(tab, paper)
         assert [found_in(page, names) for page in pages] == [[name] for name in names], pages
@@ -160,8 +112,8 @@ def check_the_sample(tab):
 def check_the_sample_with_half_marks(tab, categories):
     tab.call("Page.navigate", url=tab.run("location.href"))
     tab.wait_for(".report", 0)
-    tab.count_missing_as(50, categories)
-    names = tab.preview_everyone(20)
+    count_missing_as(tab, 50, categories)
+    names = preview_everyone(tab, 20)
     for paper in LETTER, A4:
         pages = print_pages(tab, paper)
         assert [found_in(page, names) for page in pages] == [[name] for name in names], pages
@@ -182,7 +134,7 @@ def check_long_reports(tab, count):
     tab.run(f"localStorage.gradebook = '{json.dumps({'books': [book], 'next_id': 3})}'")
     tab.call("Page.navigate", url=tab.run("location.href"))
 
-    names = tab.preview_everyone(count)
+    names = preview_everyone(tab, count)
     reports = {}
     for page in print_pages(tab, LETTER):
         [name] = found_in(page, names)
@@ -196,21 +148,13 @@ def check_long_reports(tab, count):
 
 
 def main():
-    files = functools.partial(http.server.SimpleHTTPRequestHandler, directory=os.environ["SITE"])
-    server = http.server.ThreadingHTTPServer(("127.0.0.1", 0), files)
-    threading.Thread(target=server.serve_forever, daemon=True).start()
-    with tempfile.TemporaryDirectory(ignore_cleanup_errors=True) as profile:
-        tab = Tab(profile)
-        try:
-            dark = {"name": "prefers-color-scheme", "value": "dark"}
-            tab.call("Emulation.setEmulatedMedia", features=[dark])
-            tab.call("Page.navigate", url=f"http://127.0.0.1:{server.server_port}/")
-            check_the_sample(tab)
-            check_the_sample_with_half_marks(tab, categories=[3])
-            check_the_sample_with_half_marks(tab, categories=[1, 2, 3, 4])
-            check_long_reports(tab, int(os.environ.get("STUDENTS", 5)))
-        finally:
-            tab.close()
+    with open_site() as tab:
+        dark = {"name": "prefers-color-scheme", "value": "dark"}
+        tab.call("Emulation.setEmulatedMedia", features=[dark])
+        check_the_sample(tab)
+        check_the_sample_with_half_marks(tab, categories=[3])
+        check_the_sample_with_half_marks(tab, categories=[1, 2, 3, 4])
+        check_long_reports(tab, int(os.environ.get("STUDENTS", 5)))
 
 
 main()
