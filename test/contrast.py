@@ -4,12 +4,20 @@
 The page tests can't, since they have no forced colors.
 """
 import base64
+import itertools
+import statistics
 import struct
 import zlib
 
 from chromium import open_site
 
 SHIFT = 8
+
+# Where the sample has each kind of mark. The extra credit is typed in.
+KINDS = {
+    "blank": (6, 4), "score": (4, 3), "missing": (3, 3), "excused": (4, 1), "late": (5, 6),
+    "dropped": (3, 2), "dropped missing": (1, 8), "dropped late": (1, 1), "extra credit": (8, 0),
+}
 
 
 def box_of(tab, selector):
@@ -79,16 +87,75 @@ def check_a_block(tab):
     assert changed == [(line, column) for line in range(3, 7) for column in range(2, 5)], changed
 
 
+def text_boxes(tab, selector):
+    return tab.run(f"""[...document.querySelectorAll('{selector} :is(.points, .tag)')].map(it => {{
+        const text = document.createRange()
+        text.selectNodeContents(it)
+        return text.getBoundingClientRect().toJSON()
+    }})""")
+
+
+def check_legible(tab, kind, selector):
+    boxes = text_boxes(tab, selector)
+    assert len(boxes) == {"blank": 0, "late": 2, "dropped late": 2}.get(kind, 1), kind
+    for at, box in enumerate(boxes):
+        rows = picture(tab, box)
+        paper = statistics.mode(sum(rows, []))
+        assert max(contrast(it, paper) for it in sum(rows, [])) >= 4.5, f"{kind} is too faint"
+        if "dropped" in kind and at == 0:
+            is_struck = any(all(contrast(it, paper) >= 3 for it in row[1:-1]) for row in rows)
+            assert is_struck, f"{kind} isn't struck through"
+
+
+def check_every_kind(tab):
+    for kind, (line, column) in KINDS.items():
+        it, below = cell(line, column), cell(line + 1, column)
+        looks = {}
+        for state, anchor, cursor in [
+            ("unselected", below, below),
+            ("selected", it, below),
+            ("current", it, it),
+            ("current in a block", below, it),
+        ]:
+            click(tab, anchor)
+            click(tab, cursor, SHIFT)
+            looks[state] = picture(tab, box_of(tab, it))
+            check_legible(tab, kind, it)
+        for one, other in itertools.combinations(looks, 2):
+            if one != "current":
+                assert look_different(looks[one], looks[other]), f"{kind}: {one} is like {other}"
+
+
+def enter_extra_credit(tab):
+    click(tab, cell(*KINDS["extra credit"]))
+    tab.call("Input.dispatchKeyEvent", type="keyDown", key="9", text="9")
+    tab.call("Input.dispatchKeyEvent", type="keyDown", key="Enter")
+    tab.wait_for(".extra")
+
+
+def check_extra_credit(tab):
+    """Both cells have a 9."""
+    click(tab, cell(0, 0))
+    looks = []
+    for kind in "extra credit", "score":
+        [box] = text_boxes(tab, cell(*KINDS[kind]))
+        looks.append(picture(tab, {"x": box["x"] - 6, "y": box["y"] - 3, "width": 20, "height": 22}))
+    assert look_different(*looks), "extra credit is like any other score"
+
+
 def main():
     with open_site() as tab:
         tab.call("Emulation.setDeviceMetricsOverride", width=1366, height=768, deviceScaleFactor=1,
                  mobile=False)
         tab.run("document.querySelector('.sheet').scrollTo(0, 0)")
+        enter_extra_credit(tab)
         for scheme in "light", "dark":
             tab.call("Emulation.setEmulatedMedia", features=[
                 {"name": "forced-colors", "value": "active"},
                 {"name": "prefers-color-scheme", "value": scheme},
             ])
+            check_every_kind(tab)
+            check_extra_credit(tab)
             check_a_block(tab)
 
 
