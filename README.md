@@ -5,7 +5,7 @@ A keyboard gradebook that tells missing work from excused work, and drops whiche
 It's one web page, with no server, and saves its classes in the browser. It's written in Stet, whose pages are experimental, and it has been tried only in Chromium.
 
     stet run --watch    # serves it at http://127.0.0.1:8080, with Node 22.15 or later
-    stet test           # with --scripts, also prints the reports to PDF, by Python and Chromium
+    stet test           # with --scripts, also checks printouts and contrast themes, by Python and Chromium
     stet prove
     stet release        # writes the site to site/dist
 
@@ -21,6 +21,7 @@ It's one web page, with no server, and saves its classes in the browser. It's wr
 - **Deleting a student or an assignment that has marks, or a student who has a comment, asks first.** The question names it, counts every cell that isn't blank, and says if a comment will go. It's asked again if another tab has raised that count or added a comment meanwhile. With nothing to lose, it doesn't ask. Undo brings either back.
 - **Saved classes that can't be read are offered as a download,** from a warning, exactly as they were stored. The warning stays, across changes and reloads, until it's dismissed. If it happens twice, each has its own download. Dismissing erases nothing, but only the browser's developer tools can then reach them.
 - **A score above the points possible is shown in magenta, in case it's a slip.** Typing one gives a brief message with the student, the score and the points possible, and the typing goes on. It counts as extra credit.
+- **In a contrast theme, the current cell, the other selected cells and the rest each look different.** The first is outlined and the others are filled. Their marks stay legible, dropped ones are struck through, and extra credit is ringed.
 
 ### Missing work
 
@@ -146,7 +147,7 @@ These are in [marking.stet](site/src/rules/marking.stet). Finding the cells, rea
 
 Everything else is only tested: reading what's typed or pasted, the keys, double clicks, the forms, Undo, the browser's storage, the warning about unreadable classes, two tabs at once, the order that a sort gives, the answer of the comparison with dropping the lowest, the export, and all that the page draws, including the words in the box with the score needed. The tests can't really switch tabs or windows, so they send the event that a browser would. It hasn't been tried with a screen reader.
 
-[test/print.py](test/print.py) prints reports to PDF from dark mode, and reads back each page. [slow/print_150.sh](slow/print_150.sh) does that for 150 students and 100 assignments, which takes over a minute.
+[test/print.py](test/print.py) prints reports to PDF from dark mode, and reads back each page. [slow/print_150.sh](slow/print_150.sh) does that for 150 students and 100 assignments, which takes over a minute. [test/contrast.py](test/contrast.py) compares pictures of the grid in Chromium's imitation of light and dark contrast themes.
 
 ## Where the spec was silent
 

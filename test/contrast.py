@@ -15,8 +15,8 @@ SHIFT = 8
 
 # Where the sample has each kind of mark. The extra credit is typed in.
 KINDS = {
-    "blank": (6, 4), "score": (4, 3), "missing": (3, 3), "excused": (4, 1), "late": (5, 6),
-    "dropped": (3, 2), "dropped missing": (1, 8), "dropped late": (1, 1), "extra credit": (8, 0),
+    "blank": (6, 4), "score": (4, 3), "missing": (7, 12), "excused": (4, 1), "late": (5, 6),
+    "dropped": (4, 2), "dropped missing": (1, 8), "dropped late": (1, 1), "extra credit": (8, 0),
 }
 
 
@@ -145,7 +145,7 @@ def check_extra_credit(tab):
 
 def main():
     with open_site() as tab:
-        tab.call("Emulation.setDeviceMetricsOverride", width=1366, height=768, deviceScaleFactor=1,
+        tab.call("Emulation.setDeviceMetricsOverride", width=1920, height=950, deviceScaleFactor=1,
                  mobile=False)
         tab.run("document.querySelector('.sheet').scrollTo(0, 0)")
         enter_extra_credit(tab)

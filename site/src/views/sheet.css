@@ -117,6 +117,14 @@ input {
 }
 input[aria-invalid="true"] { border-color: var(--destructive); background: var(--destructive-soft) }
 
+/* A contrast theme takes away backgrounds and shadows, so these use its own colors. */
+@media (forced-colors: active) {
+  .mark.current { outline: 3px solid Highlight; outline-offset: -3px }
+  .mark[aria-selected="true"]:not(.current) { forced-color-adjust: none; border-color: Canvas; background: Highlight }
+  .mark[aria-selected="true"]:not(.current) :is(.points, .tag) { background: none; color: HighlightText; text-decoration-color: currentColor }
+  .extra .points { outline: 2px solid }
+}
+
 /* A phone has room for the letter alone. The percentage is in the student's panel. */
 @media (width < 36rem) {
   .sheet { --student-width: 7.25rem; --grade-width: 3rem; --work-width: 4.25rem }
