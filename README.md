@@ -14,6 +14,8 @@ It's one web page, with no server, and saves its classes in the browser. It's wr
 - **A pasted plain score leaves late work late,** as typing does, and a pasted blank leaves its cell alone. Any other pasted mark replaces the cell. So copied cells don't always come back as they were. The message counts the cells that weren't blank, and the plain scores that stayed late.
 - **On more than one cell, L and the Late button pass over missing and excused work.** The other cells become late, or on time if they're all late already.
 - **While a category that has weight has no assignments, the boxes with the scores needed and the missing work name it and its weight,** and say that it's left out. The panel and the report then never say "safe", "the last assignment" or "No work remains", and "Out of reach" reads "Not in reach yet". The numbers are the same.
+- **"1,000" is refused as points,** since it could be either of two numbers.
+- **A reload opens the class that was last chosen in any tab.**
 - **What's typed in a cell stays open while the teacher is in another tab or window.** A click elsewhere on this page enters it.
 - **A double click that closes a form, a question, a menu or the preview leaves the grid as one click does.** A double click on a button never opens the cell behind it. One that begins on a cell still opens it for editing.
 - **Sorting by last name ignores a final Jr, Sr, II, III or IV,** spelled just so, with any comma before it or period after it, unless that's the whole name. The last name is then what comes before a comma, or else the last word. Other names can be written as "Last, First", such as "de la Cruz, Ana".
@@ -33,7 +35,7 @@ It's one web page, with no server, and saves its classes in the browser. It's wr
 - **The panel lists each missing assignment, dropped or not, with the grade and letter if it alone were handed in for full marks.** It counts as late, and the drops are chosen afresh. The highest comes first, with ties in the grid's order. It says where the grade wouldn't change, and with two or more it gives the grade for all together.
 - **Below the top letter, missing work in a category that has weight brings a second score needed.** That's the lowest whole percentage, on each missing and each remaining assignment, that reaches the next letter, or else what full marks would make. The first is labeled "With missing work left at zero", or "With missing work not handed in" if the student has an M in a category where the setting isn't 0. Nobody with such work is told "No work remains".
 - **A letter is called safe only if it's kept whatever becomes of the remaining work.** That may be cautious where the work has a floor.
-- **Doing just what one of these forecasts says gives the grade, or reaches the letter, that it shows.** Scoring higher, or having the lateness forgiven, never gives less.
+- **Doing just what one of these forecasts says gives the grade, or reaches the letter, that it shows.** Scoring higher, or having the lateness forgiven, never gives less. The caution under the forecasts is enough for work that turns out late or excused.
 
 ### Progress reports
 
@@ -157,7 +159,7 @@ Everything else is only tested: reading what's typed or pasted, the keys, double
 - L on one cell of missing or excused work says that it has now been handed in, so missing work is left out until it's scored. L again leaves it on time and ungraded, and doesn't bring back the M or the E. Undo does.
 - Weights are scaled to make 100%, among the categories that have something graded for that student.
 - A category's grade is rounded up to a billionth, and the course grade to the nearest tenth of a percent. The letter goes by what's shown, so 89.95% is 90.0%.
-- Points go up to 10,000, with two decimals. They're typed with no comma for thousands, since "1,000" could be either of two numbers.
+- Points go up to 10,000, with two decimals.
 - The remaining work is whatever has been added and is still ungraded. The score needed is the same percentage on each of those, and allows for the drops that it would change.
 - A letter is safe if zeros would keep it with no floor in the categories that have work remaining, since a lifted zero can hold up a grade that an excuse wouldn't. If it takes those floors, the page says that keeping it takes 0%, "if none of what's left is excused or stays ungraded".
 - "With missing work not handed in" goes by any M in a category where the setting isn't 0, even one that's dropped or has no weight. A report's footnote calls missing work a zero only while the setting is 0 in every category.

@@ -1,5 +1,10 @@
 # Reviews
 
+These findings are still open, and the rest have been fixed or settled, as README.md says:
+
+- **From the first review:** the question about a warning while scores aren't being saved.
+- **From the second:** bugs 3 and 4, and the questions about Tab at a row's end and about ties.
+
 ## 2027-01-08, at a3d978a
 
 I found two small bugs. I found no wrong grade, drop or forecast.
