@@ -282,7 +282,6 @@ pub proof fn zeros_are_the_worst_case_without_a_floor(
   spec worst = ahead.worst_case(categories, now)
   claim worst == ahead.grades[0]
 
-  prove identical(outlook.without_floors(categories, now)[..], categories)
   prove outlook.remains(categories, now, ahead.remaining[0])
   if worst is some(grade) {
     zeros_project_one_grade(categories, now, ahead.remaining, grade, ahead.grades[0])
