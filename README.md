@@ -161,7 +161,7 @@ Everything else is only tested: reading what's typed or pasted, the keys, double
 - A category's grade is rounded up to a billionth, and the course grade to the nearest tenth of a percent. The letter goes by what's shown, so 89.95% is 90.0%.
 - Points go up to 10,000, with two decimals.
 - The remaining work is whatever has been added and is still ungraded. The score needed is the same percentage on each of those, and allows for the drops that it would change.
-- A letter is safe if zeros would keep it with no floor in the categories that have work remaining, since a lifted zero can hold up a grade that an excuse wouldn't. If it takes those floors, the page says that keeping it takes 0%, "if none of what's left is excused or stays ungraded".
+- A letter is safe if zeros would keep it with no floor in the categories that have work remaining, since a lifted zero can hold up a grade that an excuse wouldn't. If it takes those floors, and no category is left out, the page says that keeping it takes 0%, "if none of what's left is excused or stays ungraded".
 - "With missing work not handed in" goes by any M in a category where the setting isn't 0, even one that's dropped or has no weight. A report's footnote calls missing work a zero only while the setting is 0 in every category.
 - The second score needed is before the late penalty, as it would be typed. The slider leaves missing work as it is.
 - The preview always opens on the selected student. If another tab removes that student it shows nobody, and if it deletes the class the preview closes. Brief messages are hidden meanwhile, since they can name a student.
