@@ -1,5 +1,7 @@
 import test_tabs { BrowserTab, css, open_blank_tab, open_tab, role }
-import ./helpers { cell_at, current_cell, open_small_class, press_each, row }
+import ./helpers {
+  begin_assignment, cell_at, click_each, current_cell, open_small_class, press_each, row,
+}
 
 with test_tabs
 
@@ -45,10 +47,7 @@ fn begin(tab: BrowserTab, work: Unsaved) {
       tab.click("Add students")
       tab.type(css("textarea"), "Di\nEd")
     }
-    :assignment => {
-      tab.click("Add assignment")
-      tab.type("Name", "Plants")
-    }
+    :assignment => begin_assignment(tab, "Plants")
     :weight => {
       tab.click("Weights and drops")
       tab.type("Weight of category 1", "10")
@@ -95,8 +94,7 @@ test "after a double click on Add, the scores go down the new column, and nowher
   tab = open_sample(width, height)
   var expected = marks(tab)
   for at, edit line in expected { line.insert(5, ["9", "7", "6"].get(at) else "") }
-  tab.click("Add assignment")
-  tab.type("Name", "Plants")
+  begin_assignment(tab, "Plants")
   tab.double_click("Add")
   press_each(tab, "9 enter 7 enter 6 enter")
   expect marks(tab) == expected
@@ -137,7 +135,7 @@ test "a double click that closes anything leaves the grid as one click does" {
   for tab in [once, twice] {
     tab.click(cell_at(7, 2))
     press_each(tab, "shift+left")
-    for it in clicks[..clicks.size - 1] { tab.click(it) }
+    click_each(tab, clicks[..clicks.size - 1])
   }
 
   once.click(clicks[clicks.size - 1])

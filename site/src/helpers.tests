@@ -1,4 +1,5 @@
-// A small class for the page tests, whose grades can be worked out by hand.
+// What the page tests share: a small class whose grades can be worked out by hand, ways to read the
+// page, and the steps that a teacher takes.
 import json
 import test_tabs { BrowserTab, css, open_blank_tab }
 import ./rules/book { Book, Place }
@@ -6,6 +7,7 @@ import ./rules/course { Category }
 import ./rules/letters
 import ./rules/marks { Mark }
 import ./rules/shelf { Shelf }
+import ./state/sorting { Order }
 
 // Quizzes are 40% and drop one. Exams are 60%, and late ones lose a tenth.
 //
@@ -45,6 +47,8 @@ pub fn open_class(book: Book) -> BrowserTab {
   tab
 }
 
+// These read the page.
+
 // The marks in a row, where the first row is 1.
 pub fn row(tab: BrowserTab, number: Int) -> List<Text> {
   tab.texts(css("#sheet tbody tr:nth-child({number}) .mark"))
@@ -69,14 +73,79 @@ pub fn current_cell(tab: BrowserTab) -> (Int, Int)? {
   ((try line.to_int()) + 1, (try column.to_int()) + 1)
 }
 
+// What the line under the grid says of the current cell.
+pub fn note(tab: BrowserTab) -> Text {
+  [only] = tab.texts(css("#cell-note span")) else panic("the line under the grid has one note")
+  only
+}
+
+// Every class, just as it's stored in the browser.
+pub fn saved(tab: BrowserTab) -> Text {
+  tab.stored(:local, "gradebook") else panic("a class has been stored")
+}
+
+// Whose reports the preview shows.
+pub fn reported(tab: BrowserTab) -> List<Text> { tab.texts(css(".report h2")) }
+
+pub fn comments(tab: BrowserTab) -> List<Text> { tab.texts(css(".comment p")) }
+
+// These are a teacher's steps.
+
+pub fn click_each(tab: BrowserTab, targets: [Text]) {
+  for target in targets { tab.click(target) }
+}
+
 pub fn press_each(tab: BrowserTab, keys: Str) {
   for key in keys.words() { tab.press(key) }
 }
+
+pub fn select_student(tab: BrowserTab, name: Str) { tab.click(css("th", text: name)) }
 
 // Pastes marks such as "4 M M 80" along a row, which leaves its student selected.
 pub fn give(tab: BrowserTab, row_number: Int, marks: Str) {
   tab.click(cell_at(row_number, 1))
   tab.paste(css("#sheet"), marks.replace(" ", "\t"))
+}
+
+pub fn create_class(tab: BrowserTab, name: Str) {
+  tab.click("New class")
+  tab.type("Name", name)
+  tab.click("Create")
+}
+
+pub fn add_students(tab: BrowserTab, added: [Text]) {
+  tab.click("Add students")
+  tab.paste(css("textarea"), added.join("\n"))
+  tab.click("Add {added.size.with_noun("student", "students")}")
+}
+
+// What isn't given is as the form suggests, which is like the assignment at the cursor.
+pub fn add_assignment(tab: BrowserTab, name: Str, points: Str? = none, category: Str? = none) {
+  begin_assignment(tab, name)
+  if points is some(it) { tab.type("Points possible", it) }
+  if category is some(it) { tab.type("Category", it) }
+  tab.click("Add")
+}
+
+// This leaves the form open.
+pub fn begin_assignment(tab: BrowserTab, name: Str) {
+  tab.click("Add assignment")
+  tab.type("Name", name)
+}
+
+pub fn change_assignment(tab: BrowserTab, name: Str, label: Str, text: Str) {
+  tab.click("Edit {name}")
+  tab.type(label, text)
+  tab.click("Save")
+}
+
+pub fn sort_by(tab: BrowserTab, order: Order) {
+  tab.click("More")
+  tab.click(match order {
+    :last_name => "Sort by last name"
+    :whole_name => "Sort by name, as written"
+    :grade => "Sort by grade, lowest first"
+  })
 }
 
 // The small class gets a third category, of 25%, with no assignments.
@@ -100,12 +169,9 @@ pub fn count_missing_as(tab: BrowserTab, category: Int, percent: Int) {
 }
 
 pub fn open_report(tab: BrowserTab, name: Str) {
-  tab.click(css("th", text: name))
+  select_student(tab, name)
   tab.click("Progress report")
 }
-
-// Whose reports the preview shows.
-pub fn reported(tab: BrowserTab) -> List<Text> { tab.texts(css(".report h2")) }
 
 pub fn choose_reports(tab: BrowserTab, choice: Str) { tab.type("Reports for", choice) }
 
@@ -115,5 +181,3 @@ pub fn write_comment(tab: BrowserTab, name: Str, text: Str) {
   tab.type("Comment", text)
   tab.click("Save")
 }
-
-pub fn comments(tab: BrowserTab) -> List<Text> { tab.texts(css(".comment p")) }

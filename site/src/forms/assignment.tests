@@ -1,5 +1,5 @@
 import test_tabs { BrowserTab, css, open_blank_tab }
-import ../helpers { grades, open_small_class, press_each, row }
+import ../helpers { change_assignment, grades, open_small_class, press_each, row }
 
 with test_tabs
 
@@ -20,9 +20,7 @@ test "a new assignment joins its category, and the cursor goes to the top of it"
 
 test "an assignment has to be worth some points" {
   tab = open_small_class()
-  tab.click("Edit Pop")
-  tab.type("Points possible", each("0", "", "ten", "-5"))
-  tab.click("Save")
+  change_assignment(tab, "Pop", "Points possible", each("0", "", "ten", "-5"))
   expect tab.is_visible("Edit assignment") and grades(tab)[0] == "82.2% B"
 }
 
@@ -37,9 +35,7 @@ test "an assignment keeps its place and its marks when its points change" {
 
 test "an assignment takes its marks to another category" {
   tab = open_small_class()
-  tab.click("Edit Genes")
-  tab.type("Category", "Exams")
-  tab.click("Save")
+  change_assignment(tab, "Genes", "Category", "Exams")
 
   // Ben's only graded quiz is now the missing one, which has to be kept.
   expect row(tab, 2) == ["M", "E", "70L", "", "40"]
@@ -82,9 +78,7 @@ test "points are shown without needless zeros" {
 
 test "points that are too many, too fine or could be misread aren't saved" {
   tab = open_small_class()
-  tab.click("Edit Pop")
-  tab.type("Points possible", each("7.555", "1,000", "1,5", "10000.01"))
-  tab.click("Save")
+  change_assignment(tab, "Pop", "Points possible", each("7.555", "1,000", "1,5", "10000.01"))
   expect tab.is_visible("Edit assignment") and tab.texts(css(".work small"))[0] == "/5"
 }
 
@@ -92,9 +86,7 @@ test "points may have the decimal mark of the teacher's language" {
   tab = open_blank_tab()
   tab.set_language("fr")
   tab.visit("/")
-  tab.click("Edit Cells")
-  tab.type("Points possible", "7,500")
-  tab.click("Save")
+  change_assignment(tab, "Cells", "Points possible", "7,500")
   expect tab.is_visible("Edit assignment")
   tab.type("Points possible", "7,5")
   tab.click("Save")

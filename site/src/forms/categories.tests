@@ -1,5 +1,8 @@
 import test_tabs { BrowserTab, css, open_blank_tab, open_tab }
-import ../helpers { add_labs, count_missing_as, give, grades, open_small_class, press_each, row }
+import ../helpers {
+  add_assignment, add_labs, change_setting, count_missing_as, give, grades, open_small_class,
+  press_each, row,
+}
 
 with test_tabs
 
@@ -15,9 +18,7 @@ test "weights that don't add up to 100 are scaled" {
 
 test "a category that may drop everything still keeps a score" {
   tab = open_small_class()
-  tab.click("Weights and drops")
-  tab.type("Scores to drop in category 1", "9")
-  tab.click("Save")
+  change_setting(tab, "Scores to drop in category 1", "9")
   expect row(tab, 1) == ["2 dropped", "13 dropped", "45", "80", ""]
 }
 
@@ -50,9 +51,7 @@ test "saving keeps an assignment that another tab added meanwhile" {
   first = open_small_class()
   first.click("Weights and drops")
   second = open_tab("/")
-  second.click("Add assignment")
-  second.type("Name", "Plants")
-  second.click("Add")
+  add_assignment(second, "Plants")
   first.click("Save")
   expect first.is_visible("Edit Plants")
 }
@@ -61,9 +60,7 @@ test "renaming a category keeps a weight that another tab changed meanwhile" {
   first = open_small_class()
   first.click("Weights and drops")
   second = open_tab("/")
-  second.click("Weights and drops")
-  second.type("Weight of category 2", "10")
-  second.click("Save")
+  change_setting(second, "Weight of category 2", "10")
   first.type("Name of category 1", "Checks")
   first.click("Save")
   expect first.texts(css(".band")) == ["Checks 40% · drop 1", "Exams 10%"]
@@ -79,9 +76,7 @@ test "it takes no pointer to learn why a category can't be deleted" {
 test "a weight is shown without needless zeros" {
   (typed, shown) = each(("30", "30"), ("12.50", "12.5"), ("0.05", "0.05"), ("100.0", "100"))
   tab = open_small_class()
-  tab.click("Weights and drops")
-  tab.type("Weight of category 1", typed)
-  tab.click("Save")
+  change_setting(tab, "Weight of category 1", typed)
   tab.click("Weights and drops")
   expect [tab.value("Weight of category 1"), tab.value("Weight of category 2")] == [shown, "60"]
 }
@@ -96,9 +91,7 @@ test "a weight may have the decimal mark of the teacher's language" {
   tab = open_blank_tab()
   tab.set_language("fr")
   tab.visit("/")
-  tab.click("Weights and drops")
-  tab.type("Weight of category 1", "12,5")
-  tab.click("Save")
+  change_setting(tab, "Weight of category 1", "12,5")
   expect tab.texts(css(".band"))[0] == "Quizzes 12.5% · drop 1"
 }
 

@@ -1,13 +1,7 @@
 import test_tabs { BrowserTab, css, open_tab }
-import ../helpers { current_cell, grades, names, open_small_class, press_each }
+import ../helpers { create_class, current_cell, grades, names, open_small_class, press_each }
 
 with test_tabs
-
-fn create(tab: BrowserTab, name: Str) {
-  tab.click("New class")
-  tab.type("Name", name)
-  tab.click("Create")
-}
 
 fn edit_class(tab: BrowserTab) {
   tab.click(css("h1 button"))
@@ -22,7 +16,7 @@ fn delete_class(tab: BrowserTab) {
 
 test "a class is set up from nothing, beside the old one" {
   tab = open_small_class()
-  create(tab, "Art")
+  create_class(tab, "Art")
   tab.click("Enter the roster")
   tab.type(css("textarea"), "Di\nEd")
   tab.click("Add 2 students")
@@ -44,7 +38,7 @@ test "Undo doesn't reach into the class that was open before" {
   tab.type("Name", "Botany")
   tab.click("Save")
   expect tab.texts(css("h1")) == ["Botany"] and tab.is_enabled("Undo")
-  create(tab, "Art")
+  create_class(tab, "Art")
   expect tab.is_disabled("Undo")
 }
 
@@ -61,7 +55,7 @@ test "deleting asks first, and the last class leaves an empty one" {
 
 test "a form closes if another tab deletes its class" {
   first = open_small_class()
-  create(first, "Art")
+  create_class(first, "Art")
   edit_class(first)
   delete_class(open_tab("/"))
   expect first.texts(css("h1")) == ["Biology"] and first.count(css("dialog")) == 0

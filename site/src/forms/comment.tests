@@ -1,7 +1,7 @@
 import test_tabs { css, open_tab }
 import ../helpers {
-  choose_reports, comments, names, open_report, open_small_class, press_each, reported, row,
-  write_comment,
+  choose_reports, click_each, comments, names, open_report, open_small_class, press_each, reported,
+  row, sort_by, write_comment,
 }
 
 with test_tabs
@@ -29,7 +29,9 @@ test "a comment stays with its student through a sort, a rename and a reload" {
   tab = open_small_class()
   open_report(tab, "Ben")
   write_comment(tab, "Ben", written)
-  for it in ["Close", "More", "Sort by grade, lowest first", "Edit Ben"] { tab.click(it) }
+  tab.click("Close")
+  sort_by(tab, :grade)
+  tab.click("Edit Ben")
   tab.type("Name", "Benji")
   tab.click("Save")
   tab.reload()
@@ -87,7 +89,7 @@ test "removing a student who has a comment asks first, and Undo brings both back
   tab = open_small_class()
   open_report(tab, name)
   write_comment(tab, name, "Good.")
-  for it in ["Close", "Edit {name}", "Remove"] { tab.click(it) }
+  click_each(tab, ["Close", "Edit {name}", "Remove"])
   expect tab.is_visible("Remove {name}?") and tab.is_visible(detail)
   tab.click("Remove student")
   expect names(tab).size == 2
@@ -99,7 +101,7 @@ test "removing a student who has a comment asks first, and Undo brings both back
 test "a yes doesn't cover a comment that another tab adds meanwhile" {
   tab = open_small_class()
   tab.press("up")
-  for it in ["Edit Ben", "Remove"] { tab.click(it) }
+  click_each(tab, ["Edit Ben", "Remove"])
   other = open_tab("/")
   open_report(other, "Ben")
   write_comment(other, "Ben", "Good.")

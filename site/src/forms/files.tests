@@ -1,7 +1,7 @@
 import test_tabs { BrowserTab, css }
 import ../helpers {
-  comments, count_missing_as, give, grades, open_report, open_small_class, press_each, row,
-  write_comment,
+  add_assignment, change_assignment, click_each, comments, count_missing_as, give, grades,
+  open_report, open_small_class, press_each, row, write_comment,
 }
 
 with test_tabs
@@ -71,17 +71,13 @@ test "a stray mark in a backup doesn't land on the next assignment that's added"
   tampered = tab.downloads()[0].text().replace(`[3,"missing"]`, `[11,"missing"]`)
   expect tampered.contains(`[11,"missing"]`) and tampered.contains(`"next_id":11`)
   choose_file(tab, tampered)
-  tab.click("Add assignment")
-  tab.type("Name", "Plants")
-  tab.click("Add")
+  add_assignment(tab, "Plants")
   expect row(tab, 2) == ["", "E", "40", "", "70L", ""]
 }
 
 test "a spreadsheet won't take a dropped assignment's name for a date" {
   tab = open_small_class()
-  tab.click("Edit Cells")
-  tab.type("Name", "3-1")
-  tab.click("Save")
+  change_assignment(tab, "Cells", "Name", "3-1")
   open_files(tab)
   tab.click("Download a spreadsheet")
   ada = tab.downloads()[0].text().lines()[1].replace(`"`, "")
@@ -91,12 +87,12 @@ test "a spreadsheet won't take a dropped assignment's name for a date" {
 test "a comment is in a backup, and not in the spreadsheet" {
   tab = open_small_class()
   open_files(tab)
-  for it in ["Download a spreadsheet", "Close"] { tab.click(it) }
+  click_each(tab, ["Download a spreadsheet", "Close"])
   open_report(tab, "Ben")
   write_comment(tab, "Ben", "Much improved.\nEmail me <any time>.")
   tab.click("Close")
   open_files(tab)
-  for it in ["Download a spreadsheet", "Download a backup"] { tab.click(it) }
+  click_each(tab, ["Download a spreadsheet", "Download a backup"])
   expect tab.downloads()[1].body == tab.downloads()[0].body
   choose_file(tab, tab.downloads()[2].body)
   open_report(tab, "Ben")
@@ -131,7 +127,7 @@ test "what missing work counts as is in the exported grades and in a backup, and
   give(tab, 1, "2 13 45 80 M")
   count_missing_as(tab, 2, 50)
   open_files(tab)
-  for it in ["Download a spreadsheet", "Download a backup"] { tab.click(it) }
+  click_each(tab, ["Download a spreadsheet", "Download a backup"])
   expect tab.downloads()[0].text().lines()[1] == "Ada,73.2,C,85.5,65.0,2,13,45,80,M,Cells"
   choose_file(tab, tab.downloads()[1].body)
   expect tab.is_visible("Biology (restored)") and grades(tab)[0] == "73.2% C"

@@ -1,6 +1,6 @@
 // What an open form does when another tab changes the class.
 import test_tabs { BrowserTab, css, open_tab }
-import ../helpers { open_small_class }
+import ../helpers { begin_assignment, click_each, create_class, open_small_class, saved }
 
 with test_tabs
 
@@ -31,7 +31,7 @@ fn open(tab: BrowserTab, form: Form) {
     :scale => ["More", "Letter scale…"]
   }
 
-  for target in clicks { tab.click(target) }
+  click_each(tab, clicks)
 }
 
 fn change(tab: BrowserTab, field: Field) {
@@ -39,8 +39,6 @@ fn change(tab: BrowserTab, field: Field) {
   tab.type(field.label, field.typed)
   tab.click("Save")
 }
-
-fn saved(tab: BrowserTab) -> Text { tab.stored(:local, "gradebook") else panic("it was stored") }
 
 test "saving a form that wasn't touched changes nothing" {
   theirs = each(Field.all)
@@ -106,9 +104,7 @@ test "a form closes if another tab deletes what it's for" {
 // Its categories are Homework, Quizzes and Tests, and any of them can be deleted.
 fn open_new_class() -> BrowserTab {
   tab = open_small_class()
-  tab.click("New class")
-  tab.type("Name", "Art")
-  tab.click("Create")
+  create_class(tab, "Art")
   tab
 }
 
@@ -144,8 +140,7 @@ test "two tabs can't delete every category between them" {
 
 test "an assignment waits for another category if its own is deleted" {
   tab = open_new_class()
-  tab.click("Add assignment")
-  tab.type("Name", "Sketch")
+  begin_assignment(tab, "Sketch")
   delete_homework(open_tab("/"))
   expect tab.is_disabled("Add")
   tab.type("Category", "Tests")

@@ -1,6 +1,9 @@
 import random
 import test_tabs { css, open_tab }
-import ../helpers { current_cell, grades, names, open_class, open_small_class, press_each, row }
+import ../helpers {
+  add_students, current_cell, grades, names, open_class, open_small_class, press_each, row, saved,
+  sort_by,
+}
 import ../rules/book { Book }
 import ../rules/course { Category }
 
@@ -43,12 +46,12 @@ test "Undo brings back a removed student, with their marks" {
 test "removing a student asks about any kind of mark, and canceling changes nothing" {
   tab = open_small_class()
   press_each(tab, each("m", "e", "l", "0 enter", "4 l enter"))
-  saved = tab.stored(:local, "gradebook")
+  before = saved(tab)
   tab.click("Edit Cy")
   tab.click("Remove")
   expect tab.is_visible("1 mark will go too.")
   tab.press("escape")
-  expect tab.stored(:local, "gradebook") == saved and tab.value("Name") == "Cy"
+  expect saved(tab) == before and tab.value("Name") == "Cy"
 }
 
 test "a student with no marks is removed without a question" {
@@ -88,11 +91,10 @@ test "a yes doesn't reach another class that has the same ids" {
   tab.press("up")
   tab.click("Edit Ben")
   tab.click("Remove")
-  saved = tab.stored(:local, "gradebook") else panic("the class was stored")
-  twin = saved.replace(`"id":1,"name":"Biology"`, `"id":0,"name":"Twin"`)
+  twin = saved(tab).replace(`"id":1,"name":"Biology"`, `"id":0,"name":"Twin"`)
   tab.store(:local, "gradebook", twin, is_heard: false)
   tab.click("Remove student")
-  expect tab.is_visible("Twin") and tab.stored(:local, "gradebook") == twin
+  expect tab.is_visible("Twin") and saved(tab) == twin
 }
 
 test "a half-typed score goes to nobody else if another tab removes its student" {
@@ -108,8 +110,7 @@ test "a half-typed score goes to nobody else if another tab removes its student"
 test "the cursor follows its student through a sort, and rows then stay put" {
   tab = open_small_class()
   tab.press("up")
-  tab.click("More")
-  tab.click("Sort by grade, lowest first")
+  sort_by(tab, :grade)
   expect names(tab) == ["Ben", "Ada", "Cy"] and current_cell(tab) == (1, 1)
   press_each(tab, "9 9 enter")
   expect names(tab) == ["Ben", "Ada", "Cy"] and row(tab, 1)[0] == "99"
@@ -117,14 +118,10 @@ test "the cursor follows its student through a sort, and rows then stay put" {
 
 test "names sort by their last word, or as they're written" {
   tab = open_small_class()
-  tab.click("Add students")
-  tab.type(css("textarea"), "Di Abara")
-  tab.click("Add 1 student")
-  tab.click("More")
-  tab.click("Sort by last name")
+  add_students(tab, ["Di Abara"])
+  sort_by(tab, :last_name)
   expect names(tab) == ["Di Abara", "Ada", "Ben", "Cy"]
-  tab.click("More")
-  tab.click("Sort by name, as written")
+  sort_by(tab, :whole_name)
   expect names(tab) == ["Ada", "Ben", "Cy", "Di Abara"]
 }
 
@@ -133,8 +130,7 @@ test "a roster from a web page may have no-break spaces" {
   tab.click("Add students")
   tab.type(css("textarea"), "Di\u{a0}Abara\n\u{a0}\n\u{3000}")
   tab.click("Add 1 student")
-  tab.click("More")
-  tab.click("Sort by last name")
+  sort_by(tab, :last_name)
   expect names(tab) == ["Di Abara", "Ada", "Ben", "Cy"]
 }
 
@@ -146,16 +142,14 @@ test "a Jr. or a III isn't taken for a last name, and is still shown" {
   }
 
   tab = open_class(book)
-  tab.click("More")
-  tab.click("Sort by last name")
+  sort_by(tab, :last_name)
   expect names(tab) == ["Bo Kane", "Al King Jr.", "Di Lee", "Ed Moss, Jr.", "Cy Young III"]
 }
 
 fn sorted_by_last_name(added: [Text]) -> List<Text> {
   tab = open_small_class()
-  tab.click("Add students")
-  tab.paste(css("textarea"), added.join("\n"))
-  for it in ["Add {added.size} students", "More", "Sort by last name"] { tab.click(it) }
+  add_students(tab, added)
+  sort_by(tab, :last_name)
   expect names(tab)[..3] == ["Ada", "Ben", "Cy"]
   names(tab)[3..]
 }

@@ -1,5 +1,5 @@
 import test_tabs { css }
-import ../helpers { cell_at, column, grades, open_small_class, press_each, row }
+import ../helpers { cell_at, column, grades, open_small_class, press_each, row, saved }
 
 with test_tabs
 
@@ -84,11 +84,11 @@ test "over any mark, a pasted blank does nothing, and a pasted score does what t
   tab = open_small_class()
   tab.click(cell_at(2, each(1..=5)))
   press_each(tab, each("", "l"))
-  before = tab.stored(:local, "gradebook")
+  before = saved(tab)
   tab.paste(css("#sheet"), " \n")
-  expect tab.stored(:local, "gradebook") == before
+  expect saved(tab) == before
   tab.paste(css("#sheet"), "4")
-  pasted = tab.stored(:local, "gradebook")
+  pasted = saved(tab)
   press_each(tab, "ctrl+z 4 enter")
-  expect tab.stored(:local, "gradebook") == pasted and pasted != before
+  expect saved(tab) == pasted and pasted != before
 }

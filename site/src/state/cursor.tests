@@ -1,5 +1,8 @@
 import test_tabs { BrowserTab, css, open_tab }
-import ../helpers { cell_at, current_cell, names, open_small_class, press_each, row }
+import ../helpers {
+  add_assignment, cell_at, change_assignment, click_each, current_cell, names, open_small_class,
+  press_each, row, saved, select_student, sort_by,
+}
 
 with test_tabs
 
@@ -23,7 +26,7 @@ test "the keys move as in a spreadsheet, and stop at the edges" {
 test "clicking a name goes to that student, in the same column" {
   tab = open_small_class()
   tab.click(cell_at(1, 4))
-  tab.click(css("th", text: "Ben"))
+  select_student(tab, "Ben")
   expect current_cell(tab) == (2, 4) and tab.is_focused(css("#sheet"))
 }
 
@@ -42,18 +45,17 @@ test "Shift or a drag selects a block, and Escape lets it go" {
 // The last key is a spreadsheet's habit, or the start of the next score.
 test "a key that's meant for the grid changes nothing once Tab has left it" {
   tab = open_small_class()
-  saved = tab.stored(:local, "gradebook")
+  before = saved(tab)
   tab.click(cell_at(each(1..=3), 2))
   press_each(tab, each("end tab", "home shift+tab"))
   expect not tab.is_focused(css("#sheet"))
   press_each(tab, each("enter", "shift+enter", "space", "down", "8 5 enter"))
-  expect tab.stored(:local, "gradebook") == saved and tab.count(css("dialog")) == 0
+  expect saved(tab) == before and tab.count(css("dialog")) == 0
 }
 
 test "undoing a sort doesn't bring another student into the selected block" {
   tab = open_small_class()
-  tab.click("More")
-  tab.click("Sort by grade, lowest first")
+  sort_by(tab, :grade)
 
   // That's Cy and Ada, whom Undo puts on either side of Ben.
   press_each(tab, "shift+up ctrl+z delete")
@@ -78,25 +80,10 @@ type Rearrangement = sort_rows | add_column | move_column | delete_column
 
 fn rearrange(tab: BrowserTab, how: Rearrangement) {
   match how {
-    :sort_rows => {
-      tab.click("More")
-      tab.click("Sort by grade, lowest first")
-    }
-    :add_column => {
-      tab.click("Add assignment")
-      tab.type("Name", "Plants")
-      tab.click("Add")
-    }
-    :move_column => {
-      tab.click("Edit Genes")
-      tab.type("Category", "Exams")
-      tab.click("Save")
-    }
-    :delete_column => {
-      tab.click("Edit Midterm")
-      tab.click("Delete")
-      tab.click("Delete assignment")
-    }
+    :sort_rows => sort_by(tab, :grade)
+    :add_column => add_assignment(tab, "Plants")
+    :move_column => change_assignment(tab, "Genes", "Category", "Exams")
+    :delete_column => click_each(tab, ["Edit Midterm", "Delete", "Delete assignment"])
   }
 }
 

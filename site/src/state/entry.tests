@@ -1,10 +1,11 @@
 import test_tabs { BrowserTab, css, open_tab, wait }
 import unicode
-import ../helpers { cell_at, column, current_cell, grades, open_small_class, press_each, row }
+import ../helpers {
+  cell_at, change_assignment, column, current_cell, grades, note, open_small_class, press_each, row,
+  saved, sort_by,
+}
 
 with test_tabs
-
-fn note(tab: BrowserTab) -> Text { tab.texts(css("#cell-note span"))[0] }
 
 test "scores are typed down a column, regraded and saved" {
   tab = open_small_class()
@@ -171,8 +172,7 @@ test "L makes all of a block late if only some of it was" {
 test "a half-typed score doesn't go to another class that has the same ids" {
   tab = open_small_class()
   tab.press("4")
-  saved = tab.stored(:local, "gradebook") else panic("the class was stored")
-  twin = saved.replace(`"id":1,"name":"Biology"`, `"id":7,"name":"Twin"`)
+  twin = saved(tab).replace(`"id":1,"name":"Biology"`, `"id":7,"name":"Twin"`)
   tab.store(:local, "gradebook", twin.replace(`"next_id":2}`, `"next_id":8}`))
   tab.press("enter")
   expect tab.is_visible("Twin") and row(tab, 3)[0] == ""
@@ -231,13 +231,13 @@ test "a look at another tab or window doesn't split a score" {
 
 test "looking away changes nothing, at any point in any kind of entry" {
   tab = open_small_class()
-  saved = tab.stored(:local, "gradebook")
+  before = saved(tab)
   tab.click(cell_at(2, 4))
   for key in each("7 2 . 5 l", "f2 backspace backspace backspace", "( 5").words() {
     tab.press(key)
     typed = tab.value(css("#entry"))
     look_away_and_back(tab, true)
-    expect tab.stored(:local, "gradebook") == saved
+    expect saved(tab) == before
     expect tab.is_focused(css("#entry")) and tab.value(css("#entry")) == typed
   }
 }
@@ -257,12 +257,9 @@ test "a score isn't split if the other tab moves its row or its column" {
   look_away_and_back(tab, true)
   other = open_tab("/")
   if each(true, false) {
-    other.click("More")
-    other.click("Sort by grade, lowest first")
+    sort_by(other, :grade)
   } else {
-    other.click("Edit Genes")
-    other.type("Category", "Exams")
-    other.click("Save")
+    change_assignment(other, "Genes", "Category", "Exams")
   }
 
   press_each(tab, "8 enter up")

@@ -1,5 +1,5 @@
 import test_tabs { BrowserTab, css }
-import ../helpers { open_small_class }
+import ../helpers { open_small_class, select_student }
 
 with test_tabs
 
@@ -7,7 +7,7 @@ fn lines(tab: BrowserTab) -> List<Text> { tab.texts(css("#breakdown h3, #breakdo
 
 test "a drop that isn't the lowest percentage is explained" {
   tab = open_small_class()
-  tab.click(css("th", text: "Ada"))
+  select_student(tab, "Ada")
   expect lines(tab) == [
     "Quizzes 40% 85.5%",
     "47 of 55 points, after dropping Cells",
@@ -20,7 +20,7 @@ test "a drop that isn't the lowest percentage is explained" {
 
 test "an ordinary drop needs no explaining, and a late penalty is in the points" {
   tab = open_small_class()
-  tab.click(css("th", text: "Ben"))
+  select_student(tab, "Ben")
   expect lines(tab) == [
     "Quizzes 40% 80.0%",
     "40 of 50 points, after dropping Pop",

@@ -1,7 +1,7 @@
 import test_tabs { BrowserTab, css }
 import ../helpers {
-  add_labs, cell_at, change_setting, count_missing_as, enroll, give, grades, open_class,
-  open_small_class, press_each,
+  add_assignment, add_labs, cell_at, change_assignment, change_setting, count_missing_as, enroll,
+  give, grades, open_class, open_small_class, press_each, select_student,
 }
 import ../rules/book { Book }
 import ../rules/course { Category }
@@ -18,7 +18,7 @@ const only_missing = "With missing work left at zero, nothing that counts is wai
 
 test "selecting a student shows the score that they need" {
   tab = open_small_class()
-  tab.click(css("th", text: "Ben"))
+  select_student(tab, "Ben")
   expect tab.texts(css(".seal, aside h2, #standing"))
     == ["D", "Ben", "69.8% in the course · 1 missing"]
 
@@ -51,7 +51,7 @@ test "the score that's shown earns the letter, and a point less doesn't" {
 
 test "a letter that full marks wouldn't earn is out of reach" {
   tab = open_small_class()
-  tab.click(css("th", text: "Ada"))
+  select_student(tab, "Ada")
   expect goal(tab) == [
     "To reach A at 90.0%",
     "Out of reach",
@@ -96,9 +96,7 @@ test "a letter that a zero wouldn't lose is safe" {
 
 test "a letter that a zero would only just lose isn't called safe" {
   tab = open_small_class()
-  tab.click("Edit Final")
-  tab.type("Points possible", "10")
-  tab.click("Save")
+  change_assignment(tab, "Final", "Points possible", "10")
   tab.click(cell_at(1, 4))
   press_each(tab, "8 3 . 9 tab")
 
@@ -108,9 +106,7 @@ test "a letter that a zero would only just lose isn't called safe" {
 
 test "a letter that a late penalty is sure to cost can't be kept" {
   tab = open_small_class()
-  tab.click("Weights and drops")
-  tab.type("Late penalty in category 2", "50")
-  tab.click("Save")
+  change_setting(tab, "Late penalty in category 2", "50")
   tab.click(cell_at(1, 5))
   tab.press("l")
 
@@ -124,11 +120,7 @@ test "a letter that the next assignment could lose isn't safe whatever happens" 
   tab.click(cell_at(1, 5))
   press_each(tab, "8 0 tab home delete")
   promise = goal(tab).join(" ")
-  tab.click("Add assignment")
-  tab.type("Name", "Essay")
-  tab.type("Points possible", "100")
-  tab.type("Category", "Exams")
-  tab.click("Add")
+  add_assignment(tab, "Essay", points: "100", category: "Exams")
   tab.press("m")
   expect grades(tab)[0] == "68.0% D" and not promise.contains("whatever happens")
 }
@@ -168,13 +160,13 @@ test "no letter is promised while most of the course has no assignments" {
     "Keeping the B takes 0% on the work added so far.",
     exams_are_left_out,
   ]
-  tab.click(css("th", text: "Ed"))
+  select_student(tab, "Ed")
   expect goal(tab) == ["Nothing that counts is waiting for a score yet.", exams_are_left_out]
 }
 
 test "nor is a letter ruled out" {
   tab = open_class(early_class([exams], drops: 0))
-  tab.click(css("th", text: "Flo"))
+  select_student(tab, "Flo")
   expect goal(tab) == [
     "To reach A at 90.0%",
     "Not in reach yet",
@@ -186,11 +178,7 @@ test "nor is a letter ruled out" {
 
 test "a category is no longer left out once it has an assignment" {
   tab = open_class(early_class([exams]))
-  tab.click("Add assignment")
-  tab.type("Name", "Final")
-  tab.type("Points possible", "100")
-  tab.type("Category", "Exams")
-  tab.click("Add")
+  add_assignment(tab, "Final", points: "100", category: "Exams")
   expect goal(tab)[1] == "92% on each of the 2 assignments left"
   expect not tab.has_text(css("#goal"), "left out")
 }
@@ -326,7 +314,7 @@ test "the second score needed takes the place of what the M counted as" {
 test "the label goes by the student's own Ms, even those that are dropped or have no weight" {
   tab = open_small_class()
   count_missing_as(tab, 2, 50)
-  tab.click(css("th", text: "Ben"))
+  select_student(tab, "Ben")
   expect goal(tab)[..3] == ["To reach C at 70.0%", at_zero, "64% on the last assignment"]
   give(tab, 2, "M E 40 M")
   expect goal(tab)[1] == not_handed_in

@@ -1,7 +1,7 @@
 import test_tabs { BrowserTab, css, open_blank_tab, open_tab, wait }
 import ../helpers {
-  add_labs, change_setting, choose_reports, count_missing_as, give, open_report, open_small_class,
-  reported, write_comment,
+  add_labs, change_setting, choose_reports, click_each, count_missing_as, give, open_report,
+  open_small_class, reported, write_comment,
 }
 
 with test_tabs
@@ -101,9 +101,9 @@ test "a report stays the same whatever becomes of the other students" {
       give(other, 1, "M M M 5 5L")
       other.click("Progress report")
       write_comment(other, "Ada", "See me.")
-      for it in ["Close", "Edit Ada"] { other.click(it) }
+      click_each(other, ["Close", "Edit Ada"])
       other.type("Name", "Ben")
-      for it in ["Save", "Edit Ben", "Remove", "Remove student"] { other.click(it) }
+      click_each(other, ["Save", "Edit Ben", "Remove", "Remove student"])
     },
   )
   give(other, 1, "5")

@@ -1,7 +1,7 @@
 import test_tabs { BrowserTab, css, open_tab, role }
 import ../helpers {
-  cell_at, choose_reports, current_cell, give, grades, open_report, open_small_class, press_each,
-  reported, row,
+  cell_at, choose_reports, click_each, create_class, current_cell, give, grades, open_report,
+  open_small_class, press_each, reported, row, saved, sort_by,
 }
 
 with test_tabs
@@ -13,7 +13,7 @@ test "each way in shows the selected student, and Escape returns to the same cel
   tab.click(cell_at(2, 5))
   match each(Way.all) {
     :panel => tab.click("Progress report")
-    :menu => for it in ["More", "Progress reports…"] { tab.click(it) }
+    :menu => click_each(tab, ["More", "Progress reports…"])
     :find => press_each(tab, "/ r e p enter")
   }
 
@@ -36,11 +36,11 @@ test "no key or paste changes a mark, wherever the focus is" {
   tab = open_small_class()
   press_each(tab, "4 tab 9 tab ctrl+z up")
   tab.click("Progress report")
-  saved = tab.stored(:local, "gradebook")
+  before = saved(tab)
   tab.paste(css(each(".reports", ".report h2")), "5")
   for key in "m l e delete backspace 5 enter f2 ctrl+z ctrl+shift+z".words() {
     tab.press(key)
-    expect tab.stored(:local, "gradebook") == saved and reported(tab) == ["Ben"]
+    expect saved(tab) == before and reported(tab) == ["Ben"]
   }
 }
 
@@ -73,11 +73,11 @@ test "reports are for everyone, or those with missing work, or those below a let
 }
 
 fn use_plain_letters(tab: BrowserTab) {
-  for it in ["More", "Letter scale…", "Plain letters", "Save"] { tab.click(it) }
+  click_each(tab, ["More", "Letter scale…", "Plain letters", "Save"])
 }
 
 fn choose_below(tab: BrowserTab) {
-  for it in ["More", "Progress reports…"] { tab.click(it) }
+  click_each(tab, ["More", "Progress reports…"])
   choose_reports(tab, "Those below a letter")
 }
 
@@ -99,22 +99,19 @@ test "C takes the place of a chosen letter that the scale no longer has" {
 
 test "so it does in another class that hasn't that letter" {
   tab = open_tab("/")
-  tab.click("New class")
-  tab.type("Name", "Art")
-  tab.click("Create")
+  create_class(tab, "Art")
   use_plain_letters(tab)
-  for it in ["Art", "Biology (sample)"] { tab.click(it) }
+  click_each(tab, ["Art", "Biology (sample)"])
   choose_below(tab)
   tab.type("Below the letter", "C-")
-  for it in ["Close", "Biology (sample)", "Art"] { tab.click(it) }
+  click_each(tab, ["Close", "Biology (sample)", "Art"])
   choose_below(tab)
   expect tab.value("Below the letter") == "C"
 }
 
 test "a scale that has no C uses its lowest letter" {
   tab = open_small_class()
-  saved = tab.stored(:local, "gradebook") else panic("it was stored")
-  tab.store(:local, "gradebook", saved.replace(`"name":"C"`, `"name":"Pass"`))
+  tab.store(:local, "gradebook", saved(tab).replace(`"name":"C"`, `"name":"Pass"`))
   give(tab, 3, "M")
   choose_below(tab)
   expect tab.value("Below the letter") == "D" and reported(tab) == ["Cy"]
@@ -135,8 +132,7 @@ test "who fits follows another tab's marks, and a grade at the cutoff isn't belo
 
 test "reports have the grid's order, grades, letters and drops" {
   tab = open_tab("/")
-  tab.click("More")
-  tab.click("Sort by grade, lowest first")
+  sort_by(tab, :grade)
   in_grid = grades(tab)
   dropped = tab.texts(css("#sheet .mark")).map(it => it.ends_with("dropped"))
   tab.click("Progress report")
@@ -148,9 +144,8 @@ test "reports have the grid's order, grades, letters and drops" {
 
 test "a class with no students has no reports" {
   tab = open_small_class()
-  tab.click("New class")
-  tab.type("Name", "Art")
-  for it in ["Create", "More", "Progress reports…"] { tab.click(it) }
+  create_class(tab, "Art")
+  click_each(tab, ["More", "Progress reports…"])
   expect tab.is_visible("Nobody fits, so there's nothing to print.")
   tab.click("Close")
   expect tab.is_visible("Set up this class")
@@ -160,7 +155,7 @@ test "a printout has no buttons, forms or messages" {
   tab = open_small_class()
   tab.set_storage_full(true)
   press_each(tab, "4 5 tab")
-  for it in ["Progress report", "Print", "Add a comment for Cy"] { tab.click(it) }
+  click_each(tab, ["Progress report", "Print", "Add a comment for Cy"])
   unsaved = "Your changes couldn't be saved on this device."
   expect tab.is_visible(unsaved)
   tab.set_printing(true)

@@ -1,6 +1,7 @@
 import test_tabs { css, open_tab }
 import ../helpers {
-  cell_at, count_missing_as, give, grades, names, open_small_class, press_each, row,
+  cell_at, change_assignment, count_missing_as, give, grades, names, note, open_small_class,
+  press_each, row,
 }
 
 with test_tabs
@@ -72,16 +73,14 @@ test "the line under the grid gives the points that an M counts as, and it's sti
   give(tab, 1, "2 13 45 80 M")
   count_missing_as(tab, 2, 50)
   tab.click(cell_at(1, 5))
-  expect tab.texts(css("#cell-note span")) == ["Missing, which counts as 50 out of 100."]
+  expect note(tab) == "Missing, which counts as 50 out of 100."
   tab.press("ctrl+c")
   expect tab.copied() == "M\r\n"
   count_missing_as(tab, 2, 33)
-  tab.click("Edit Final")
-  tab.type("Points possible", "7.5")
-  tab.click("Save")
-  expect tab.texts(css("#cell-note span")) == ["Missing, which counts as 2.48 out of 7.5."]
+  change_assignment(tab, "Final", "Points possible", "7.5")
+  expect note(tab) == "Missing, which counts as 2.48 out of 7.5."
   tab.click(cell_at(2, 1))
-  expect tab.texts(css("#cell-note span")) == ["Missing, which is 0 out of 5. It's dropped."]
+  expect note(tab) == "Missing, which is 0 out of 5. It's dropped."
 }
 
 test "the help doesn't call missing work a zero" {
@@ -94,7 +93,7 @@ test "the help doesn't call missing work a zero" {
 
 test "the line under the grid says what a lifted score counts as, and only if it's lifted" {
   lifted = "It counts as 50, the same as missing work."
-  (final, note) = each(
+  (final, said) = each(
     ("30", "30 out of 100. {lifted}"),
     ("52L", "52 out of 100, less 10% for being late, is 46.8. {lifted}"),
     ("0L", "0 out of 100, and late, with nothing taken off. {lifted}"),
@@ -105,7 +104,7 @@ test "the line under the grid says what a lifted score counts as, and only if it
   count_missing_as(tab, 2, 50)
   give(tab, 1, "2 13 45 80 {final}")
   tab.press("end")
-  expect row(tab, 1)[4] == final and tab.texts(css("#cell-note span")) == [note]
+  expect row(tab, 1)[4] == final and note(tab) == said
 }
 
 test "the help and the form explain the floor" {

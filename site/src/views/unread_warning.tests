@@ -1,5 +1,5 @@
 import test_tabs { BrowserTab, css, open_blank_tab, open_tab }
-import ../helpers { open_small_class, press_each }
+import ../helpers { open_small_class, press_each, saved }
 
 with test_tabs
 
@@ -21,7 +21,7 @@ test "the warning and its download outlast a change and a reload, until it's dis
   tab = open_damaged("damaged")
   expect tab.is_visible("Biology (sample)") and is_warning(tab)
   press_each(tab, "9 enter")
-  expect is_warning(tab) and tab.stored(:local, "gradebook") != "damaged"
+  expect is_warning(tab) and saved(tab) != "damaged"
   tab.reload()
   expect is_warning(tab) and downloaded(tab) == "damaged"
   tab.click("Dismiss")
@@ -43,7 +43,7 @@ test "a warning that's dismissed before any change stays away after one" {
   tab = open_damaged("damaged")
   tab.click("Dismiss")
   tab.reload()
-  expect not is_warning(tab) and tab.stored(:local, "gradebook") == "damaged"
+  expect not is_warning(tab) and saved(tab) == "damaged"
   tab.press("m")
   expect not is_warning(tab)
   tab.reload()

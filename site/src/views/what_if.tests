@@ -1,11 +1,11 @@
 import test_tabs { css }
-import ../helpers { open_small_class, row }
+import ../helpers { open_small_class, row, select_student }
 
 with test_tabs
 
 test "the slider tries a score without entering it" {
   tab = open_small_class()
-  tab.click(css("th", text: "Ben"))
+  select_student(tab, "Ben")
   expect tab.texts(css("#what-if")) == ["With 64% on what's left: 70.1% C"]
   tab.type("Score on the remaining work", "100")
   expect tab.texts(css("#what-if")) == ["With 100% on what's left: 80.9% B"]
@@ -15,13 +15,13 @@ test "the slider tries a score without entering it" {
 test "the slider starts over for another student" {
   tab = open_small_class()
   tab.type("Score on the remaining work", "5")
-  tab.click(css("th", text: "Ben"))
+  select_student(tab, "Ben")
   expect tab.value("Score on the remaining work") == "64"
 }
 
 test "the chart draws that student's grades over the letters" {
   tab = open_small_class()
-  tab.click(css("th", text: "Ben"))
+  select_student(tab, "Ben")
   tab.type("Score on the remaining work", "50")
 
   // Ben could end on 50.9 to 80.9, so the plot's 120 units run from 82.9 down to 48.9.
