@@ -168,6 +168,15 @@ pub fn count_missing_as(tab: BrowserTab, category: Int, percent: Int) {
   change_setting(tab, "Missing counts as in category {category}", "{percent}")
 }
 
+// Opens the form to read what missing work counts as in each category.
+pub fn missing_percents(tab: BrowserTab) -> List<Text> {
+  tab.click("Weights and drops")
+  count = tab.count(css("input[aria-label^='Missing counts as']"))
+  values = List.filled_by(count, at => tab.value("Missing counts as in category {at + 1}"))
+  tab.click("Cancel")
+  values
+}
+
 pub fn open_report(tab: BrowserTab, name: Str) {
   select_student(tab, name)
   tab.click("Progress report")

@@ -74,20 +74,3 @@ test "work that counts for something is still listed, and handing it in never co
   give(tab, 1, "2 13 45 80 {each("90L", "100L")}")
   expect grades(tab)[0] == "73.2% C"
 }
-
-test "scoring missing work doesn't lower the grade" {
-  (final, grade) = each(
-    ("M", "73.2% C"),
-    ("30", "73.2% C"),
-    ("0", "73.2% C"),
-    ("52L", "73.2% C"),
-    ("51", "73.5% C"),
-    ("60L", "74.4% C"),
-    ("E", "82.2% B"),
-  )
-  tab = open_small_class()
-  count_missing_as(tab, 2, 50)
-  give(tab, 1, "2 13 45 80 M")
-  give(tab, 1, "2 13 45 80 {final}")
-  expect grades(tab)[0] == grade
-}

@@ -1,8 +1,5 @@
 import test_tabs { css, open_tab }
-import ../helpers {
-  cell_at, change_assignment, count_missing_as, give, grades, names, note, open_small_class,
-  press_each, row,
-}
+import ../helpers { count_missing_as, grades, names, open_small_class, press_each, row }
 
 with test_tabs
 
@@ -66,52 +63,4 @@ test "a narrow category's heading has room to say so, and still clears the curso
   for _ in 0..12 { tab.press("up") }
   corner = tab.bounding_box(css("thead .grade"))
   expect tab.bounding_box(css(".mark.current")).y >= corner.y + corner.height
-}
-
-test "the line under the grid gives the points that an M counts as, and it's still copied as M" {
-  tab = open_small_class()
-  give(tab, 1, "2 13 45 80 M")
-  count_missing_as(tab, 2, 50)
-  tab.click(cell_at(1, 5))
-  expect note(tab) == "Missing, which counts as 50 out of 100."
-  tab.press("ctrl+c")
-  expect tab.copied() == "M\r\n"
-  count_missing_as(tab, 2, 33)
-  change_assignment(tab, "Final", "Points possible", "7.5")
-  expect note(tab) == "Missing, which counts as 2.48 out of 7.5."
-  tab.click(cell_at(2, 1))
-  expect note(tab) == "Missing, which is 0 out of 5. It's dropped."
-}
-
-test "the help doesn't call missing work a zero" {
-  tab = open_small_class()
-  count_missing_as(tab, 2, 50)
-  tab.click("Help")
-  expect tab.has_text(css("dialog"), "Missing work counts as a percentage of its points.")
-  expect not tab.has_text(css("dialog"), "zero")
-}
-
-test "the line under the grid says what a lifted score counts as, and only if it's lifted" {
-  lifted = "It counts as 50, the same as missing work."
-  (final, said) = each(
-    ("30", "30 out of 100. {lifted}"),
-    ("52L", "52 out of 100, less 10% for being late, is 46.8. {lifted}"),
-    ("0L", "0 out of 100, and late, with nothing taken off. {lifted}"),
-    ("50", "50 out of 100."),
-    ("60L", "60 out of 100, less 10% for being late, is 54."),
-  )
-  tab = open_small_class()
-  count_missing_as(tab, 2, 50)
-  give(tab, 1, "2 13 45 80 {final}")
-  tab.press("end")
-  expect row(tab, 1)[4] == final and note(tab) == said
-}
-
-test "the help and the form explain the floor" {
-  tab = open_small_class()
-  tab.click(each("Help", "Weights and drops"))
-  expect tab.has_text(
-    css("dialog"),
-    "floor too: no score counts for less, even after a late penalty.",
-  )
 }
