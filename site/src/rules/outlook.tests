@@ -5,6 +5,11 @@ fn needed(categories: [Category], marks: [Mark], target: Percent) -> WholePercen
   (outlook(categories, student(marks)) else panic("some work remains")).needed(target)
 }
 
+fn is_called_safe(categories: [Category], marks: [Mark], cutoff: Percent) -> Bool {
+  ahead = outlook(categories, student(marks)) else panic("some work remains")
+  ahead.is_safe(cutoff, categories, student(marks))
+}
+
 test "a final that isn't graded yet brings its weight with it" {
   course = [category(60, [100]), category(40, [200], first_id: 1)]
 
@@ -21,10 +26,20 @@ test "late work that's waiting for its score will lose its penalty" {
   expect needed([category(100, [10, 10], late_penalty: 20)], [:scored(8), :late(none)], 80) == 100
 }
 
-test "a letter can be out of reach, or already safe" {
+test "a letter can be out of reach, or take 0%" {
   course = [category(100, [90, 10])]
   expect needed(course, [:scored(72)], 90) is none
   expect needed(course, [:scored(72)], 70) == 0
+}
+
+test "a letter that takes 0% is safe, unless it takes a floor or a category is left out" {
+  expect is_called_safe([category(100, [90, 10])], [:scored(72)], 70)
+
+  lifted = [category(100, [90, 10], missing_percent: 50)]
+  expect needed(lifted, [:scored(72)], 75) == 0 and not is_called_safe(lifted, [:scored(72)], 75)
+
+  early = [category(100, [90, 10]), category(10, [], first_id: 2)]
+  expect needed(early, [:scored(72)], 70) == 0 and not is_called_safe(early, [:scored(72)], 70)
 }
 
 test "missing, excused and weightless work doesn't remain" {
@@ -65,6 +80,8 @@ test "a safe letter survives every kind of mark on the remaining work" {
 
   // With zeros, that's 90% of 50/60.
   expect needed(course, [:scored(50)], 75) == 0 and needed(course, [:scored(50)], 75.1) == 1
+  expect is_called_safe(course, [:scored(50)], 75)
+  expect not is_called_safe(course, [:scored(50)], 75.1)
   for first in outcomes {
     for second in outcomes {
       for third in outcomes {
