@@ -60,10 +60,3 @@ test "a form closes if another tab deletes its class" {
   delete_class(open_tab("/"))
   expect first.texts(css("h1")) == ["Biology"] and first.count(css("dialog")) == 0
 }
-
-test "the page says so if what was saved can't be read" {
-  tab = open_small_class()
-  tab.store(:local, "gradebook", "damaged")
-  tab.reload()
-  expect tab.has_text(css(".alert"), "couldn't be read")
-}

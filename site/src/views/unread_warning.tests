@@ -19,7 +19,7 @@ fn downloaded(tab: BrowserTab, button: Str = "Download") -> Text? {
 
 test "the warning and its download outlast a change and a reload, until it's dismissed" {
   tab = open_damaged("damaged")
-  expect tab.is_visible("Biology (sample)") and is_warning(tab)
+  expect tab.is_visible("Biology (sample)") and tab.has_text(css(".alert"), "couldn't be read")
   press_each(tab, "9 enter")
   expect is_warning(tab) and saved(tab) != "damaged"
   tab.reload()
