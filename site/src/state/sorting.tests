@@ -75,3 +75,18 @@ test "students sort by last name and then by the rest, however each name is writ
   rng.shuffle(edit shuffled)
   expect sorted_by_last_name(shuffled) == in_order
 }
+
+test "capitals don't part a last name and an accent does, and one Undo takes back the sort" {
+  tab = open_small_class()
+  add_students(tab, [
+    "Ana López", "Zoe Lopez", "Ben LOPEZ", "Lopez Garcia, Al", "Cruz, Ed", "de la Cruz, Ana",
+  ])
+  before = names(tab)
+  sort_by(tab, :last_name)
+  expect names(tab) == [
+    "Ada", "Ben", "Cruz, Ed", "Cy", "de la Cruz, Ana", "Ben LOPEZ", "Zoe Lopez", "Ana López",
+    "Lopez Garcia, Al",
+  ]
+  tab.click("Undo")
+  expect names(tab) == before
+}

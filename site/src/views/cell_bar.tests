@@ -1,6 +1,6 @@
 import test_tabs
 import ../helpers {
-  cell_at, change_assignment, count_missing_as, give, note, open_small_class, row,
+  cell_at, change_assignment, count_missing_as, give, grades, note, open_small_class, row,
 }
 
 with test_tabs
@@ -34,4 +34,25 @@ test "the line under the grid says what a lifted score counts as, and only if it
   give(tab, 1, "2 13 45 80 {final}")
   tab.press("end")
   expect row(tab, 1)[4] == final and note(tab) == said
+}
+
+test "late work can be extra credit too" {
+  tab = open_small_class()
+  give(tab, 1, "2 13 45 80 110L")
+  tab.press("end")
+  expect grades(tab)[0] == "87.9% B"
+  expect note(tab)
+    == "110 out of 100, less 10% for being late, is 99. That's 10 over, which counts as extra credit."
+}
+
+test "a lifted score can be dropped, and work with no score isn't lifted" {
+  tab = open_small_class()
+  count_missing_as(tab, 1, 40)
+  give(tab, 3, "L 2 45 80")
+  expect grades(tab)[2] == "84.0% B"
+  expect note(tab) == "Handed in late. It won't count until it has a score."
+  tab.click(cell_at(3, 2))
+  expect note(tab) == "2 out of 20. It counts as 8, the same as missing work. It's dropped."
+  tab.click(cell_at(2, 5))
+  expect note(tab) == "Not graded yet. Type a score out of 100, then Enter."
 }

@@ -350,3 +350,16 @@ test "a letter that only lifted zeros would keep isn't called safe" {
   give(tab, 3, "3 0 0 E E")
   expect grades(tab)[2] == "12.0% F"
 }
+
+test "a score needed allows for the floor, and 0% is only so far while a category is left out" {
+  tab = open_small_class()
+  count_missing_as(tab, 2, 100)
+  give(tab, 3, "5")
+  expect goal(tab)[..2] == ["To keep A at 90.0%", "69% on each of the 4 assignments left"]
+  give(tab, 3, "3")
+  add_labs(tab)
+  expect goal(tab)[goal(tab).size - 2..] == [
+    "Keeping the D takes 0% on the work added so far.",
+    "Labs (25%) has no assignments yet, so it's left out.",
+  ]
+}

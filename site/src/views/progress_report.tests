@@ -48,6 +48,13 @@ test "late work may have no penalty or no score, and a category no weight" {
   ]
 }
 
+test "a report gives a late penalty, and doesn't point out extra credit" {
+  tab = open_small_class()
+  give(tab, 1, "2 13 45 80 110L")
+  open_report(tab, "Ada")
+  expect rows(tab).last() == "Final 110 100 Late: 110 before the 10% penalty, 99 after."
+}
+
 test "a student with nothing graded has no grade, and no forecast" {
   tab = open_small_class()
   open_report(tab, "Cy")

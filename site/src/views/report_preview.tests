@@ -109,6 +109,20 @@ test "so it does in another class that hasn't that letter" {
   expect tab.value("Below the letter") == "C"
 }
 
+test "the chosen letter comes back with its scale" {
+  tab = open_tab("/")
+  choose_below(tab)
+  tab.type("Below the letter", "B+")
+  expect tab.is_visible("8 reports")
+  tab.click("Close")
+  use_plain_letters(tab)
+  choose_below(tab)
+  expect tab.value("Below the letter") == "C"
+  click_each(tab, ["Close", "Undo"])
+  choose_below(tab)
+  expect tab.value("Below the letter") == "B+" and tab.is_visible("8 reports")
+}
+
 test "a scale that has no C uses its lowest letter" {
   tab = open_small_class()
   tab.store(:local, "gradebook", saved(tab).replace(`"name":"C"`, `"name":"Pass"`))

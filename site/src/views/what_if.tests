@@ -1,5 +1,5 @@
 import test_tabs { css }
-import ../helpers { open_small_class, row, select_student }
+import ../helpers { give, open_small_class, row, select_student }
 
 with test_tabs
 
@@ -30,4 +30,16 @@ test "the chart draws that student's grades over the letters" {
   expect tab.count(css("aside circle[cx='130'][cy='60']")) == 1
   expect tab.texts(css("aside svg text")) == ["B", "80.0", "C", "70.0", "D", "60.0", "F"]
   expect tab.attribute(css("[data-letter=D] rect"), "y")?.first_bytes(4) == "45.5"
+}
+
+test "the slider starts at the score needed, or at 100% if there's none" {
+  tab = open_small_class()
+  select_student(tab, "Ada")
+  expect tab.texts(css("#what-if")) == ["With 100% on what's left: 88.2% B"]
+  select_student(tab, "Cy")
+  expect tab.texts(css("#what-if")) == ["With 100% on what's left: 100.0% A"]
+
+  // Cy now has the top letter, so it's the score that keeps it.
+  give(tab, 3, "   100")
+  expect tab.texts(css("#what-if")) == ["With 86% on what's left: 90.2% A"]
 }
