@@ -7,7 +7,7 @@ import ./course { Assignment, Category, Student }
 import ./grading { Report }
 import ./missing_work { Worth }
 import ./numbers { Percent, WholePercent }
-import ./outlook { Outlook }
+import ./outlook
 import ./summary
 
 // A browser's storage has room for far fewer students, categories or assignments than this.
@@ -38,17 +38,12 @@ pub fn outlook_finishes(
   (try outlook.outlook(categories, student)).needed(cutoff)
 }
 
-pub fn safe_letter_finishes(
-  categories: [Category],
-  student: Student,
-  ahead: Outlook,
-  cutoff: Percent,
-) -> Bool {
+pub fn safe_letter_finishes(categories: [Category], student: Student, cutoff: Percent) -> Bool {
   proved require is_within_limits(categories)
   claim terminates
   claim never panics
 
-  ahead.is_safe(cutoff, categories, student)
+  outlook.is_safe(categories, student, cutoff)
 }
 
 pub fn missing_list_finishes(categories: [Category], student: Student) -> (List<Worth>, Percent?) {

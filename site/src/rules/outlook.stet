@@ -16,6 +16,7 @@ pub fn outlook(categories: [Category], student: Student) -> Outlook? {
   }
 
   claim if result is some(it) { not it.remaining.is_empty() }
+  claim if result is some(it) { identical(it.remaining, remaining_work(categories, student)) }
   claim if result is some(it) {
     every score in 0..=100 {
       is_projected(categories, student, it.remaining, score, it.grades[score])
@@ -53,25 +54,26 @@ pub fn Outlook.needed(self, target: Percent) -> WholePercent? {
 }
 
 // Whether the letter with this cutoff may be called safe.
-pub fn Outlook.is_safe(self, cutoff: Percent, categories: [Category], student: Student) -> Bool {
+pub fn is_safe(categories: [Category], student: Student, cutoff: Percent) -> Bool {
   claim result
-    == (@worst_case(categories, student) is some(grade)
+    == (worst_case(categories, student) is some(grade)
       and grade >= cutoff
       and every category in categories { category.weight == 0 or category.assignments.size > 0 })
 
-  @worst_case(categories, student) is some(grade)
+  worst_case(categories, student) is some(grade)
     and grade >= cutoff
     and left_out(categories).is_empty()
 }
 
 // Whatever becomes of the remaining work, the grade is at least this. Zeros aren't the worst where
 // they're lifted, since excusing that work may give less. So this leaves out its floors.
-pub fn Outlook.worst_case(self, categories: [Category], student: Student) -> Percent? {
+pub fn worst_case(categories: [Category], student: Student) -> Percent? {
   spec bare = without_floors(categories, student)
-  claim if result is some(grade) { is_projected(bare, student, @remaining, 0, grade) }
-  claim if any work in @remaining { remains(categories, student, work) } { result is not none }
+  spec remaining = remaining_work(categories, student)
+  claim if result is some(grade) { is_projected(bare, student, remaining, 0, grade) }
+  claim if any work in remaining { remains(categories, student, work) } { result is not none }
 
-  done = finished(copy student, @remaining, 0)
+  done = finished(copy student, remaining_work(categories, student), 0)
   grading.report(without_floors(categories, student), done).percent
 }
 

@@ -6,8 +6,7 @@ fn needed(categories: [Category], marks: [Mark], target: Percent) -> WholePercen
 }
 
 fn is_called_safe(categories: [Category], marks: [Mark], cutoff: Percent) -> Bool {
-  ahead = outlook(categories, student(marks)) else panic("some work remains")
-  ahead.is_safe(cutoff, categories, student(marks))
+  is_safe(categories, student(marks), cutoff)
 }
 
 test "a final that isn't graded yet brings its weight with it" {
@@ -106,12 +105,12 @@ test "whatever the floors, no way for the remaining work to go loses a safe lett
   outcomes: List<Mark> = [:ungraded, :excused, :missing, :late(5), :scored(0)]
   (pop, midterm) = (each(Mark.scored(0), :scored(5)), each(Mark.excused, :missing, :scored(20)))
   now = student([pop, :ungraded, :late(none), midterm])
-  ahead = outlook(course, now) else panic("some work remains")
+  expect outlook(course, now) is not none
   for first in outcomes {
     for second in outcomes {
       for third in outcomes {
         better = grade(course, [pop, first, second, midterm, third]) + 0.1
-        expect not ahead.is_safe(better, course, now)
+        expect not is_safe(course, now, better)
       }
     }
   }

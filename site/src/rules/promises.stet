@@ -242,8 +242,8 @@ pub proof fn a_safe_letter_is_safe(
 ) {
   require report(categories, now).percent is not none
   require outlook.outlook(categories, now) == ahead
-  require ahead.is_safe(cutoff, categories, now)
-    or (ahead.worst_case(categories, now) is some(worst) and worst >= cutoff)
+  require outlook.is_safe(categories, now, cutoff)
+    or (outlook.worst_case(categories, now) is some(worst) and worst >= cutoff)
   require every category in categories {
     category.weight == 0 or every work in category.assignments {
       awaits_a_score(now.mark(work.id)) or is_same_or_raised(now.mark(work.id), later.mark(work.id))
@@ -259,7 +259,7 @@ pub proof fn a_safe_letter_is_safe(
     and cutoff <= least <= grade
 
   prove grading.has_weighted_score(bare, later)
-  if ahead.worst_case(categories, now) is some(lowest) {
+  if outlook.worst_case(categories, now) is some(lowest) {
     projection_is_a_floor(bare, now, ahead.remaining, 0, lowest, later, unlifted)
   }
 
@@ -279,7 +279,7 @@ pub proof fn zeros_are_the_worst_case_without_a_floor(
       or every work in category.assignments { not awaits_a_score(now.mark(work.id)) }
   }
 
-  spec worst = ahead.worst_case(categories, now)
+  spec worst = outlook.worst_case(categories, now)
   claim worst == ahead.grades[0]
 
   prove outlook.remains(categories, now, ahead.remaining[0])

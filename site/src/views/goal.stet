@@ -115,7 +115,7 @@ view Needed(score: WholePercent, ahead: Outlook, missing: Missing, is_partial: B
 }
 
 fn keeping(letter: Letter, ahead: Outlook, categories: [Category], student: Student) -> Text {
-  if ahead.is_safe(letter.cutoff, categories, student) {
+  if outlook.is_safe(categories, student, letter.cutoff) {
     return "The {letter.name} is safe, even with zeros on what's left."
   }
 
