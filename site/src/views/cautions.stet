@@ -1,10 +1,9 @@
 // What a forecast leaves out, and what it takes for granted.
 import ../rules/course { Category }
 import ../rules/numbers { short }
-import ../rules/outlook
 
 pub view LeftOut(categories: [Category]) {
-  for it in outlook.left_out(categories) {
+  for it in categories {
     <p class="warning">
       <b>"{it.name} ({short(it.weight)}%)"</b> " has no assignments yet, so it's left out."
     </p>

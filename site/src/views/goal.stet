@@ -1,109 +1,68 @@
 // The score that a student needs on the remaining work to reach the next letter, and the score that
 // they'd need if they handed in their missing work too.
-import ../rules/course { Category, Student }
-import ../rules/letters { Letter, Scale }
-import ../rules/missing_work
-import ../rules/numbers { Percent, WholePercent, points_for, short }
-import ../rules/outlook { Outlook }
+import ../rules/forecast { Forecast, Keeping, Missing, Target }
+import ../rules/numbers { WholePercent, points_for, short }
 import ./cautions { LeftOut }
 import ./figures { LetterBadge }
 
-// What an answer does with the missing work.
-table Missing | label: Str                         | scored: Str {
-  has_none    | ""                                 | "remaining"
-  at_zero     | "With missing work left at zero"   | "remaining"
-  with_credit | "With missing work not handed in"  | "remaining"
-  handed_in   | "With missing work handed in late" | "missing and remaining"
-}
-
-fn left_as_it_is(categories: [Category], student: Student) -> Missing {
-  if not missing_work.has_weight(categories, student) { return :has_none }
-  if missing_work.has_credit(categories, student) { :with_credit } else { :at_zero }
-}
-
-pub view Goal(
-  grade: Percent,
-  scale: Scale,
-  categories: [Category],
-  student: Student,
-  ahead: Outlook?,
-  ...section,
-) {
-  live if_handed_in = if scale.next(grade) is none {
-    none
-  } else {
-    missing_work.outlook_if_handed_in(categories, student)
-  }
-
-  is_partial = not outlook.left_out(categories).is_empty()
-  missing = left_as_it_is(categories, student)
+pub view Goal(forecast: Forecast, ...section) {
+  if forecast.grade is none { return }
 
   <section class="goal" ...>
-    match (ahead, scale.next(grade), scale.reached(grade)) {
-      (none, _, _) => {
-        if missing != :has_none {
-          <p>"{missing.label}, nothing that counts is waiting for a score."</p>
-        } else if is_partial {
-          <p>"Nothing that counts is waiting for a score yet."</p>
-        } else {
-          <p>"No work remains that could change this grade."</p>
-        }
-        <small class="hint">
-          "Add the assignments that are still to come, and this shows the score needed."
-        </small>
-      }
-      (some(it), some(next), current) => {
-        <Target verb="reach" letter={next} ahead={it} missing={missing} is_partial={is_partial}/>
-        if current is some(letter) {
-          <p class="aside">{keeping(letter, it, categories, student)}</p>
-        }
-      }
-      (some(it), none, some(top)) => {
-        <Target verb="keep" letter={top} ahead={it} missing={missing} is_partial={is_partial}/>
-        <p class="aside">"There's no higher letter."</p>
-      }
-      else => {}
+    if forecast.ahead is none { <NothingRemains forecast={forecast}/> }
+    if forecast.first is some(target) {
+      <Answer target={target}/>
+      if target.is_held { <p class="aside">"There's no higher letter."</p> }
     }
-    if @if_handed_in is some(it) and scale.next(grade) is some(next) {
-      <div class="second">
-        <Target verb="reach" letter={next} ahead={it} missing={:handed_in} is_partial={is_partial}/>
-      </div>
+    if forecast.keeping is some(keeping) {
+      <p class="aside">{describe_keeping(keeping, forecast.is_partial())}</p>
     }
-    <LeftOut categories={categories}/>
+    if forecast.second is some(target) { <div class="second"><Answer target={target}/></div> }
+    <LeftOut categories={forecast.left_out}/>
   </section>
 }
 
-// A forecast is partial if it leaves out a category, and then it mustn't sound final.
-view Target(verb: Str, letter: Letter, ahead: Outlook, missing: Missing, is_partial: Bool) {
-  <h3>"To {verb} " <LetterBadge name={letter.name}/> <small>" at {letter.cutoff}%"</small></h3>
-  if missing != :has_none { <p>"{missing.label}:"</p> }
-  if ahead.needed(letter.cutoff) is some(score) {
-    <Needed score={score} ahead={ahead} missing={missing} is_partial={is_partial}/>
+view NothingRemains(forecast: Forecast) {
+  if forecast.missing is some(missing) {
+    <p>"{label(missing)}, nothing that counts is waiting for a score."</p>
+  } else if forecast.is_partial() {
+    <p>"Nothing that counts is waiting for a score yet."</p>
   } else {
-    <p class="answer">
-      <strong class="words">
-        if is_partial { "Not in reach yet" } else { "Out of reach" }
-      </strong>
-    </p>
-    <p>"Full marks on the {missing.scored} work would make {ahead.grades[100]}%."</p>
+    <p>"No work remains that could change this grade."</p>
+  }
+  <small class="hint">
+    "Add the assignments that are still to come, and this shows the score needed."
+  </small>
+}
+
+view Answer(target: Target) {
+  verb = if target.is_held { "keep" } else { "reach" }
+  letter = target.letter
+
+  <h3>"To {verb} " <LetterBadge name={letter.name}/> <small>" at {letter.cutoff}%"</small></h3>
+  if target.missing is some(missing) { <p>"{label(missing)}:"</p> }
+  if target.needed() is some(score) {
+    <Needed score={score} target={target}/>
+  } else {
+    <OutOfReach target={target}/>
   }
 }
 
-view Needed(score: WholePercent, ahead: Outlook, missing: Missing, is_partial: Bool) {
-  count = ahead.remaining.size
+view Needed(score: WholePercent, target: Target) {
+  count = target.ahead.remaining.size
 
   <p class="answer">
     <strong>"{score}% "</strong>
     match count {
-      1 if missing == :handed_in => "on the missing assignment"
-      _ if missing == :handed_in => "on each of the {count} assignments missing or left"
-      1 if is_partial => "on the one assignment left so far"
+      1 if target.missing == :handed_in => "on the missing assignment"
+      _ if target.missing == :handed_in => "on each of the {count} assignments missing or left"
+      1 if target.is_partial => "on the one assignment left so far"
       1 => "on the last assignment"
       else => "on each of the {count} assignments left"
     }
   </p>
   <ul>
-    for work in ahead.remaining {
+    for work in target.ahead.remaining {
       <li>
         <span>"{work.name} "</span>
         <b>
@@ -114,16 +73,30 @@ view Needed(score: WholePercent, ahead: Outlook, missing: Missing, is_partial: B
   </ul>
 }
 
-fn keeping(letter: Letter, ahead: Outlook, categories: [Category], student: Student) -> Text {
-  if outlook.is_safe(categories, student, letter.cutoff) {
-    return "The {letter.name} is safe, even with zeros on what's left."
-  }
+view OutOfReach(target: Target) {
+  scored = if target.missing == :handed_in { "missing and remaining" } else { "remaining" }
 
-  match ahead.needed(letter.cutoff) {
-    some(0) if outlook.left_out(categories).is_empty() =>
-      "Keeping the {letter.name} takes 0%, if none of what's left is excused or stays ungraded."
-    some(0) => "Keeping the {letter.name} takes 0% on the work added so far."
-    some(score) => "Keeping the {letter.name} takes {score}%."
-    none => "Even that wouldn't keep the {letter.name}."
+  <p class="answer">
+    <strong class="words">
+      if target.is_partial { "Not in reach yet" } else { "Out of reach" }
+    </strong>
+  </p>
+  <p>"Full marks on the {scored} work would make {target.ahead.grades[100]}%."</p>
+}
+
+table label(missing: Missing) -> Str {
+  :at_zero     => "With missing work left at zero"
+  :with_credit => "With missing work not handed in"
+  :handed_in   => "With missing work handed in late"
+}
+
+fn describe_keeping(keeping: Keeping, is_partial: Bool) -> Text {
+  name = keeping.letter.name
+  match keeping.needed {
+    _ if keeping.is_safe => "The {name} is safe, even with zeros on what's left."
+    some(0) if is_partial => "Keeping the {name} takes 0% on the work added so far."
+    some(0) => "Keeping the {name} takes 0%, if none of what's left is excused or stays ungraded."
+    some(score) => "Keeping the {name} takes {score}%."
+    none => "Even that wouldn't keep the {name}."
   }
 }

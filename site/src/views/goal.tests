@@ -6,6 +6,7 @@ import ../helpers {
 import ../rules/book { Book }
 import ../rules/course { Category }
 import ../rules/marks { Mark }
+import ../rules/letters
 
 with test_tabs
 

@@ -1,15 +1,14 @@
 // A student's missing work, and the grade that handing it in would give.
-import ../rules/course { Category, Student }
+import ../rules/forecast { Forecast }
 import ../rules/letters { Scale }
-import ../rules/missing_work
 import ../rules/numbers { Percent }
 import ./cautions { LeftOut }
 import ./figures { LetterBadge }
 
-pub view MissingList(categories: [Category], scale: Scale, student: Student, grade: Percent?) {
-  live worths = missing_work.each_alone(categories, student)
+pub view MissingList(forecast: Forecast, scale: Scale) {
+  (worths, grade) = (forecast.worths, forecast.grade)
 
-  if @worths.is_empty() { return }
+  if worths.is_empty() { return }
 
   <section class="missing-list">
     <h3>"Missing work"</h3>
@@ -17,21 +16,21 @@ pub view MissingList(categories: [Category], scale: Scale, student: Student, gra
       "The course grade if just that one were handed in for full marks. It would count as late."
     </small>
     <ul>
-      for at, it in @worths key at {
+      for at, it in worths key at {
         <li><Outcome name={it.work.name} grade={it.grade} was={grade} scale={scale}/></li>
       }
-      if @worths.size > 1 {
+      if worths.size > 1 {
         <li class="together">
           <Outcome
-            name={if @worths.size == 2 { "Both together" } else { "All {@worths.size} together" }}
-            grade={missing_work.all_together(categories, student)}
+            name={if worths.size == 2 { "Both together" } else { "All {worths.size} together" }}
+            grade={forecast.together}
             was={grade}
             scale={scale}
           />
         </li>
       }
     </ul>
-    <LeftOut categories={categories}/>
+    <LeftOut categories={forecast.left_out}/>
   </section>
 }
 

@@ -3,12 +3,8 @@
 import locale
 import time
 import ../rules/letters { Scale }
-import ../rules/missing_work
-import ../rules/outlook
 import ../rules/progress { Progress }
-import ./cautions { Assumptions }
-import ./goal { Goal }
-import ./missing_list { MissingList }
+import ./forecasts { Forecasts }
 import ./report_scores { ReportScores }
 
 pub view ProgressReport(report: Progress, date: time.Date) {
@@ -32,25 +28,17 @@ pub view ProgressReport(report: Progress, date: time.Date) {
     }
     <div class="halves">
       <ReportScores report={report}/>
-      <Forecasts report={report}/>
+      <div class="forecasts">
+        <Forecasts
+          categories={report.categories}
+          scale={report.scale}
+          student={report.student}
+          grade={report.grades.percent}
+          reader={:parent}
+        />
+      </div>
     </div>
   </article>
-}
-
-view Forecasts(report: Progress) {
-  live ahead = outlook.outlook(report.categories, report.student)
-
-  (categories, scale, student) = (report.categories, report.scale, report.student)
-  grade = report.grades.percent
-  has_missing = not missing_work.missing(categories, student).is_empty()
-
-  <div class="forecasts">
-    <MissingList categories={categories} scale={scale} student={student} grade={grade}/>
-    if grade is some(it) {
-      <Goal grade={it} scale={scale} categories={categories} student={student} ahead={@ahead}/>
-    }
-    if has_missing or (grade is not none and @ahead is not none) { <Assumptions/> }
-  </div>
 }
 
 fn describe_scale(scale: Scale) -> Text {

@@ -1,29 +1,18 @@
 // The selected student's grade, where it comes from, and where it could go.
 import icons { Icon }
-import ../rules/letters { Scale }
-import ../rules/numbers { Percent, WholePercent }
-import ../rules/outlook { Outlook }
+import ../rules/missing_work
 import ../state/cursor
 import ../state/dialogs
 import ../state/gradebook
 import ../state/preview
 import ./breakdown { Breakdown }
-import ./cautions { Assumptions }
-import ./goal { Goal }
-import ./missing_list { MissingList }
-import ./what_if { WhatIf }
+import ./forecasts { Forecasts }
 
 pub view StudentPanel() {
-  live ahead = if cursor.student is some(it) {
-    outlook.outlook(gradebook.book.categories, it)
-  } else {
-    none
-  }
-
   student = cursor.student else return
   report = gradebook.reports[cursor.cell.line]
-  scale = gradebook.book.scale
-  missing = gradebook.assignments.count(work => student.mark(work.id) is :missing)
+  (categories, scale) = (gradebook.book.categories, gradebook.book.scale)
+  missing = missing_work.missing(categories, student).size
 
   <aside aria-label="Selected student">
     <header>
@@ -53,36 +42,13 @@ pub view StudentPanel() {
     <button class="small" on.click={preview.open()}>
       <Icon name={icons.file_text}/>"Progress report"
     </button>
-    if report.percent is some(percent) {
-      <Goal
-        id="goal"
-        grade={percent}
-        scale={scale}
-        categories={gradebook.book.categories}
-        student={student}
-        ahead={@ahead}
-      />
-    }
-    <MissingList
-      categories={gradebook.book.categories}
+    <Forecasts
+      categories={categories}
       scale={scale}
       student={student}
       grade={report.percent}
+      reader={:teacher}
     />
-    if @ahead is not none or missing > 0 { <Assumptions/> }
-    if @ahead is some(ahead) {
-      <WhatIf
-        key={student.id}
-        ahead={ahead}
-        scale={scale}
-        suggested={goal_score(report.percent, scale, ahead) else 100}
-      />
-    }
-    <Breakdown categories={gradebook.book.categories} student={student} report={report}/>
+    <Breakdown categories={categories} student={student} report={report}/>
   </aside>
-}
-
-fn goal_score(percent: Percent?, scale: Scale, ahead: Outlook) -> WholePercent? {
-  grade = try percent
-  ahead.needed((try (scale.next(grade) else scale.reached(grade))).cutoff)
 }
