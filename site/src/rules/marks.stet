@@ -44,10 +44,10 @@ pub fn Mark.after_penalty(self, category: Category) -> Points? {
   }
 }
 
-// What a score counts as, if the floor lifts it.
-pub fn Mark.lifted_to(self, category: Category, work: Assignment) -> Points? {
-  counted = try @earned(category, work)
-  if counted > try @after_penalty(category) { counted } else { none }
+// How far the score is above the points possible, before any penalty, or none if it isn't.
+pub fn Mark.extra_credit(self, work: Assignment) -> Amount? {
+  points = try @points()
+  if points > work.possible { points - work.possible } else { none }
 }
 
 // The score as the teacher gave it, before any penalty.

@@ -31,6 +31,12 @@ test "missing work gets its percentage, rounded up, with no late penalty" {
   expect exams.assignments.map(work => Mark.missing.earned(exams, work)) == [33, 2.48, 0.01, 3300]
 }
 
+test "extra credit is what's above the points possible, before any penalty" {
+  work = category(100, [50], late_penalty: 10).assignments[0]
+  expect each(Mark.scored(50.01), :late(50.01)).extra_credit(work) == 0.01
+  expect each(Mark.scored(50), :late(50), :late(none), :missing).extra_credit(work) is none
+}
+
 test "a new score leaves late work late" {
   expect Mark.late(none).with_points(7) == :late(7)
   expect Mark.missing.with_points(7) == :scored(7)

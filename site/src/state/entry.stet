@@ -72,7 +72,8 @@ pub fn keep() -> Bool {
 fn point_out_extra_credit(place: Place) {
   student = gradebook.book.student(place.student_id) else return
   work = gradebook.book.assignment(place.assignment_id) else return
-  if student.mark(work.id).points() is some(points) and points > work.possible {
+  mark = student.mark(work.id)
+  if mark.extra_credit(work) is not none and mark.points() is some(points) {
     score = "{short(points)} out of {short(work.possible)}"
     toasts.show("{student.name} has {score}, which counts as extra credit.", kind: :warning)
   }

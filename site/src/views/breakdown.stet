@@ -3,8 +3,8 @@ import icons { Icon }
 import ../rules/comparison
 import ../rules/course { Assignment, Category, Student }
 import ../rules/grading { CategoryGrade, Report }
-import ../rules/numbers { Amount, short }
-import ./figures { category_class, percent_text }
+import ../rules/numbers { short }
+import ./figures { category_class, percent_text, points_text }
 
 pub view Breakdown(categories: [Category], student: Student, report: Report) {
   <ul id="breakdown" aria-label="Categories">
@@ -29,7 +29,7 @@ view CategoryLines(category: Category, student: Student, grade: CategoryGrade) {
     if percent is none {
       "Nothing counts yet, so it's left out of the grade."
     } else {
-      "{short(Amount.units(grade.total.earned))} of {short(Amount.units(grade.total.possible))} points"
+      {points_text(grade.total)}
       if not dropped.is_empty() { ", after dropping {names(dropped)}" }
     }
   </p>

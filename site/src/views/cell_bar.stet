@@ -1,7 +1,7 @@
 // The bar under the grid. It says how the current cell counts, and has a button for each letter.
+import ../rules/counting { Counting }
 import ../rules/course { Assignment, Category, Student }
 import ../rules/grading
-import ../rules/marks { Mark }
 import ../rules/numbers { short }
 import ../state/clicks
 import ../state/cursor
@@ -52,33 +52,31 @@ view MarkButton(on.press, children: view()) {
   </button>
 }
 
+// These are the teacher's words. A report has its own, for a parent.
 fn describe(category: Category, work: Assignment, student: Student) -> Text {
   mark = student.mark(work.id)
-  var text = describe_mark(category, work, mark)
-  if mark.points() is some(points) and points > work.possible {
-    text += " That's {short(points - work.possible)} over, which counts as extra credit."
+  counted = Counting(mark, category, work)
+  out_of = "out of {short(work.possible)}"
+  var text: Text = match counted.kind {
+    :ungraded => "Not graded yet. Type a score {out_of}, then Enter."
+    :excused => "Excused, so it doesn't count."
+    :missing_at_zero => "Missing, which is 0 {out_of}."
+    :missing_with_credit(given) => "Missing, which counts as {short(given)} {out_of}."
+    :on_time(points) => "{short(points)} {out_of}."
+    :late_and_ungraded => "Handed in late. It won't count until it has a score."
+    :late_with_penalty(points, left) =>
+      "{short(points)} {out_of}, less {category.late_penalty}% for being late, is {short(left)}."
+    :late_with_no_penalty(points) => "{short(points)} {out_of}, and late, with nothing taken off."
   }
 
-  if mark.lifted_to(category, work) is some(floor) {
+  if mark.extra_credit(work) is some(extra) {
+    text += " That's {short(extra)} over, which counts as extra credit."
+  }
+
+  if counted.lifted_to is some(floor) {
     text += " It counts as {short(floor)}, the same as missing work."
   }
 
   if grading.grade_category(category, student).dropped().has(work) { text += " It's dropped." }
   text
-}
-
-fn describe_mark(category: Category, work: Assignment, mark: Mark) -> Text {
-  out_of = "out of {short(work.possible)}"
-  match mark {
-    :ungraded => "Not graded yet. Type a score {out_of}, then Enter."
-    :excused => "Excused, so it doesn't count."
-    :missing if mark.earned(category, work) is some(given) and given > 0 =>
-      "Missing, which counts as {short(given)} {out_of}."
-    :missing => "Missing, which is 0 {out_of}."
-    :scored(points) => "{short(points)} {out_of}."
-    :late(none) => "Handed in late. It won't count until it has a score."
-    :late(some(points)) if mark.after_penalty(category) is some(left) and left < points =>
-      "{short(points)} {out_of}, less {category.late_penalty}% for being late, is {short(left)}."
-    :late(some(points)) => "{short(points)} {out_of}, and late, with nothing taken off."
-  }
 }

@@ -1,9 +1,10 @@
 // A report's table of categories and assignments, with words in place of the grid's letters.
-import ../rules/course { Assignment, Category }
+import ../rules/counting { Counting }
+import ../rules/course { Category }
 import ../rules/grading { CategoryGrade }
-import ../rules/marks { Mark }
-import ../rules/numbers { Amount, short }
+import ../rules/numbers { short }
 import ../rules/progress { Progress }
+import ./figures { points_text }
 
 pub view ReportScores(report: Progress) {
   <div>
@@ -35,13 +36,7 @@ pub view ReportScores(report: Progress) {
                 {(mark.points() else mark.earned(category, work)).map(short) else "–"}
               </td>
               <td class="number">{short(work.possible)}</td>
-              <td>
-                {describe_mark(category, work, mark, dropped.has(work))}
-                if mark.lifted_to(category, work) is some(floor) {
-                  " It {counts(dropped.has(work))} as {short(floor)}, the minimum."
-                }
-                if dropped.has(work) { " Dropped, so it doesn't count." }
-              </td>
+              <td>{note(Counting(mark, category, work), category, dropped.has(work))}</td>
             </tr>
           }
         </tbody>
@@ -76,8 +71,7 @@ fn describe_grade(category: Category, grade: CategoryGrade) -> Text {
   if category.assignments.is_empty() { return "No assignments yet, so it's left out of the grade." }
   percent =
     grading.percent_of(grade.total) else return "Nothing counts yet, so it's left out of the grade."
-  (earned, possible) = (Amount.units(grade.total.earned), Amount.units(grade.total.possible))
-  points = "{short(earned)} of {short(possible)} points, {percent}%"
+  points = "{points_text(grade.total)}, {percent}%"
   if category.weight == 0 {
     "{points}. With no weight, it's left out of the grade."
   } else {
@@ -85,22 +79,22 @@ fn describe_grade(category: Category, grade: CategoryGrade) -> Text {
   }
 }
 
-fn describe_mark(category: Category, work: Assignment, mark: Mark, is_dropped: Bool) -> Text {
-  penalty = category.late_penalty
-  match mark {
-    :scored(_) => ""
+// These are a parent's words. The line under the grid has its own, for the teacher.
+fn note(counted: Counting, category: Category, is_dropped: Bool) -> Text {
+  counts = if is_dropped { "would count" } else { "counts" }
+  var text: Text = match counted.kind {
     :ungraded => "Not graded yet."
     :excused => "Excused, so it doesn't count."
-    :missing if mark.earned(category, work) is some(given) and given > 0 =>
-      "Missing, which {counts(is_dropped)} as {short(given)}."
-    :missing => "Missing."
-    :late(none) => "Late, and not graded yet."
-    :late(some(points)) if mark.after_penalty(category) is some(left) and left < points =>
-      "Late: {short(points)} before the {penalty}% penalty, {short(left)} after."
-    :late(some(_)) => "Late, with nothing taken off."
+    :missing_at_zero => "Missing."
+    :missing_with_credit(given) => "Missing, which {counts} as {short(given)}."
+    :on_time(_) => ""
+    :late_and_ungraded => "Late, and not graded yet."
+    :late_with_penalty(points, left) =>
+      "Late: {short(points)} before the {category.late_penalty}% penalty, {short(left)} after."
+    :late_with_no_penalty(_) => "Late, with nothing taken off."
   }
-}
 
-fn counts(is_dropped: Bool) -> Str {
-  if is_dropped { "would count" } else { "counts" }
+  if counted.lifted_to is some(floor) { text += " It {counts} as {short(floor)}, the minimum." }
+  if is_dropped { text += " Dropped, so it doesn't count." }
+  text
 }

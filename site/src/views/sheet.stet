@@ -163,7 +163,7 @@ view MarkCell(
     class.current={is_current}
     class.opens-category={@first_of_each_category.has(work.id)}
     class.dropped={is_dropped}
-    class.extra={mark.points() is some(points) and points > work.possible}
+    class.extra={mark.extra_credit(work) is not none}
     on.mousedown={point(event)}
     on.mouseenter={if @is_dragging { cursor.point_at(cell, true) }}
     on.dblclick={if not clicks.is_stray(event) { entry.edit_in_place() }}
