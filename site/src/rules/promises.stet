@@ -8,8 +8,9 @@ import ./numbers { Percent, WholePercent }
 import ./outlook { Outlook }
 
 part proofs/missing_work
-part proofs/promises
-part proofs/score_needed
+part proofs/no_lower
+part proofs/projections
+part proofs/same_scores
 
 // A score is raised by giving it more points, by forgiving its lateness, or by giving missing work
 // any score at all.
@@ -41,11 +42,7 @@ pub proof fn raising_scores_never_lowers_the_grade(
   spec now = report(categories, after)
   claim is_no_lower(was.percent, now.percent)
 
-  prove every category in categories { is_no_worse(category, before, category, after) } by {
-    raising_is_no_worse(category, before, after)
-  }
-
-  no_worse_is_no_lower(categories, before, was, categories, after, now)
+  raised_throughout_is_no_lower(categories, before, was, after, now)
 }
 
 // The categories, with the assignment at `position` taken out of the one at `at`.
@@ -77,8 +74,9 @@ pub proof fn excused_and_ungraded_work_never_counts(
   claim with_it.percent == without_it.percent
 
   uncounted_work_has_no_score(categories[at], fewer[at], student, position)
-  no_worse_is_no_lower(categories, student, with_it, fewer, student, without_it)
-  no_worse_is_no_lower(fewer, student, without_it, categories, student, with_it)
+  prove grading.grade_category(categories[at], student)
+    == grading.grade_category(fewer[at], student)
+  prove with_it.categories == without_it.categories
 }
 
 pub proof fn drops_are_limited_and_leave_a_score(
@@ -126,14 +124,8 @@ pub proof fn missing_work_counts_like_its_percentage_typed_in(
     earning_the_same_gives_the_same_scores(category, student, typed)
   }
 
-  prove every category in categories {
-    grading.scores_in(category, student) == grading.scores_in(category, typed)
-  } by {
-    earning_the_same_gives_the_same_scores(category, student, typed)
-  }
-
-  no_worse_is_no_lower(categories, student, with_m, categories, typed, with_score)
-  no_worse_is_no_lower(categories, typed, with_score, categories, student, with_m)
+  doing_as_well_is_no_lower(categories, student, with_m, categories, typed, with_score)
+  doing_as_well_is_no_lower(categories, typed, with_score, categories, student, with_m)
 }
 
 spec fn differ_only_in_the_setting(before: [Category], after: [Category]) -> Bool {
@@ -154,11 +146,7 @@ pub proof fn raising_the_setting_never_lowers_the_grade(
   spec now = report(after, student)
   claim is_no_lower(was.percent, now.percent)
 
-  prove every at, category in before { is_no_worse(category, student, after[at], student) } by {
-    a_higher_setting_is_no_worse(category, after[at], student)
-  }
-
-  no_worse_is_no_lower(before, student, was, after, student, now)
+  doing_as_well_is_no_lower(before, student, was, after, student, now)
 }
 
 // These are about the score needed. Each compares what a student is told now with the grade that

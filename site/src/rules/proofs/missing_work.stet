@@ -4,31 +4,6 @@
 // every assignment has no less, and if each does as well as the other, their grades are equal.
 part of promises
 
-spec fn is_raised_throughout(categories: [Category], before: Student, after: Student) -> Bool {
-  every category in categories {
-    every work in category.assignments {
-      is_same_or_raised(before.mark(work.id), after.mark(work.id))
-    }
-  }
-}
-
-proof fn raised_throughout_is_no_lower(
-  categories: [Category],
-  before: Student,
-  was: Report,
-  after: Student,
-  now: Report,
-) {
-  require grading.is_report(categories, before, was) and grading.is_report(categories, after, now)
-  claim if is_raised_throughout(categories, before, after) { is_no_lower(was.percent, now.percent) }
-
-  if is_raised_throughout(categories, before, after) {
-    grading.a_weighted_score_gives_a_grade(categories, before, was)
-    grading.a_weighted_score_gives_a_grade(categories, after, now)
-    doing_as_well_is_no_lower(categories, before, was, after, now)
-  }
-}
-
 proof fn full_marks_give_their_worth(
   categories: [Category],
   now: Student,
