@@ -125,7 +125,7 @@ fn weighted_average(grades: [CategoryGrade]) -> CourseGrade? {
   Percent.units(Int((sum + tenth / 2) / tenth))
 }
 
-// What a right answer is, for the claims above and those in promises.stet.
+// What a right answer is, for the claims above and the promises.
 
 pub spec fn is_report(categories: [Category], student: Student, report: Report) -> Bool {
   report.categories.size == categories.size

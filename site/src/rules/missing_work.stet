@@ -96,7 +96,7 @@ pub fn handed_in(take student: Student, works: [Assignment]) -> Student {
   student
 }
 
-// What a right answer is, for the claims above and those in promises.stet.
+// What a right answer is, for the claims above and those in promises/missing_work.stet.
 
 pub spec fn is_missing(categories: [Category], student: Student, work: Assignment) -> Bool {
   student.mark(work.id) is :missing

@@ -47,7 +47,7 @@ spec fn keeps_up(categories: [Category], now: Student, score: Int, later: Studen
   }
 }
 
-proof fn projection_is_a_floor(
+proof fn projection_is_a_lower_bound(
   categories: [Category],
   now: Student,
   remaining: [Assignment],
@@ -110,11 +110,11 @@ proof fn zeros_project_one_grade(
     }
   } by {
     filling_in_projects(categories, now, remaining, 0, done)
-    projection_is_a_floor(categories, now, remaining, 0, one, done, was)
+    projection_is_a_lower_bound(categories, now, remaining, 0, one, done, was)
   }
 }
 
-proof fn projection_is_a_ceiling(
+proof fn projection_is_an_upper_bound(
   categories: [Category],
   now: Student,
   remaining: [Assignment],
