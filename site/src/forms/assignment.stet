@@ -1,19 +1,13 @@
 // Adding, changing and deleting an assignment.
 import widgets/toasts
 import ../rules/course { Assignment }
-import ../rules/numbers { Amount, Possible }
 import ../state/cursor
 import ../state/dialogs
 import ../state/gradebook
 import ./follow { Follow }
 import ./form_dialog { FormDialog }
 import ./losing_marks { Loss, may_lose_marks }
-
-// It's a float, since a field that's tied to a Possible would show 5 as "5.00".
-type TypedPossible = F64
-  where exact(it) is not none, "Enter from 0.01 to 10000 points, with up to two decimals."
-
-fn exact(typed: F64) -> Possible? { Possible.of(try Amount.read("{typed}")) }
+import ./typed_amounts { TypedPossible, as_possible }
 
 // With no `existing` assignment, it adds one. That starts out like the one at the cursor.
 pub view AssignmentForm(existing: Assignment?) {
@@ -30,7 +24,7 @@ pub view AssignmentForm(existing: Assignment?) {
 
   fn save() {
     (some(typed), some(category)) = (@possible, @category_id) else return
-    points = exact(typed) else never
+    points = as_possible(typed) else never
     var id = existing?.id
     gradebook.change(book => {
       if id is some(known) {

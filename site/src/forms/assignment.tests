@@ -92,9 +92,3 @@ test "points may have the decimal mark of the teacher's language" {
   tab.click("Save")
   expect tab.texts(css(".work small"))[1] == "/7.5"
 }
-
-test "every number of points comes back from its field exactly" {
-  for units in 1..=1_000_000 {
-    expect exact(F64(Amount.units(units))) == Amount.units(units)
-  }
-}

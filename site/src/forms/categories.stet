@@ -1,16 +1,11 @@
 // Setting each category's weight, drops and late penalty, and what its missing work counts as.
 import icons { Icon }
 import ../rules/course { Category }
-import ../rules/numbers { Amount, Weight, WholePercent, short }
+import ../rules/numbers { Amount, WholePercent, short }
 import ../state/gradebook
 import ./follow { Follow }
 import ./form_dialog { FormDialog }
-
-// It's a float, since a field that's tied to a Weight would show 30 as "30.00".
-type TypedWeight = F64
-  where exact(it) is not none, "Enter a weight from 0 to 100, with up to two decimals."
-
-fn exact(typed: F64) -> Weight? { Weight.of(try Amount.read("{typed}")) }
+import ./typed_amounts { TypedWeight, as_weight }
 
 // A category as it's being typed. A new one has a negative id, which no saved one has.
 data Row {
@@ -39,7 +34,7 @@ fn Row.category(self) -> Category? {
   Category {
     id: @id,
     name: @name.trim(),
-    weight: try exact(try @weight),
+    weight: try as_weight(try @weight),
     drops: try @drops,
     late_penalty: try @late_penalty,
     missing_percent: try @missing_percent,
@@ -50,7 +45,7 @@ pub view CategoriesForm() {
   var rows = gradebook.book.categories.map(row_for)
   var removed: List<Int> = []
   var added = 0
-  live total: Amount = @rows.sum(row => exact(row.weight else 0.0) else 0)
+  live total: Amount = @rows.sum(row => as_weight(row.weight else 0.0) else 0)
 
   task follow_categories_that_come_and_go {
     restart on gradebook.book.categories.map(it => it.id)

@@ -81,12 +81,6 @@ test "a weight is shown without needless zeros" {
   expect [tab.value("Weight of category 1"), tab.value("Weight of category 2")] == [shown, "60"]
 }
 
-test "every weight comes back from its field exactly" {
-  for units in 0..=10_000 {
-    expect exact(F64(Amount.units(units))) == Amount.units(units)
-  }
-}
-
 test "a weight may have the decimal mark of the teacher's language" {
   tab = open_blank_tab()
   tab.set_language("fr")
