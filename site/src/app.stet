@@ -3,7 +3,7 @@ import widgets/dialog
 import widgets/shortcuts
 import widgets/toasts
 import widgets/tooltips
-import ./forms/losing_marks { may_lose_marks }
+import ./forms/delete_button { may_delete }
 import ./forms/open_dialog { OpenDialog }
 import ./rules/book { Book }
 import ./rules/shelf
@@ -27,9 +27,9 @@ import ./views/unread_warning { UnreadWarning }
 // Undo can't bring back a class, so none is deleted until the teacher has said yes.
 claim before shelf.Shelf.remove(_, _) { dialog.confirm returned true }
 
-// Undo is forgotten at a reload, so no student or assignment goes without a look at its marks.
-claim before Book.remove_student(_, _) { may_lose_marks returned true }
-claim before Book.remove_assignment(_, _) { may_lose_marks returned true }
+// Undo is forgotten at a reload, so no student or assignment goes without a look at what's lost.
+claim before Book.remove_student(_, _) { may_delete returned true }
+claim before Book.remove_assignment(_, _) { may_delete returned true }
 
 task ask_before_scores_are_lost {
   run while entry.draft is not none or gradebook.is_unsaved

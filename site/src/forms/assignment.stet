@@ -1,12 +1,10 @@
 // Adding, changing and deleting an assignment.
-import widgets/toasts
 import ../rules/course { Assignment }
 import ../state/cursor
-import ../state/dialogs
 import ../state/gradebook
+import ./delete_button { DeleteButton }
 import ./follow { Follow }
 import ./form_dialog { FormDialog }
-import ./losing_marks { Loss, may_lose_marks }
 import ./typed_amounts { TypedPossible, as_possible }
 
 // With no `existing` assignment, it adds one. That starts out like the one at the cursor.
@@ -14,7 +12,6 @@ pub view AssignmentForm(existing: Assignment?) {
   var name = existing?.name else ""
   var possible: TypedPossible? = F64((existing else cursor.work)?.possible else 10)
   var category_id: Int? = category_like(existing else cursor.work)
-  var is_deleting = false
 
   task forget_a_deleted_category {
     run while @category_id is some(id) and gradebook.book.category(id) is none
@@ -41,21 +38,6 @@ pub view AssignmentForm(existing: Assignment?) {
     if id is some(saved) { cursor.go_to_assignment(saved, from_top: existing is none) }
   }
 
-  task delete {
-    run while @is_deleting
-
-    work = existing else return
-    is_sure = await may_lose_marks("Delete {work.name}?", "Delete assignment", book => Loss {
-      marks: book.marks_in_column(work.id),
-    })
-
-    @is_deleting = false
-    if not is_sure { return }
-    gradebook.change(book => book.remove_assignment(work.id))
-    toasts.show("Deleted {work.name}. Undo brings it back.")
-    dialogs.close()
-  }
-
   <FormDialog
     title={if existing is none { "Add an assignment" } else { "Edit assignment" }}
     accept={if existing is none { "Add" } else { "Save" }}
@@ -63,9 +45,7 @@ pub view AssignmentForm(existing: Assignment?) {
     on.accept={save()}
   >
     view extra() {
-      if existing is not none {
-        <button type="button" class="ghost danger" on.click={@is_deleting = true}>"Delete"</button>
-      }
+      if existing is some(work) { <DeleteButton subject={:assignment(work)}/> }
     }
     <label>"Name" <input autofocus autocomplete="off" value={edit @name}/></label>
     <label>"Points possible" <input required inputmode="decimal" value={edit @possible}/></label>

@@ -101,6 +101,20 @@ test "a form closes if another tab deletes what it's for" {
   expect tab.count(css("dialog")) == 0 and tab.is_focused(css("#sheet"))
 }
 
+test "a yes still deletes what another tab has renamed meanwhile" {
+  (field, delete, accept, message) = each(
+    (Field.assignment, "Delete", "Delete assignment", "Deleted Pop. Undo brings it back."),
+    (Field.student, "Remove", "Remove student", "Removed Cyrus. Undo brings them back."),
+  )
+  tab = open_small_class()
+  tab.press("m")
+  open(tab, field.form)
+  tab.click(delete)
+  change(open_tab("/"), field)
+  tab.click(accept)
+  expect tab.is_visible(message) and not saved(tab).contains(field.typed)
+}
+
 // Its categories are Homework, Quizzes and Tests, and any of them can be deleted.
 fn open_new_class() -> BrowserTab {
   tab = open_small_class()

@@ -1,13 +1,11 @@
 // Adding, renaming and removing students.
-import widgets/toasts
 import ../rules/course { Student }
 import ../rules/roster
 import ../state/cursor
-import ../state/dialogs
 import ../state/gradebook
+import ./delete_button { DeleteButton }
 import ./follow { Follow }
 import ./form_dialog { FormDialog }
-import ./losing_marks { Loss, may_lose_marks }
 
 pub view AddStudents() {
   var text = ""
@@ -35,22 +33,6 @@ pub view AddStudents() {
 
 pub view EditStudent(student: Student) {
   var name = student.name
-  var is_removing = false
-
-  task remove {
-    run while @is_removing
-
-    is_sure = await may_lose_marks("Remove {student.name}?", "Remove student", book => Loss {
-      marks: book.marks_in_row(student.id),
-      has_comment: book.student(student.id)?.comment is not none,
-    })
-
-    @is_removing = false
-    if not is_sure { return }
-    gradebook.change(book => book.remove_student(student.id))
-    toasts.show("Removed {student.name}. Undo brings them back.")
-    dialogs.close()
-  }
 
   <FormDialog
     title="Edit student"
@@ -58,9 +40,7 @@ pub view EditStudent(student: Student) {
     can_accept={not @name.is_blank()}
     on.accept={gradebook.change(book => book.rename_student(student.id, @name.trim()))}
   >
-    view extra() {
-      <button type="button" class="ghost danger" on.click={@is_removing = true}>"Remove"</button>
-    }
+    view extra() { <DeleteButton subject={:student(copy student)}/> }
     <label>"Name" <input autofocus autocomplete="off" value={edit @name}/></label>
     <Follow field={edit @name} saved={student.name}/>
   </FormDialog>
