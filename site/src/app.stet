@@ -7,7 +7,6 @@ import ./forms/delete_button { may_delete }
 import ./forms/open_dialog { OpenDialog }
 import ./rules/book { Book }
 import ./rules/shelf
-import ./state/clicks
 import ./state/clipboard
 import ./state/commands
 import ./state/cursor
@@ -15,6 +14,7 @@ import ./state/dialogs
 import ./state/entry
 import ./state/gradebook
 import ./state/keys
+import ./state/pointer
 import ./state/preview
 import ./views/cell_bar { CellBar }
 import ./views/report_preview { ReportPreview }
@@ -57,13 +57,12 @@ view Page() {
     class="app"
     class.previewing={preview.is_open}
     on.paste={if not event.in_text_field and not @is_covered { clipboard.paste(event.text) }}
-    // A stray press would take the focus from the grid.
-    on.mousedown={if clicks.is_stray(event) and not @is_covered { event.prevent_default() }}
+    on.mousedown={if not @is_covered { pointer.keep_the_focus(event) }}
     on.keydown={press(event)}
   >
     <Toolbar/>
     <UnreadWarning/>
-    <main on.mousedown={clicks.press_main(event)} on.mouseleave={clicks.leave_main()}>
+    <main on.mousedown={pointer.press_main(event)} on.mouseleave={pointer.leave_main()}>
       if gradebook.book.students.is_empty() or gradebook.assignments.is_empty() {
         <Setup/>
       } else {

@@ -3,10 +3,10 @@ import ../rules/counting { Counting }
 import ../rules/course { Assignment, Category, Student }
 import ../rules/grading
 import ../rules/numbers { short }
-import ../state/clicks
 import ../state/cursor
 import ../state/entry
 import ../state/gradebook
+import ../state/pointer
 
 pub view CellBar() {
   student = cursor.student else return
@@ -24,27 +24,27 @@ pub view CellBar() {
       }
     </p>
     <div role="group" aria-label="Mark the selected work">
-      <MarkButton on.press={entry.mark_selected(:missing)}>
+      <MarkButton does={:mark(:missing)}>
         <span class="tag missing" aria-hidden="true">"M"</span>"Missing"
       </MarkButton>
-      <MarkButton on.press={entry.toggle_late()}>
+      <MarkButton does={:toggle_late}>
         <span class="tag late" aria-hidden="true">"L"</span>"Late"
       </MarkButton>
-      <MarkButton on.press={entry.mark_selected(:excused)}>
+      <MarkButton does={:mark(:excused)}>
         <span class="tag excused" aria-hidden="true">"E"</span>"Excused"
       </MarkButton>
-      <MarkButton on.press={entry.mark_selected(:ungraded)}>"Clear"</MarkButton>
+      <MarkButton does={:mark(:ungraded)}>"Clear"</MarkButton>
     </div>
   </footer>
 }
 
 // The grid has a key for each of these, so Tab passes them by.
-view MarkButton(on.press, children: view()) {
+view MarkButton(does: pointer.Action, children: view()) {
   <button
     class="ghost small"
     tabindex="-1"
     on.click={
-      if not clicks.is_stray(event) { on.press() }
+      pointer.run(event, does)
       cursor.focus_grid()
     }
   >

@@ -1,22 +1,17 @@
-// The grid of students and assignments.
+// The grid of students and assignments. Its controls act through `pointer.run`, which ignores a
+// stray double click.
 import extra/data_table/cells { Cell }
 import ../rules/course { Assignment, Student }
 import ../rules/grading { Report }
 import ../rules/marks { Mark }
 import ../rules/numbers { short }
 import ../rules/summary
-import ../state/clicks
 import ../state/cursor
-import ../state/dialogs
 import ../state/entry
 import ../state/gradebook
 import ../state/keys
+import ../state/pointer
 import ./figures { LetterBadge, category_class, percent_text }
-
-var is_dragging = false
-
-// Whether the latest press was on the current cell. A second tap opens a cell for editing.
-var was_current = false
 
 pub view Sheet() {
   <div class="sheet">
@@ -29,10 +24,10 @@ pub view Sheet() {
       tabindex="0"
       autofocus
       on.keydown={keys.press(event)}
-      on.click={if event.touch and @was_current { entry.edit_in_place() }}
-      on.pointerdown={@was_current = false}
-      on.mouseup={@is_dragging = false}
-      on.mouseleave={@is_dragging = false}
+      on.click={pointer.end_tap(event)}
+      on.pointerdown={pointer.begin_tap()}
+      on.mouseup={pointer.end_drag()}
+      on.mouseleave={pointer.end_drag()}
     >
       <Headings/>
       <tbody>
@@ -84,7 +79,7 @@ view Headings() {
               tabindex="-1"
               aria-label="Edit {work.name}"
               data-tip="Edit {work.name}"
-              on.click={if not clicks.is_stray(event) { dialogs.open(:edit_assignment(work.id)) }}
+              on.click={pointer.run(event, :edit_assignment(work.id))}
             >
               <span>{work.name}</span>
               <small>"/{short(work.possible)}"</small>
@@ -107,17 +102,16 @@ view StudentRow(line: Size, student: Student, report: Report) {
     none
   }
 
-  fn select(event: PointerEvent) {
-    if clicks.is_stray(event) { return }
-    entry.keep_or_discard()
-    cursor.go_to_student(student.id)
-  }
-
   <tr class.current={@is_current}>
-    <th class="student" scope="row" title={student.name} on.mousedown={select(event)}>
+    <th
+      class="student"
+      scope="row"
+      title={student.name}
+      on.mousedown={pointer.run(event, :select_student(student.id))}
+    >
       {student.name}
     </th>
-    <td class="grade" on.mousedown={select(event)}>
+    <td class="grade" on.mousedown={pointer.run(event, :select_student(student.id))}>
       <span class="percent">"{percent_text(report.percent)} "</span>
       if report.percent is some(percent) {
         <LetterBadge name={gradebook.book.scale.name_for(percent)}/>
@@ -148,14 +142,6 @@ view MarkCell(
 ) {
   live draft = if is_current { entry.draft } else { none }
 
-  fn point(event: PointerEvent) {
-    if event.button != 0 or @draft is not none or clicks.is_stray(event) { return }
-    entry.keep_or_discard()
-    @was_current = cursor.cell == cell and not event.shift
-    cursor.point_at(cell, event.shift)
-    @is_dragging = true
-  }
-
   <td
     id={cursor.element_id(cell)}
     aria-selected={is_selected}
@@ -164,9 +150,9 @@ view MarkCell(
     class.opens-category={@first_of_each_category.has(work.id)}
     class.dropped={is_dropped}
     class.extra={mark.extra_credit(work) is not none}
-    on.mousedown={point(event)}
-    on.mouseenter={if @is_dragging { cursor.point_at(cell, true) }}
-    on.dblclick={if not clicks.is_stray(event) { entry.edit_in_place() }}
+    on.mousedown={pointer.run(event, :select_cell(cell))}
+    on.mouseenter={pointer.drag_onto(cell)}
+    on.dblclick={pointer.run(event, :edit_cell)}
   >
     if @draft is some(draft) {
       <Editor draft={draft} work={work}/>
