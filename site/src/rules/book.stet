@@ -4,6 +4,7 @@ import json { Json }
 import locale
 import ./course { Assignment, Category, Comment, Student }
 import ./grading
+import ./last_names
 import ./letters { Scale }
 import ./marks { Mark }
 import ./numbers { Possible }
@@ -179,10 +180,16 @@ pub fn Book.remove_student(edit self, id: Int) {
   @students.retain(it => it.id != id)
 }
 
-pub fn Book.sort_by_name(edit self, spelling: fn(Str) -> Text) {
+pub fn Book.sort_by_name(edit self) {
   claim is_permutation(@students, old @students) and @categories == old @categories
 
-  locale.sort_by(edit @students, it => spelling(it.name))
+  locale.sort_by(edit @students, it => it.name)
+}
+
+pub fn Book.sort_by_last_name(edit self) {
+  claim is_permutation(@students, old @students) and @categories == old @categories
+
+  last_names.sort(edit @students)
 }
 
 // The lowest comes first, and those with no grade come last.

@@ -1,6 +1,4 @@
 // Sorting reorders the roster once, so that rows never move while scores are being typed.
-import unicode
-import ../rules/roster
 import ./cursor
 import ./gradebook
 
@@ -12,12 +10,8 @@ pub table Order | label: Str {
 
 pub fn sort_students(order: Order) {
   gradebook.change(book => match order {
-    // The second sort keeps the first one's order among those who share a last name.
-    :last_name => {
-      book.sort_by_name(name => roster.split(name).rest)
-      book.sort_by_name(name => unicode.lower(roster.split(name).last))
-    }
-    :whole_name => book.sort_by_name(name => name)
+    :last_name => book.sort_by_last_name()
+    :whole_name => book.sort_by_name()
     :grade => book.sort_by_grade()
   })
 
