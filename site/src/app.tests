@@ -1,7 +1,22 @@
-import test_tabs { BrowserTab, css, open_blank_tab }
-import ./helpers { begin_assignment, cell_at, open_small_class, press_each, row }
+import test_tabs { BrowserTab, css, open_blank_tab, open_tab }
+import ./helpers {
+  begin_assignment, cell_at, column, grades, names, open_small_class, press_each, row,
+  select_student,
+}
 
 with test_tabs
+
+test "the example in README.md runs as shown" {
+  tab = open_tab("/")
+  expect tab.texts(css("#cell-note b")) == ["Isla Donnelly · Evolution"]
+  expect names(tab)[6..10] == ["Isla Donnelly", "Zoë Fontaine", "Priya Iyer", "Caleb Johnson"]
+  expect grades(tab)[6..10] == ["89.6% B+", "75.2% C", "95.9% A", "64.0% D"]
+  press_each(tab, "2 4 enter m enter e enter 2 2 . 5 enter")
+  expect column(tab, 5)[6..10] == ["24", "M dropped", "E", "22.5"]
+  expect grades(tab)[6..10] == ["90.1% A-", "74.7% C", "95.9% A", "64.8% D"]
+  select_student(tab, "Isla Donnelly")
+  expect tab.is_visible("Keeping the A- takes 91%.")
+}
 
 test "on a phone, the page fits and a second tap opens a cell" {
   tab = open_blank_tab()
