@@ -168,6 +168,8 @@ proof fn greater_lead_keeps_less(e0: Int, p0: Int, e1: Int, p1: Int, e2: Int, p2
   claim p2 < p1
 
   spec most = e1 * p0 - p1 * e0
+
+  // The last beats the second, and still does with both scaled by the first one's points.
   prove (e2 * p1) * p0 > (e1 * p2) * p0
 
   // The last has more pull for each point that it keeps, and yet no more in all.
