@@ -181,7 +181,7 @@ Only tested:
     stet test           # with --scripts, also checks printouts and contrast themes, by Python and Chromium
     stet prove
     stet release        # writes the site to site/dist
-    slow/print_150.sh   # prints 150 students with 100 assignments, which takes over a minute
+    slow/print_150.sh   # prints 150 students with 100 assignments, outside the gate
 
 In site/src, `rules/` has the grading, with no vars or views. `state/` has the saved classes, the cursor, the keys and the pointer. `views/` draws the page, and `forms/` its dialogs.
 
